@@ -1,0 +1,65 @@
+// What the supervisor may change: when the sign closes, and when the attendant counts by hand.
+import ./clock { at, last_minute }
+
+pub const capacity = 200
+pub const lowest_threshold = 160
+pub const highest_threshold = 240
+pub const max_hand_counts = 4
+pub const count_step = 30
+
+// The sign says FULL once the counter has reached this many cars.
+pub type Threshold = Int where lowest_threshold <= it <= highest_threshold
+
+// A hand count is made on the hour or the half hour, while the garage is open.
+pub type CountTime = Int where 0 < it < last_minute and it % count_step == 0
+
+pub const count_times: List<CountTime> =
+  List.filled_by(last_minute / count_step - 1, i => (i + 1) * count_step)
+
+pub type Plan { pub readonly closes_at: Threshold, pub readonly counts: List<CountTime> }
+  claim @counts.size <= max_hand_counts
+  claim every later in 0..@counts.size {
+    every earlier in 0..later { @counts[earlier] != @counts[later] }
+  }
+
+// Today the attendant counts once, at the change of shift.
+pub const current_practice = Plan { closes_at: capacity, counts: [at(15, 0)] }
+
+pub fn Plan.new(closes_at: Threshold, counts: [CountTime]) -> Plan {
+  var plan = Plan { closes_at, counts: [] }
+  for time in counts { plan.add_count(time) }
+  plan
+}
+
+pub fn Plan.close_at(edit self, cars: Threshold) { @closes_at = cars }
+
+pub fn Plan.has_room(self) -> Bool { @counts.size < max_hand_counts }
+
+pub fn Plan.add_count(edit self, time: CountTime) {
+  claim @closes_at == old @closes_at
+  claim @counts
+    == if old (@has_room() and not @counts.has(time)) { old @counts + [time] } else { old @counts }
+
+  if @has_room() and not @counts.has(time) { @counts.push(time) }
+}
+
+pub fn Plan.remove_count(edit self, time: CountTime) {
+  claim @closes_at == old @closes_at
+  claim every other: CountTime {
+    @counts.has(other) == (other != time and old @counts.has(other))
+  }
+
+  if @counts.find(time) is some(index) { _ = @counts.remove(index) }
+}
+
+// A count keeps its place in the list, so that the control which is moving it keeps the focus.
+// It won't move onto another count.
+pub fn Plan.move_count(edit self, from: CountTime, to: CountTime) {
+  claim @closes_at == old @closes_at and @counts.size == old @counts.size
+  claim every i, time in old @counts {
+    @counts[i] == if time == from and not old @counts.has(to) { to } else { time }
+  }
+
+  if @counts.has(to) { return }
+  if @counts.find(from) is some(index) { @counts[index] = to }
+}

@@ -1,0 +1,23 @@
+expect count_times.size == 31 and count_times[0] == at(6, 30) and count_times[30] == at(21, 30)
+
+test "a count is added once, and there are never more than four" {
+  var plan = Plan { closes_at: 200, counts: [] }
+  for time in [90, 90, 30, 60, 120, 150] { plan.add_count(time) }
+  expect plan.counts == [90, 30, 60, 120]
+}
+
+test "a count moves past another, but not onto it" {
+  var plan = Plan { closes_at: 200, counts: [30, 60] }
+  plan.move_count(30, 60)
+  expect plan.counts == [30, 60]
+  plan.move_count(30, 90)
+  expect plan.counts == [90, 60]
+}
+
+test "a count that has been removed can't be moved, or removed again" {
+  var plan = Plan { closes_at: 200, counts: [30, 60] }
+  plan.remove_count(30)
+  plan.remove_count(30)
+  plan.move_count(30, 90)
+  expect plan.counts == [60]
+}
