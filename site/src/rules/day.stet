@@ -1,0 +1,62 @@
+// A day is what the drivers and the barriers mean to do. No plan changes it, so every plan is
+// replayed against the same arrivals.
+import ./clock { Minute, last_minute }
+
+// A driver who has found no space after this many minutes gives up and drives out.
+pub const patience = 10
+
+pub type Gate = entry | exit
+
+// A car is known by the position of its visit in the day's list.
+pub type Car = Size
+
+pub data Visit {
+  plate: Text = "",
+  // This is none for a car that was parked overnight.
+  arrives: Minute?,
+  // This is none for a car that stays past closing.
+  leaves: Minute? = none,
+  // Such a driver slips through with the car in front, if there is one.
+  tailgates_in: Bool = false,
+  tailgates_out: Bool = false,
+}
+
+// The barrier is up from the start of one minute until the start of another.
+pub data RaisedBarrier { gate: Gate, from: Minute, until: Minute } where from < until
+
+pub type Happening =
+  | barrier(gate: Gate, is_raised: Bool)
+  | arrives(car: Car, tailgates: Bool)
+  | loses_patience(car: Car)
+  | leaves(car: Car, tailgates: Bool)
+
+pub type Day {
+  pub readonly visits: List<Visit>,
+  pub readonly barriers: List<RaisedBarrier>,
+  // For each minute, this has what happens in it, in order.
+  pub readonly schedule: List<List<Happening>>,
+}
+
+// Within a minute the barriers move first, then cars leave, and then cars arrive.
+pub fn Day.new(take visits: List<Visit>, take barriers: List<RaisedBarrier> = []) -> Day {
+  var schedule = List.filled(last_minute + 1, List<Happening>())
+  for barrier in barriers {
+    schedule[barrier.from].push(:barrier(barrier.gate, true))
+    schedule[barrier.until].push(:barrier(barrier.gate, false))
+  }
+
+  for car, visit in visits {
+    if visit.leaves is some(minute) { schedule[minute].push(:leaves(car, visit.tailgates_out)) }
+  }
+
+  for car, visit in visits {
+    minute = visit.arrives else continue
+    if minute + patience <= last_minute { schedule[minute + patience].push(:loses_patience(car)) }
+  }
+
+  for car, visit in visits {
+    if visit.arrives is some(minute) { schedule[minute].push(:arrives(car, visit.tailgates_in)) }
+  }
+
+  Day { visits, barriers, schedule }
+}

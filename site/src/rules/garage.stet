@@ -1,0 +1,161 @@
+// The garage as it goes through a day: where each car really is, and what the counter believes.
+import ./clock { Minute }
+import ./day { Car, Gate, Happening, Visit }
+import ./figures { Figures }
+import ./log { Entry, Event, Miss }
+import ./plan { Threshold, capacity }
+
+type Place = expected | inside | gone | turned_away
+
+data Lane { is_raised: Bool = false, last_used: Minute? = none }
+
+// Lets a car through, and returns the reason if the lane's sensor misses it.
+fn Lane.pass(edit self, minute: Minute, tailgates: Bool) -> Miss? {
+  has_car_in_front = @last_used == minute
+  @last_used = minute
+  if @is_raised { return :barrier_raised }
+  if tailgates and has_car_in_front { :tailgated } else { none }
+}
+
+pub type Garage {
+  pub readonly figures: Figures,
+  pub readonly log: List<Entry> = [],
+  places: List<Place>,
+  // The cars that are inside without a space. The first has been looking the longest.
+  circling: List<Car> = [],
+  entry: Lane = Lane {},
+  exit: Lane = Lane {},
+}
+  // Cars inside equal the opening number plus real entries minus real exits.
+  claim @figures.inside == @figures.opening + @figures.entries - @figures.exits
+  claim @figures.inside == @places.count(place => place == :inside)
+  // The totals are those of the log.
+  claim @figures.entries == @log.count(entry => entry.event.is_entry())
+  claim @figures.exits == @log.count(entry => entry.event.is_exit())
+  claim @figures.wrong_refusals == @log.count(entry => entry.event.is_wrong_refusal())
+  claim @figures.wrong_admissions == @log.count(entry => entry.event.is_wrong_admission())
+  // Missed cars account for all of the drift.
+  claim @figures.counter - @figures.inside == @figures.missed_exits - @figures.missed_entries
+  claim @figures.counter >= 0 and @figures.inside >= 0
+  // A car that has left or been turned away stays that way.
+  claim every entry in @log {
+    match entry.event {
+      :left(car, _, _) => @places.get(car) == Place.gone
+      :turned_away(car, _) => @places.get(car) == Place.turned_away
+      else => true
+    }
+  }
+
+pub proof fn a_car_turned_away_never_leaves(garage: Garage) {
+  claim every refusal in garage.log {
+    every exit in garage.log {
+      if refusal.event is :turned_away(car, _) and exit.event is :left(other, _, _) { car != other }
+    }
+  }
+}
+
+// The counter starts the day right.
+pub fn Garage.new(visits: [Visit]) -> Garage {
+  claim result.figures.opening == visits.count(visit => visit.arrives is none)
+
+  places = visits.map(visit => if visit.arrives is none { Place.inside } else { Place.expected })
+  opening = places.count(place => place == :inside)
+  Garage { figures: Figures { opening, inside: opening, counter: opening }, places }
+}
+
+pub fn Garage.apply(edit self, minute: Minute, happening: Happening, closes_at: Threshold) {
+  match happening {
+    :barrier(gate, is_raised) => @move_barrier(minute, gate, is_raised)
+    :arrives(car, tailgates) => @arrive(minute, car, tailgates, closes_at)
+    :loses_patience(car) => if @circling.has(car) { @let_out(minute, car, false) }
+    :leaves(car, tailgates) => @let_out(minute, car, tailgates)
+  }
+}
+
+pub fn Garage.count_by_hand(edit self, minute: Minute) {
+  claim @figures.counter == @figures.inside
+  claim @places == old @places
+
+  counter_before = @figures.counter
+  @figures.counter = @figures.inside
+  @figures.missed_entries = 0
+  @figures.missed_exits = 0
+  @figures.latest_count = minute
+  @log.push(logged(minute, :hand_count(counter_before), @figures))
+}
+
+fn Garage.move_barrier(edit self, minute: Minute, gate: Gate, is_raised: Bool) {
+  match gate {
+    :entry => @entry.is_raised = is_raised
+    :exit => @exit.is_raised = is_raised
+  }
+
+  @log.push(logged(minute, :barrier(gate, is_raised), @figures))
+}
+
+// Every driver obeys the sign, and the sign knows only the counter.
+fn Garage.arrive(edit self, minute: Minute, car: Car, tailgates: Bool, closes_at: Threshold) {
+  spec before = old @figures
+  spec says_full = before.counter >= closes_at
+  spec is_full = before.inside >= capacity
+  claim if old @places[car] == :expected {
+    @places[car] == (if says_full { Place.turned_away } else { Place.inside })
+      and @figures.wrong_refusals - before.wrong_refusals == Int(says_full and not is_full)
+      and @figures.wrong_admissions - before.wrong_admissions == Int(is_full and not says_full)
+  }
+
+  if @places[car] != :expected { return }
+  if @figures.spaces_on_sign(closes_at) == 0 {
+    @turn_away(minute, car)
+  } else {
+    @let_in(minute, car, tailgates)
+  }
+}
+
+fn Garage.turn_away(edit self, minute: Minute, car: Car) {
+  proved require @places.get(car) == Place.expected
+
+  free_spaces = @figures.free_spaces()
+  @places[car] = :turned_away
+  if free_spaces > 0 { @figures.wrong_refusals += 1 }
+  @log.push(logged(minute, :turned_away(car, free_spaces), @figures))
+}
+
+fn Garage.let_in(edit self, minute: Minute, car: Car, tailgates: Bool) {
+  proved require @places.get(car) == Place.expected
+
+  has_space = @figures.free_spaces() > 0
+  if not has_space {
+    @figures.wrong_admissions += 1
+    @circling.push(car)
+  }
+
+  @places[car] = :inside
+  @figures.inside += 1
+  @figures.entries += 1
+  miss = @entry.pass(minute, tailgates)
+  if miss is none { @figures.counter += 1 } else { @figures.missed_entries += 1 }
+  @log.push(logged(minute, :entered(car, miss, has_space), @figures))
+}
+
+// The schedule has an exit for a car that was turned away too, so this ignores any that isn't
+// inside.
+fn Garage.let_out(edit self, minute: Minute, car: Car, tailgates: Bool) {
+  if @places[car] != :inside { return }
+
+  // Either this driver was circling, or their space goes to whoever has circled the longest.
+  turn = @circling.find(car)
+  if not @circling.is_empty() { _ = @circling.remove(turn else 0) }
+
+  @places[car] = :gone
+  @figures.inside -= 1
+  @figures.exits += 1
+  var miss = @exit.pass(minute, tailgates)
+  if miss is none and @figures.counter == 0 { miss = :counter_at_zero }
+  if miss is none { @figures.counter -= 1 } else { @figures.missed_exits += 1 }
+  @log.push(logged(minute, :left(car, miss, turn is not none), @figures))
+}
+
+fn logged(minute: Minute, event: Event, figures: Figures) -> Entry {
+  Entry { minute, event, counter: figures.counter, inside: figures.inside }
+}
