@@ -36,6 +36,17 @@ pub type Day {
   // For each minute, this has what happens in it, in order.
   pub readonly schedule: List<List<Happening>>,
 }
+  claim @schedule.size == last_minute + 1
+  claim every happenings in @schedule {
+    every happening in happenings { is_about_known_car(happening, @visits.size) }
+  }
+
+spec fn is_about_known_car(happening: Happening, cars: Int) -> Bool {
+  match happening {
+    :arrives(car, _) | :loses_patience(car) | :leaves(car, _) => car < cars
+    :barrier(_, _) => true
+  }
+}
 
 // Within a minute the barriers move first, then cars leave, and then cars arrive.
 pub fn Day.new(take visits: List<Visit>, take barriers: List<RaisedBarrier> = []) -> Day {

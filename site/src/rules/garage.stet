@@ -46,14 +46,6 @@ pub type Garage {
     }
   }
 
-pub proof fn a_car_turned_away_never_leaves(garage: Garage) {
-  claim every refusal in garage.log {
-    every exit in garage.log {
-      if refusal.event is :turned_away(car, _) and exit.event is :left(other, _, _) { car != other }
-    }
-  }
-}
-
 // The counter starts the day right.
 pub fn Garage.new(visits: [Visit]) -> Garage {
   claim result.figures.opening == visits.count(visit => visit.arrives is none)

@@ -1,0 +1,107 @@
+// A replay works out the whole day at once. The page only looks moments up in it, so a moment is
+// the same whether it's reached by playing, scrubbing or jumping.
+import ./clock { Minute, last_minute }
+import ./day { Day, Happening }
+import ./figures { Figures }
+import ./garage { Garage }
+import ./log { Entry }
+import ./plan { Plan, Threshold }
+
+pub type Replay {
+  // The figures at the end of each minute.
+  pub readonly moments: List<Figures>,
+  pub readonly log: List<Entry>,
+  pub readonly plan: Plan,
+}
+  claim @moments.size == last_minute + 1
+  claim every moment in @moments {
+    moment.inside == moment.opening + moment.entries - moment.exits
+  }
+  claim every moment in @moments {
+    moment.drift() == moment.missed_exits - moment.missed_entries
+  }
+  claim every minute, moment in @moments {
+    if @plan.counts_at(minute) { moment.drift() == 0 }
+  }
+  // A car turned away never leaves.
+  claim every refusal in @log {
+    every exit in @log {
+      if refusal.event is :turned_away(car, _) and exit.event is :left(other, _, _) { car != other }
+    }
+  }
+
+pub fn Replay.new(day: Day, plan: Plan) -> Replay {
+  claim result.plan == plan and result.log == garage_after(day, plan, last_minute + 1).log
+  claim every minute, moment in result.moments {
+    moment == garage_after(day, plan, minute + 1).figures
+  }
+
+  var garage = Garage(day.visits)
+  var moments = List<Figures>()
+  for minute in 0..=last_minute {
+    invariant identical(garage, garage_after(day, plan, minute))
+    invariant every earlier, moment in moments {
+      if plan.counts_at(earlier) { moment.drift() == 0 }
+    }
+
+    garage =
+      run_minute(garage, minute, day.schedule[minute], plan.closes_at, plan.counts_at(minute))
+    moments.push(garage.figures)
+  }
+
+  Replay { moments, log: garage.log, plan }
+}
+
+pub fn Replay.at(self, minute: Minute) -> Figures { @moments[minute] }
+
+pub fn Replay.at_closing(self) -> Figures { @moments[last_minute] }
+
+// A hand count comes last in its minute, so the figures for that minute show no drift.
+fn run_minute(
+  take garage: Garage,
+  minute: Minute,
+  happenings: [Happening],
+  closes_at: Threshold,
+  has_count: Bool,
+) -> Garage {
+  // What's in the log already is never rewritten.
+  claim result.log.size >= old garage.log.size
+  claim every i, entry in result.log {
+    if i < old garage.log.size { entry == (old garage.log)[i] } else { entry.minute == minute }
+  }
+
+  claim result.figures.opening == old garage.figures.opening
+  claim if has_count { result.figures.drift() == 0 }
+
+  for happening in happenings { garage.apply(minute, happening, closes_at) }
+  if has_count { garage.count_by_hand(minute) }
+  garage
+}
+
+// The whole garage, with its log, once this many minutes have been run.
+spec fn garage_after(day: Day, plan: Plan, minutes: Int) -> Garage {
+  if minutes <= 0 or minutes > last_minute + 1 { return Garage(day.visits) }
+  minute = minutes - 1
+  run_minute(
+    garage_after(day, plan, minute),
+    minute,
+    day.schedule[minute],
+    plan.closes_at,
+    plan.counts_at(minute),
+  )
+}
+
+spec fn agree_before(a: Plan, b: Plan, end: Int) -> Bool {
+  a.closes_at == b.closes_at
+    and every minute in 0..end { a.counts_at(minute) == b.counts_at(minute) }
+}
+
+// Adding, moving or removing hand counts changes nothing before the first of those changes.
+pub proof fn hand_counts_leave_earlier_history_alone(day: Day, a: Plan, b: Plan, minutes: Int) {
+  require agree_before(a, b, minutes)
+  claim identical(garage_after(day, a, minutes), garage_after(day, b, minutes))
+
+  if minutes > 0 {
+    hand_counts_leave_earlier_history_alone(day, a, b, minutes - 1)
+  }
+}
