@@ -12,7 +12,7 @@ pub fn gains(day: Day, plan: Plan) -> List<Gain> {
   if not plan.has_room() { return [] }
   misled = Replay(day, plan).at_closing().misled()
   free_times = count_times.filter(time => not plan.counts.has(time))
-  free_times.map(time => Gain { time, spared: misled - misled_with_count(day, plan, time) })
+  free_times.map(time => Gain { time, spared: misled - misled_with_count(day, copy plan, time) })
 }
 
 fn misled_with_count(day: Day, take plan: Plan, time: CountTime) -> Int {

@@ -1,12 +1,24 @@
 // The three invented days at Alder Street Garage.
-import ./clock { at }
+import ./clock { Minute, at }
 import ./day { Day, RaisedBarrier }
 import ./traffic { Crowd, about }
 
-pub table Scenario | title: Str         | story: Str {
-  tuesday          | "Ordinary Tuesday" | "The exit barrier is left up after the refuse truck calls. In the evening the ticket machine jams, and theatergoers are waved in."
-  friday           | "Concert Friday"   | "The exit barrier sticks open as the offices empty, just before the concert crowd arrives."
-  saturday         | "Market Saturday"  | "The entry barrier is raised for the traders' vans, and forgotten. After lunch the pay station fails, and drivers are waved out."
+// A day opens at the moment that drivers complained about.
+pub table Scenario | title: Str         | complaint: Minute {
+  tuesday          | "Ordinary Tuesday" | at(13, 20)
+  friday           | "Concert Friday"   | at(19, 15)
+  saturday         | "Market Saturday"  | at(11, 30)
+}
+
+pub fn Scenario.story(self) -> Text {
+  match self {
+    :tuesday => "The exit barrier is left up after the refuse truck calls. "
+      + "In the evening the ticket machine jams, and theatergoers are waved in."
+    :friday =>
+      "The exit barrier sticks open as the offices empty, just before the concert crowd arrives."
+    :saturday => "The entry barrier is raised for the traders’ vans, and forgotten. "
+      + "After lunch the pay station fails, and drivers are waved out."
+  }
 }
 
 pub fn Scenario.day(self) -> Day {
