@@ -17,7 +17,8 @@
   --margin: max(16px, 50% - 720px);
 }
 
-body { background: light-dark(#eef1f5, #0e1116); font-variant-numeric: tabular-nums; }
+body { font-variant-numeric: tabular-nums; }
+html, body { background: light-dark(#eef1f5, #0e1116); }
 
 .masthead {
   display: flex;

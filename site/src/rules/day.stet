@@ -5,7 +5,10 @@ import ./clock { Minute, last_minute }
 // A driver who has found no space after this many minutes gives up and drives out.
 pub const patience = 10
 
-pub type Gate = entry | exit
+pub table Gate | title: Str {
+  entry        | "Entry"
+  exit         | "Exit"
+}
 
 // A car is known by the position of its visit in the day's list.
 pub type Car = Size

@@ -1,11 +1,25 @@
+// Everything here is drawn against the same hours, one track above another.
 import ../rules/clock { last_minute, time_text }
+import ../rules/plot { percent_across }
 import ../state/playback
+import ./chart { Chart, Legend }
 
 pub view Timeline() {
   <section class="card panel timeline" aria-label="The day">
-    <p id="clock">{time_text(playback.minute)}</p>
-    <Scrubber/>
+    <header>
+      <p id="clock">{time_text(playback.minute)}</p>
+      <Legend/>
+    </header>
+    <Track label="Cars" class="tall"><Chart/></Track>
+    <Track label="Time of day"><Scrubber/><Hours/></Track>
   </section>
+}
+
+view Track(label: Str, children: view(), ...div) {
+  <div class="track" ...>
+    <span class="track-label">{label}</span>
+    <div>children()</div>
+  </div>
 }
 
 view Scrubber() {
@@ -19,4 +33,12 @@ view Scrubber() {
     value={playback.minute}
     on.input={playback.go_to(value)}
   />
+}
+
+view Hours() {
+  <div class="hours" aria-hidden="true">
+    for hour in 0..=last_minute / 60 {
+      <span style.left="{percent_across(hour * 60)}%">{time_text(hour * 60)}</span>
+    }
+  </div>
 }

@@ -1,0 +1,57 @@
+#chart {
+  position: relative;
+  height: 100%;
+  min-height: 260px;
+  color: var(--muted-foreground);
+  font-size: 11px;
+  line-height: 1.3;
+  cursor: col-resize;
+  touch-action: pan-y;
+  user-select: none;
+}
+
+#chart > * { position: absolute; pointer-events: none; }
+
+svg { inset: 0; width: 100%; height: 100%; }
+polygon { fill: currentColor; opacity: 0.38; }
+polyline, line { fill: none; stroke: currentColor; vector-effect: non-scaling-stroke; }
+polyline { stroke-width: 2; stroke-linejoin: round; }
+
+.inside, .dot { color: var(--foreground); }
+.counted { color: var(--counted); }
+.high { color: var(--high); }
+.low { color: var(--low); }
+
+.gridline { inset-inline: 0; border-bottom: 1px solid var(--border); }
+.gridline span { position: absolute; right: calc(100% + 6px); translate: 0 -50%; }
+
+.raised {
+  inset-block: 32px 0;
+  background: repeating-linear-gradient(135deg, var(--accent) 0 2px, transparent 2px 6px);
+  border-top: 2px solid var(--muted-foreground);
+}
+
+.fault { top: 0; translate: -50%; text-align: center; white-space: nowrap; }
+.fault b { display: block; color: var(--foreground); font-weight: 600; }
+.level { left: 4px; margin-bottom: 1px; padding-inline: 2px; background: var(--card); }
+
+.future {
+  inset-block: 32px 0;
+  right: -1px;
+  border-left: 1px solid var(--foreground);
+  background: color-mix(in srgb, var(--card) 55%, transparent);
+}
+
+.dot {
+  width: 11px;
+  height: 11px;
+  border: 2px solid var(--card);
+  border-radius: 50%;
+  background: currentColor;
+  translate: -5px 50%;
+}
+
+.legend { display: flex; flex-wrap: wrap; gap: 2px 16px; margin: 0; padding: 0; font-size: 12px; }
+.legend li { display: flex; align-items: center; gap: 6px; margin: 0; }
+.legend i { width: 16px; border-top: 2px solid; }
+.legend :is(.high, .low) { border-top-width: 10px; opacity: 0.5; }

@@ -1,0 +1,90 @@
+// The drawing stretches to any size, so its labels are HTML, which doesn't stretch with it.
+import ../rules/clock { last_minute, time_text }
+import ../rules/plan { capacity }
+import ../rules/plot { most_cars, percent_across, percent_up }
+import ../state/playback
+import ../state/settings
+
+pub view Chart() {
+  var is_scrubbing = false
+
+  <div
+    id="chart"
+    role="img"
+    aria-label="Cars counted and cars really inside, from 06:00 to 22:00"
+    on.pointerdown={
+      if event.button != 0 { return }
+      @is_scrubbing = true
+      // A finger may only be starting to scroll the page.
+      if not event.touch { scrub(event) }
+    }
+    on.pointermove={if @is_scrubbing { scrub(event) }}
+    on.pointerup={
+      if @is_scrubbing { scrub(event) }
+      @is_scrubbing = false
+    }
+    on.pointercancel={@is_scrubbing = false}
+  >
+    <Backdrop/>
+    <Lines/>
+    <div class="future" style.left="{percent_across(playback.minute)}%"></div>
+    <Labels/>
+    <Dot cars={playback.figures.inside}/>
+    <Dot cars={playback.figures.counter} class="counted"/>
+  </div>
+}
+
+fn scrub(pointer: PointerEvent) { playback.go_to(plot.minute_under(pointer.x, pointer.width)) }
+
+view Backdrop() {
+  for cars in [0, 50, 100, 150, 200] {
+    <div class="gridline" style.bottom="{percent_up(cars)}%"><span>"{cars}"</span></div>
+  }
+  for i, barrier in settings.day.barriers key i {
+    <div
+      class="raised"
+      style.left="{percent_across(barrier.from)}%"
+      style.width="{percent_across(barrier.until - barrier.from)}%"
+    ></div>
+  }
+}
+
+view Lines() {
+  <svg viewBox="0 {-most_cars} {last_minute} {most_cars}" preserveAspectRatio="none">
+    <g transform="scale(1 -1)">
+      <polygon class="high" points={plot.high_gap(settings.replay.moments)}/>
+      <polygon class="low" points={plot.low_gap(settings.replay.moments)}/>
+      <line class="capacity" x2={last_minute} y1={capacity} y2={capacity}/>
+      <polyline class="inside" points={plot.inside_line(settings.replay.moments)}/>
+      <polyline class="counted" points={plot.counted_line(settings.replay.moments)}/>
+    </g>
+  </svg>
+}
+
+view Labels() {
+  <span class="level" style.bottom="{percent_up(capacity)}%">"{capacity} spaces"</span>
+  for i, barrier in settings.day.barriers key i {
+    <span class="fault" style.left="{percent_across((barrier.from + barrier.until) / 2)}%">
+      <b>"{barrier.gate.title} barrier up "</b>
+      "{time_text(barrier.from)}–{time_text(barrier.until)}"
+    </span>
+  }
+}
+
+view Dot(cars: Int, ...span) {
+  <span
+    class="dot"
+    style.left="{percent_across(playback.minute)}%"
+    style.bottom="{percent_up(cars)}%"
+    ...
+  ></span>
+}
+
+pub view Legend() {
+  <ul class="legend">
+    <li><i class="inside"></i>"Really inside"</li>
+    <li><i class="counted"></i>"Counted"</li>
+    <li><i class="high"></i>"Counter too high"</li>
+    <li><i class="low"></i>"Counter too low"</li>
+  </ul>
+}

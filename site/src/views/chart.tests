@@ -1,0 +1,33 @@
+import test_tabs { BrowserTab, css, open_tab }
+import ../helpers { text }
+
+with test_tabs
+
+fn passes_through(tab: BrowserTab, shape: Str, point: Str) -> Bool {
+  (tab.attribute(css(shape), "points") else "").contains(" {point} ")
+}
+
+test "the lines and the gaps are drawn from the figures that the totals show" {
+  tab = open_tab("/")
+  for point in ["440,153", "820,208"] { expect passes_through(tab, "polyline.inside", point) }
+  for point in ["440,200", "820,186"] { expect passes_through(tab, "polyline.counted", point) }
+  expect passes_through(tab, "polygon.high", "440,200")
+    and not passes_through(tab, "polygon.low", "440,200")
+  expect passes_through(tab, "polygon.low", "820,186")
+    and not passes_through(tab, "polygon.high", "820,186")
+  expect text(tab, ".fault") == "Exit barrier up 06:45–08:30 | Entry barrier up 17:50–18:20"
+}
+
+test "dragging on the chart scrubs, stops at closing, and ends when the button is let go" {
+  tab = open_tab("/")
+  chart = css("#chart")
+  width = tab.bounding_box(chart).width
+  tab.point_at(chart, width / 4.0, 99.0)
+  expect text(tab, "#clock") == "13:20"
+  tab.pointer_down()
+  expect text(tab, "#clock") == "10:00"
+  tab.point_at(chart, width + 20.0, 99.0)
+  tab.pointer_up()
+  tab.point_at(chart, width / 2.0, 99.0)
+  expect text(tab, "#clock") == "22:00"
+}

@@ -1,0 +1,20 @@
+header { display: flex; flex-wrap: wrap; align-items: center; justify-content: space-between; gap: 8px 16px; }
+
+.track { display: grid; grid-template-columns: 104px minmax(0, 1fr); padding-right: 14px; }
+.track.tall { flex: 1; }
+.track-label { padding-right: 14px; color: var(--muted-foreground); font-size: 12px; line-height: 16px; }
+
+/* It overhangs by half a thumb, so that the thumb's center lines up with the chart. */
+.scrubber { display: block; width: calc(100% + 16px); max-width: none; height: 16px; min-height: 0; margin: 0 -8px; }
+
+.hours { position: relative; height: 18px; color: var(--muted-foreground); font-size: 11px; }
+.hours span { position: absolute; top: 3px; translate: -50%; }
+
+@media (width < 1250px) {
+  .hours span:nth-of-type(even) { display: none; }
+}
+
+@media (width < 700px) {
+  .track { grid-template-columns: minmax(0, 1fr); gap: 4px; padding: 0 6px 0 18px; }
+  .hours span:not(:nth-of-type(4n + 1)) { display: none; }
+}
