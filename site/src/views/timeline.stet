@@ -3,11 +3,12 @@ import ../rules/clock { last_minute, time_text }
 import ../rules/plot { percent_across }
 import ../state/playback
 import ./chart { Chart, Legend }
+import ./transport { Transport }
 
 pub view Timeline() {
   <section class="card panel timeline" aria-label="The day">
     <header>
-      <p id="clock">{time_text(playback.minute)}</p>
+      <Transport/>
       <Legend/>
     </header>
     <Track label="Cars" class="tall"><Chart/></Track>
