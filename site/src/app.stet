@@ -2,6 +2,7 @@ import widgets/tabs
 import ./rules/scenarios { Scenario }
 import ./state/playback
 import ./state/settings
+import ./views/building { Building }
 import ./views/street_sign { StreetSign }
 import ./views/timeline { Timeline }
 import ./views/totals { Totals }
@@ -44,7 +45,10 @@ view DayPicker() {
 
 view Dashboard() {
   <div class="dashboard">
-    <section class="card panel street" aria-label="The sign and the garage"><StreetSign/></section>
+    <section class="card panel street" aria-label="The sign and the garage">
+      <StreetSign/>
+      <Building/>
+    </section>
     <Totals/>
     <Timeline/>
   </div>

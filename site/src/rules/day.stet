@@ -74,3 +74,7 @@ pub fn Day.new(take visits: List<Visit>, take barriers: List<RaisedBarrier> = []
 
   Day { visits, barriers, schedule }
 }
+
+pub fn Day.is_raised(self, gate: Gate, minute: Minute) -> Bool {
+  @barriers.any(barrier => barrier.gate == gate and barrier.from <= minute < barrier.until)
+}
