@@ -43,16 +43,19 @@ main > [role=tabpanel] { margin: 0; padding: 0; }
   display: grid;
   grid-template:
     "street totals" auto
-    "street timeline" 1fr
+    "street timeline" auto
+    "plan timeline" 1fr
     / 336px minmax(0, 1fr);
   gap: 12px;
 }
 
 .street { grid-area: street; }
+.plan { grid-area: plan; }
 .totals { grid-area: totals; }
 .timeline { grid-area: timeline; }
 
 .panel { display: flex; flex-direction: column; gap: 10px; min-width: 0; padding: 14px; }
+.panel > header { display: flex; flex-wrap: wrap; align-items: center; justify-content: space-between; gap: 8px 16px; }
 .panel h2 { font-size: 15px; }
 .panel h3 { font-size: 13px; }
 .panel :is(h2, h3, p) { margin: 0; }

@@ -3,6 +3,7 @@ import ./rules/scenarios { Scenario }
 import ./state/playback
 import ./state/settings
 import ./views/building { Building }
+import ./views/plan_editor { PlanEditor }
 import ./views/street_sign { StreetSign }
 import ./views/timeline { Timeline }
 import ./views/totals { Totals }
@@ -51,5 +52,6 @@ view Dashboard() {
     </section>
     <Totals/>
     <Timeline/>
+    <PlanEditor/>
   </div>
 }

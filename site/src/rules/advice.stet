@@ -1,6 +1,6 @@
 // Finds when a hand count would help most, by replaying the day once for each free time.
 import ./day { Day }
-import ./plan { CountTime, Plan, count_times }
+import ./plan { CountTime, Plan }
 import ./replay { Replay }
 
 // How many fewer drivers are misled in the whole day if a count is added at this time. It can be
@@ -11,8 +11,8 @@ pub data Gain { key time: CountTime, spared: Int }
 pub fn gains(day: Day, plan: Plan) -> List<Gain> {
   if not plan.has_room() { return [] }
   misled = Replay(day, plan).at_closing().misled()
-  free_times = count_times.filter(time => not plan.counts.has(time))
-  free_times.map(time => Gain { time, spared: misled - misled_with_count(day, copy plan, time) })
+  plan.free_times()
+    .map(time => Gain { time, spared: misled - misled_with_count(day, copy plan, time) })
 }
 
 fn misled_with_count(day: Day, take plan: Plan, time: CountTime) -> Int {

@@ -65,3 +65,11 @@ pub fn Plan.move_count(edit self, from: CountTime, to: CountTime) {
   if @counts.has(to) { return }
   if @counts.find(from) is some(index) { @counts[index] = to }
 }
+
+pub fn Plan.free_times(self) -> List<CountTime> {
+  count_times.filter(time => not @counts.has(time))
+}
+
+pub fn Plan.free_time_near(self, minute: Int) -> CountTime? {
+  @free_times().min_by(time => (time - minute).abs())
+}

@@ -21,3 +21,5 @@ test "a count that has been removed can't be moved, or removed again" {
   plan.move_count(30, 90)
   expect plan.counts == [60]
 }
+
+expect Plan(200, [60]).free_time_near(65) == 90 and Plan(200, []).free_time_near(960) == 930

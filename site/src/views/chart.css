@@ -21,6 +21,7 @@ polyline { stroke-width: 2; stroke-linejoin: round; }
 .counted { color: var(--counted); }
 .high { color: var(--high); }
 .low { color: var(--low); }
+.closing { color: var(--destructive); stroke-dasharray: 5 4; }
 
 .gridline { inset-inline: 0; border-bottom: 1px solid var(--border); }
 .gridline span { position: absolute; right: calc(100% + 6px); translate: 0 -50%; }
@@ -34,6 +35,17 @@ polyline { stroke-width: 2; stroke-linejoin: round; }
 .fault { top: 0; translate: -50%; text-align: center; white-space: nowrap; }
 .fault b { display: block; color: var(--foreground); font-weight: 600; }
 .level { left: 4px; margin-bottom: 1px; padding-inline: 2px; background: var(--card); }
+
+.count-mark {
+  inset: 32px auto 0;
+  padding-bottom: 4px;
+  border-left: 1px dashed;
+  color: var(--gain);
+  font-weight: 600;
+  text-align: end;
+  text-shadow: 0 0 2px var(--card), 0 0 2px var(--card), 0 0 2px var(--card);
+  writing-mode: vertical-rl;
+}
 
 .future {
   inset-block: 32px 0;
@@ -55,3 +67,4 @@ polyline { stroke-width: 2; stroke-linejoin: round; }
 .legend li { display: flex; align-items: center; gap: 6px; margin: 0; }
 .legend i { width: 16px; border-top: 2px solid; }
 .legend :is(.high, .low) { border-top-width: 10px; opacity: 0.5; }
+.legend .closing { border-top: 1px dashed; }

@@ -55,6 +55,12 @@ view Lines() {
       <polygon class="high" points={plot.high_gap(settings.replay.moments)}/>
       <polygon class="low" points={plot.low_gap(settings.replay.moments)}/>
       <line class="capacity" x2={last_minute} y1={capacity} y2={capacity}/>
+      <line
+        class="closing"
+        x2={last_minute}
+        y1={settings.plan.closes_at}
+        y2={settings.plan.closes_at}
+      />
       <polyline class="inside" points={plot.inside_line(settings.replay.moments)}/>
       <polyline class="counted" points={plot.counted_line(settings.replay.moments)}/>
     </g>
@@ -63,6 +69,11 @@ view Lines() {
 
 view Labels() {
   <span class="level" style.bottom="{percent_up(capacity)}%">"{capacity} spaces"</span>
+  for time in settings.plan.counts {
+    <span class="count-mark" style.left="{percent_across(time)}%">
+      "Hand count {time_text(time)}"
+    </span>
+  }
   for i, barrier in settings.day.barriers key i {
     <span class="fault" style.left="{percent_across((barrier.from + barrier.until) / 2)}%">
       <b>"{barrier.gate.title} barrier up "</b>
@@ -86,5 +97,6 @@ pub view Legend() {
     <li><i class="counted"></i>"Counted"</li>
     <li><i class="high"></i>"Counter too high"</li>
     <li><i class="low"></i>"Counter too low"</li>
+    <li><i class="closing"></i>"Sign closes"</li>
   </ul>
 }

@@ -1,5 +1,3 @@
-header { display: flex; flex-wrap: wrap; align-items: center; justify-content: space-between; gap: 8px 16px; }
-
 .track { display: grid; grid-template-columns: 104px minmax(0, 1fr); padding-right: 14px; }
 .track.tall { flex: 1; }
 .track-label { padding-right: 14px; color: var(--muted-foreground); font-size: 12px; line-height: 16px; }

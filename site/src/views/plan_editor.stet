@@ -1,0 +1,72 @@
+import icons { Icon }
+import ../rules/clock { time_text }
+import ../rules/plan {
+  CountTime, Threshold, capacity, count_times, highest_threshold, lowest_threshold,
+}
+import ../state/playback
+import ../state/settings
+
+pub view PlanEditor() {
+  <section class="card panel plan" aria-labelledby="plan-title" tabindex="-1">
+    <header><h2 id="plan-title">"Your plan"</h2></header>
+    <SignSetting/>
+    <h3>"Hand counts"</h3>
+    <div class="counts">
+      for i, time in settings.plan.counts key i { <CountField number={i + 1} time={time}/> }
+      if settings.plan.has_room() and settings.plan.free_time_near(playback.minute) is some(time) {
+        <button on.click={settings.add_count(time)}>
+          <Icon name={icons.plus}/>"Add at {time_text(time)}"
+        </button>
+      }
+    </div>
+  </section>
+}
+
+view SignSetting() {
+  live closes_at = settings.plan.closes_at
+
+  <div class="threshold">
+    <p>"Sign says FULL at " <b>"{@closes_at}"</b> " cars counted"</p>
+    <input
+      type="range"
+      aria-label="Sign says FULL at"
+      min={lowest_threshold}
+      max={highest_threshold}
+      value={@closes_at}
+      on.input={settings.close_sign_at(value)}
+    />
+    <small class="muted">{margin_text(capacity - @closes_at)}</small>
+  </div>
+}
+
+fn margin_text(held_back: Int) -> Text {
+  if held_back > 0 {
+    return "That holds back {held_back} of the {capacity} spaces."
+  }
+
+  if held_back < 0 { return "That’s {-held_back} more than the garage holds." }
+  "That’s one car for every space."
+}
+
+view CountField(number: Int, time: CountTime) {
+  <div class="count">
+    <select
+      aria-label="Time of hand count {number}"
+      value={time}
+      on.change={settings.move_count(time, value)}
+    >
+      for choice in count_times {
+        <option value={choice} disabled={choice != time and settings.plan.counts_at(choice)}>
+          {time_text(choice)}
+        </option>
+      }
+    </select>
+    <button
+      class="ghost icon"
+      aria-label="Remove the {time_text(time)} count"
+      on.click={settings.remove_count(time)}
+    >
+      <Icon name={icons.x}/>
+    </button>
+  </div>
+}

@@ -1,0 +1,45 @@
+import test_tabs { css, open_tab }
+import ../helpers { figures, scrub_to, text }
+
+with test_tabs
+
+test "a moved count corrects the counter from its new time, and leaves the minute before alone" {
+  tab = open_tab("/")
+  scrub_to(tab, 9, 59)
+  before = text(tab, ".totals")
+  tab.type("Time of hand count 1", "10:00")
+  expect text(tab, ".totals") == before
+  scrub_to(tab, 10, 0)
+  expect figures(tab) == "146 | 146 no drift | 0 | 0"
+  expect text(tab, ".count-mark") == "Hand count 10:00"
+}
+
+test "the sign closes at the chosen number" {
+  tab = open_tab("/")
+  scrub_to(tab, 6, 0)
+  tab.type("Sign says FULL at", "180")
+  expect text(tab, "#sign") == "128"
+  expect tab.is_visible("That holds back 20 of the 200 spaces.")
+  expect tab.attribute(css("line.closing"), "y1") == "180"
+  tab.type("Sign says FULL at", "215")
+  expect text(tab, "#sign") == "163" and tab.is_visible("That’s 15 more than the garage holds.")
+}
+
+test "counts are added at the nearest free times, up to four, and can all be removed" {
+  tab = open_tab("/")
+  for time in ["13:30", "13:00", "14:00"] { tab.click("Add at {time}") }
+  expect tab.count(css(".count")) == 4 and tab.count(css(".counts > button")) == 0
+  for time in ["13:00", "15:00", "14:00", "13:30"] { tab.click("Remove the {time} count") }
+  expect tab.count(css(".count")) == 0 and tab.count(css(".counts > button")) == 1
+}
+
+test "changing the settings and changing them back gives the same page" {
+  tab = open_tab("/")
+  before = tab.screen()
+  tab.type("Sign says FULL at", "230")
+  tab.type("Time of hand count 1", "07:00")
+  expect tab.screen() != before
+  tab.type("Sign says FULL at", "200")
+  tab.type("Time of hand count 1", "15:00")
+  expect tab.screen() == before
+}
