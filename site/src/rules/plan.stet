@@ -73,3 +73,11 @@ pub fn Plan.free_times(self) -> List<CountTime> {
 pub fn Plan.free_time_near(self, minute: Int) -> CountTime? {
   @free_times().min_by(time => (time - minute).abs())
 }
+
+pub fn Plan.free_time_before(self, minute: Int) -> CountTime? {
+  @free_times().filter(time => time < minute).max()
+}
+
+pub fn Plan.free_time_after(self, minute: Int) -> CountTime? {
+  @free_times().filter(time => time > minute).min()
+}

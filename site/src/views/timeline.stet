@@ -3,6 +3,7 @@ import ../rules/clock { last_minute, time_text }
 import ../rules/plot { percent_across }
 import ../state/playback
 import ./chart { Chart, Legend }
+import ./count_pins { CountPins }
 import ./transport { Transport }
 
 pub view Timeline() {
@@ -13,12 +14,13 @@ pub view Timeline() {
     </header>
     <Track label="Cars" class="tall"><Chart/></Track>
     <Track label="Time of day"><Scrubber/><Hours/></Track>
+    <Track label="Hand counts" hint="Drag to move"><CountPins/></Track>
   </section>
 }
 
-view Track(label: Str, children: view(), ...div) {
+view Track(label: Str, hint: Str = "", children: view(), ...div) {
   <div class="track" ...>
-    <span class="track-label">{label}</span>
+    <span class="track-label">"{label} " <small>{hint}</small></span>
     <div>children()</div>
   </div>
 }
