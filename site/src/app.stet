@@ -1,4 +1,5 @@
 import widgets/tabs
+import widgets/tooltips
 import ./rules/scenarios { Scenario }
 import ./state/playback
 import ./state/settings
@@ -20,6 +21,7 @@ view Page() {
       <DayPicker/>
       <tabs.Panel id="days"><Dashboard/></tabs.Panel>
     </main>
+    <tooltips.Tooltips/>
   </div>
 }
 

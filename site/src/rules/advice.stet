@@ -35,3 +35,15 @@ pub fn best(options: [Gain]) -> Gain? {
 
   leader
 }
+
+pub fn spared_text(spared: Int) -> Text {
+  if spared > 0 {
+    return "{spared.with_noun("fewer driver", "fewer drivers")} misled"
+  }
+
+  if spared < 0 {
+    return "{(-spared).with_noun("more driver", "more drivers")} misled"
+  }
+
+  "no change in drivers misled"
+}

@@ -24,3 +24,4 @@ expect best(gains(stuck_on_full(), Plan(200, [60]))) is none
 expect gains(stuck_on_full(), Plan(200, [120, 150, 180, 210])).is_empty()
 expect best([Gain { time: 30, spared: 2 }, Gain { time: 60, spared: 2 }])?.time == 30
 expect best([Gain { time: 30, spared: -2 }]) is none
+expect spared_text(1) == "1 fewer driver misled" and spared_text(-2) == "2 more drivers misled"

@@ -11,11 +11,17 @@ pub var drag: Drag? = none
 var kept_plan = current_practice
 
 pub live plan = with_drag(@kept_plan, @drag)
+pub live plan_without_dragged = without_count(@kept_plan, @drag?.from)
 pub live day = @scenario.day()
 pub live replay = Replay(@day, @plan)
 
 fn with_drag(take kept: Plan, held: Drag?) -> Plan {
   if held is some(count) { kept.move_count(count.from, count.to) }
+  kept
+}
+
+fn without_count(take kept: Plan, time: CountTime?) -> Plan {
+  if time is some(removed) { kept.remove_count(removed) }
   kept
 }
 

@@ -4,7 +4,9 @@ import ../rules/plot { percent_across }
 import ../state/playback
 import ./chart { Chart, Legend }
 import ./count_pins { CountPins }
+import ./gains { GainBars, Suggestion }
 import ./transport { Transport }
+import ../state/settings
 
 pub view Timeline() {
   <section class="card panel timeline" aria-label="The day">
@@ -15,6 +17,19 @@ pub view Timeline() {
     <Track label="Cars" class="tall"><Chart/></Track>
     <Track label="Time of day"><Scrubber/><Hours/></Track>
     <Track label="Hand counts" hint="Drag to move"><CountPins/></Track>
+    <Track
+      label="Drivers spared"
+      hint={
+        if settings.drag is none {
+          "by one more count at each time"
+        } else {
+          "by this count at each time"
+        }
+      }
+    >
+      <GainBars/>
+      <Suggestion/>
+    </Track>
   </section>
 }
 

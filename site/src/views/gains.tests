@@ -1,0 +1,35 @@
+import test_tabs { css, open_tab }
+import ../helpers { scrub_to, text }
+
+with test_tabs
+
+test "following the advice spares as many drivers as it promised" {
+  tab = open_tab("/")
+  scrub_to(tab, 22, 0)
+  errors = "#refused .figure, #stranded .figure"
+  expect text(tab, errors) == "96 | 30"
+  expect text(tab, "#suggestion p")
+    == "A count at 08:30 would help most: 96 fewer drivers misled over the day."
+  tab.click("Add this count")
+  expect text(tab, errors) == "0 | 30"
+  tab.click("Add a count at 19:30: 30 fewer drivers misled")
+  expect text(tab, errors) == "0 | 0"
+  expect text(tab, "#suggestion") == "One more count wouldn’t lower the number of drivers misled."
+}
+
+test "the bars show what each time would spare, and the earliest of the best stands out" {
+  tab = open_tab("/")
+  expect tab.texts(css(".gain span")).join(" ")
+    == "21 52 91 96 96 96 96 91 82 77 77 66 50 35 22 10 19 19 30 10 1"
+  expect tab.name_of(css(".gain.best")) == "Add a count at 08:30: 96 fewer drivers misled"
+}
+
+test "no count is offered once the attendant has four" {
+  tab = open_tab("/")
+  for time in ["13:30", "13:00", "14:00"] { tab.click("Add at {time}") }
+  expect tab.count(css(".gain")) == 0
+  expect text(tab, "#suggestion").starts_with("The attendant has time for 4 counts.")
+  tab.point_at("Hand count 1", 13.0, 13.0)
+  tab.pointer_down()
+  expect tab.count(css(".gain")) == 28
+}
