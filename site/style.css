@@ -45,6 +45,7 @@ main > [role=tabpanel] { margin: 0; padding: 0; }
     "street totals" auto
     "street timeline" auto
     "plan timeline" 1fr
+    "details details" auto
     / 336px minmax(0, 1fr);
   gap: 12px;
 }
@@ -53,9 +54,14 @@ main > [role=tabpanel] { margin: 0; padding: 0; }
 .plan { grid-area: plan; }
 .totals { grid-area: totals; }
 .timeline { grid-area: timeline; }
+.details { grid-area: details; display: grid; grid-template-columns: minmax(0, 3fr) minmax(0, 2fr); gap: 12px; }
 
 .panel { display: flex; flex-direction: column; gap: 10px; min-width: 0; padding: 14px; }
 .panel > header { display: flex; flex-wrap: wrap; align-items: center; justify-content: space-between; gap: 8px 16px; }
 .panel h2 { font-size: 15px; }
 .panel h3 { font-size: 13px; }
 .panel :is(h2, h3, p) { margin: 0; }
+
+.legend { display: flex; flex-wrap: wrap; gap: 2px 16px; margin: 0; padding: 0; font-size: 12px; }
+.legend li { display: flex; align-items: center; gap: 6px; margin: 0; }
+.legend i { width: 16px; border-top: 2px solid; }

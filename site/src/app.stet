@@ -4,6 +4,7 @@ import ./rules/scenarios { Scenario }
 import ./state/playback
 import ./state/settings
 import ./views/building { Building }
+import ./views/comparison { Comparison }
 import ./views/plan_editor { PlanEditor }
 import ./views/street_sign { StreetSign }
 import ./views/timeline { Timeline }
@@ -55,5 +56,6 @@ view Dashboard() {
     <Totals/>
     <Timeline/>
     <PlanEditor/>
+    <div class="details"><Comparison/></div>
   </div>
 }

@@ -1,5 +1,5 @@
 // What the supervisor may change: when the sign closes, and when the attendant counts by hand.
-import ./clock { at, last_minute }
+import ./clock { at, last_minute, time_text }
 
 pub const capacity = 200
 pub const lowest_threshold = 160
@@ -80,4 +80,18 @@ pub fn Plan.free_time_before(self, minute: Int) -> CountTime? {
 
 pub fn Plan.free_time_after(self, minute: Int) -> CountTime? {
   @free_times().filter(time => time > minute).min()
+}
+
+// The order of the counts makes no difference to a replay.
+pub fn Plan.is_same_as(self, other: Plan) -> Bool {
+  @closes_at == other.closes_at and @counts.sorted() == other.counts.sorted()
+}
+
+pub fn Plan.summary(self) -> Text {
+  times = @counts.sorted().map(time => time_text(time)).join(", ")
+  match @counts.size {
+    0 => "FULL at {@closes_at}, no hand counts"
+    1 => "FULL at {@closes_at}, hand count at {times}"
+    else => "FULL at {@closes_at}, hand counts at {times}"
+  }
 }

@@ -23,3 +23,5 @@ test "a count that has been removed can't be moved, or removed again" {
 }
 
 expect Plan(200, [60]).free_time_near(65) == 90 and Plan(200, []).free_time_near(960) == 930
+expect Plan(200, [30, 60]).is_same_as(Plan(200, [60, 30]))
+expect Plan(190, []).summary() == "FULL at 190, no hand counts"

@@ -1,4 +1,5 @@
-// The day that's being replayed, and the plan that it's replayed under.
+// The day that's being replayed, the plan that it's replayed under, and the baseline to compare
+// with.
 import ../rules/plan { CountTime, Plan, Threshold, current_practice }
 import ../rules/replay { Replay }
 import ../rules/scenarios { Scenario }
@@ -9,11 +10,13 @@ pub data Drag { from: CountTime, to: CountTime }
 pub var scenario = Scenario.tuesday
 pub var drag: Drag? = none
 var kept_plan = current_practice
+pub var baseline = current_practice
 
 pub live plan = with_drag(@kept_plan, @drag)
 pub live plan_without_dragged = without_count(@kept_plan, @drag?.from)
 pub live day = @scenario.day()
 pub live replay = Replay(@day, @plan)
+pub live baseline_replay = Replay(@day, @baseline)
 
 fn with_drag(take kept: Plan, held: Drag?) -> Plan {
   if held is some(count) { kept.move_count(count.from, count.to) }
@@ -26,6 +29,8 @@ fn without_count(take kept: Plan, time: CountTime?) -> Plan {
 }
 
 pub fn choose_day(chosen: Scenario) { @scenario = chosen }
+
+pub fn keep_as_baseline() { @baseline = @plan }
 
 pub fn close_sign_at(cars: Threshold) { change_plan(it => it.close_at(cars)) }
 

@@ -63,8 +63,5 @@ polyline { stroke-width: 2; stroke-linejoin: round; }
   translate: -5px 50%;
 }
 
-.legend { display: flex; flex-wrap: wrap; gap: 2px 16px; margin: 0; padding: 0; font-size: 12px; }
-.legend li { display: flex; align-items: center; gap: 6px; margin: 0; }
-.legend i { width: 16px; border-top: 2px solid; }
 .legend :is(.high, .low) { border-top-width: 10px; opacity: 0.5; }
 .legend .closing { border-top: 1px dashed; }

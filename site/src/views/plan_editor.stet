@@ -19,7 +19,24 @@ pub view PlanEditor() {
         </button>
       }
     </div>
+    <Outcome/>
   </section>
+}
+
+view Outcome() {
+  live baseline = settings.baseline_replay.at_closing().misled()
+  live yours = settings.replay.at_closing().misled()
+
+  <div id="outcome">
+    <h3>"Drivers misled over the whole day"</h3>
+    <dl>
+      <div><dt>"Baseline"</dt><dd>"{@baseline}"</dd></div>
+      <div>
+        <dt>"Your plan"</dt>
+        <dd class.success={@yours < @baseline} class.danger={@yours > @baseline}>"{@yours}"</dd>
+      </div>
+    </dl>
+  </div>
 }
 
 view SignSetting() {

@@ -5,6 +5,7 @@ import ../state/playback
 import ./chart { Chart, Legend }
 import ./count_pins { CountPins }
 import ./gains { GainBars, Suggestion }
+import ./sign_ribbon { RibbonLegend, SignRibbon }
 import ./transport { Transport }
 import ../state/settings
 
@@ -29,6 +30,11 @@ pub view Timeline() {
     >
       <GainBars/>
       <Suggestion/>
+    </Track>
+    <Track label="Your sign"><SignRibbon id="your-sign" replay={settings.replay}/></Track>
+    <Track label="Baseline sign">
+      <SignRibbon id="baseline-sign" replay={settings.baseline_replay}/>
+      <RibbonLegend/>
     </Track>
   </section>
 }

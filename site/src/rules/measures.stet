@@ -1,0 +1,49 @@
+// The ways in which two replays of the same arrivals are compared.
+import ./clock { Minute }
+import ./replay { Replay }
+import ./sign { Truth }
+
+pub table Measure | title: Str                        | is_harm: Bool {
+  refused         | "Turned away despite free spaces" | true
+  stranded        | "Admitted with nowhere to park"   | true
+  misled          | "Drivers misled in all"           | true
+  wrongly_full    | "Minutes FULL with spaces free"   | true
+  wrongly_open    | "Minutes open with none free"     | true
+  largest_drift   | "Largest drift, in cars"          | true
+  entries         | "Cars let in"                     | false
+  hand_counts     | "Hand counts made"                | false
+}
+
+// Covers the day from opening to the end of this minute.
+pub fn Measure.up_to(self, replay: Replay, minute: Minute) -> Int {
+  now = replay.at(minute)
+  so_far = replay.moments[..minute + 1]
+  closes_at = replay.plan.closes_at
+  match self {
+    :refused => now.wrong_refusals
+    :stranded => now.wrong_admissions
+    :misled => now.misled()
+    :wrongly_full => so_far.count(moment => sign.truth(moment, closes_at) == :wrongly_full)
+    :wrongly_open => so_far.count(moment => sign.truth(moment, closes_at) == :wrongly_open)
+    :largest_drift => so_far.map(moment => moment.drift().abs()).max() else 0
+    :entries => now.entries
+    :hand_counts => replay.plan.counts.count(time => time <= minute)
+  }
+}
+
+// A run of minutes in which the sign is right or wrong in the same way.
+pub data Spell { key from: Int, minutes: Int, truth: Truth }
+
+pub fn spells(replay: Replay) -> List<Spell> {
+  var found = List<Spell>()
+  for minute, moment in replay.moments {
+    truth = sign.truth(moment, replay.plan.closes_at)
+    if found.last()?.truth == truth {
+      found[found.size - 1].minutes += 1
+    } else {
+      found.push(Spell { from: minute, minutes: 1, truth })
+    }
+  }
+
+  found
+}

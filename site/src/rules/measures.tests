@@ -1,0 +1,29 @@
+import ./day { Day, RaisedBarrier, Visit }
+import ./plan { Plan }
+
+// A full garage loses three cars unseen at minute 40, turns two drivers away, and is counted at 60.
+// Four cars come in unseen at 70, and the last of them gives up. It's counted again at 120.
+fn bad_morning() -> Replay {
+  var visits = List.filled(197, Visit { arrives: none })
+  visits += List.filled(3, Visit { arrives: none, leaves: 40 })
+  for arrives in [50, 55, 70, 70, 70, 70] { visits.push(Visit { arrives }) }
+  exit = RaisedBarrier { gate: :exit, from: 35, until: 45 }
+  entry = RaisedBarrier { gate: :entry, from: 65, until: 75 }
+  Replay(Day(visits, barriers: [exit, entry]), Plan(200, [60, 120]))
+}
+
+test "each measure covers the day up to the given minute" {
+  replay = bad_morning()
+  expect Measure.all.map(measure => measure.up_to(replay, 50)) == [1, 0, 1, 11, 0, 3, 0, 0]
+  expect Measure.all.map(measure => measure.up_to(replay, 120)) == [2, 1, 3, 20, 50, 4, 4, 2]
+}
+
+test "the spells cover the day in order" {
+  expect spells(bad_morning()) == [
+    Spell { from: 0, minutes: 40, truth: :rightly_full },
+    Spell { from: 40, minutes: 20, truth: :wrongly_full },
+    Spell { from: 60, minutes: 10, truth: :rightly_open },
+    Spell { from: 70, minutes: 50, truth: :wrongly_open },
+    Spell { from: 120, minutes: 841, truth: :rightly_full },
+  ]
+}

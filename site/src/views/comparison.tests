@@ -1,0 +1,46 @@
+import test_tabs { BrowserTab, css, open_tab }
+import ../helpers { text }
+
+with test_tabs
+
+fn row(tab: BrowserTab, index: Int) -> Text {
+  tab.texts(css(".comparison td"))[index * 4..index * 4 + 4].join(" | ")
+}
+
+test "a plan is compared with the baseline, for the whole day or up to the moment on show" {
+  tab = open_tab("/")
+  tab.click("Add this count")
+  expect text(tab, ".plans dd")
+    == "FULL at 200, hand count at 15:00 | FULL at 200, hand counts at 08:30, 15:00"
+  expect row(tab, 0) == "Turned away despite free spaces | 96 | 0 | −96"
+  expect row(tab, 1) == "Admitted with nowhere to park | 30 | 30 | same"
+  expect row(tab, 7) == "Hand counts made | 1 | 2 | +1"
+  expect text(tab, "#outcome dd") == "126 | 30"
+  tab.click("Up to 13:20")
+  expect row(tab, 2) == "Drivers misled in all | 54 | 0 | −54"
+  expect row(tab, 6) == "Cars let in | 219 | 273 | +54"
+}
+
+test "each ribbon is drawn from its own plan" {
+  tab = open_tab("/")
+  tab.click("Add this count")
+  expect tab.count(css("#your-sign .spell-wrongly_full")) == 0
+  expect tab.count(css("#your-sign .spell-wrongly_open")) > 0
+  expect tab.count(css("#baseline-sign .spell-wrongly_full")) > 0
+}
+
+test "a plan that's made the baseline stays as it was when the plan changes again" {
+  tab = open_tab("/")
+  expect tab.is_disabled("Make your plan the baseline")
+  tab.click("Add this count")
+  tab.click("Make your plan the baseline")
+  tab.click("Remove the 08:30 count")
+  expect row(tab, 2) == "Drivers misled in all | 30 | 126 | +96"
+}
+
+test "both plans carry over to another day" {
+  tab = open_tab("/")
+  tab.click("Add this count")
+  tab.click("Market Saturday")
+  expect row(tab, 2) == "Drivers misled in all | 186 | 85 | −101"
+}
