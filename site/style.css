@@ -65,3 +65,5 @@ main > [role=tabpanel] { margin: 0; padding: 0; }
 .legend { display: flex; flex-wrap: wrap; gap: 2px 16px; margin: 0; padding: 0; font-size: 12px; }
 .legend li { display: flex; align-items: center; gap: 6px; margin: 0; }
 .legend i { width: 16px; border-top: 2px solid; }
+
+.panel :is(td, th) { height: 33px; padding-block: 4px; font-size: 13px; }

@@ -5,6 +5,7 @@ import ./state/playback
 import ./state/settings
 import ./views/building { Building }
 import ./views/comparison { Comparison }
+import ./views/event_log { EventLog, LatestEvent }
 import ./views/plan_editor { PlanEditor }
 import ./views/street_sign { StreetSign }
 import ./views/timeline { Timeline }
@@ -52,10 +53,11 @@ view Dashboard() {
     <section class="card panel street" aria-label="The sign and the garage">
       <StreetSign/>
       <Building/>
+      <LatestEvent/>
     </section>
     <Totals/>
     <Timeline/>
     <PlanEditor/>
-    <div class="details"><Comparison/></div>
+    <div class="details"><EventLog/><Comparison/></div>
   </div>
 }

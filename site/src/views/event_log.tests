@@ -1,0 +1,60 @@
+import test_tabs { BrowserTab, css, open_tab, wait }
+import ../helpers { scrub_to, text }
+
+with test_tabs
+
+fn newest(tab: BrowserTab) -> List<Text> { tab.texts(css(".events tr:has(button.link) td"))[..5] }
+
+fn events(tab: BrowserTab) -> Text { text(tab, ".events [class*=tone-]") }
+
+test "the log has the events up to the moment on show, newest first" {
+  tab = open_tab("/")
+  tab.click("Barriers and counts")
+  scrub_to(tab, 15, 0)
+  expect newest(tab) == ["15:00", "", "Hand count corrected 198 to 152", "152", "152"]
+  expect text(tab, "#latest") == "15:00 Hand count corrected 198 to 152"
+  scrub_to(tab, 14, 59)
+  expect events(tab) == "Exit barrier lowered | Exit barrier left up"
+  scrub_to(tab, 6, 0)
+  expect tab.is_visible("No barrier has been left up yet, and no count made.")
+}
+
+test "the log agrees with the running totals" {
+  tab = open_tab("/")
+  expect newest(tab)[3..] == ["200", "153"]
+
+  // That's 219 in, 118 out, 54 turned away and two moves of a barrier.
+  expect text(tab, "#log-title small") == "393 events up to 13:20"
+  tab.click("Missed")
+  expect text(tab, "#log-title small") == "51 events up to 13:20"
+  tab.click("Misled")
+  expect text(tab, "#log-title small") == "54 events up to 13:20"
+}
+
+test "an event's time goes to that moment" {
+  tab = open_tab("/")
+  tab.click("Barriers and counts")
+  tab.click("Go to 06:45")
+  expect text(tab, "#clock") == "06:45"
+}
+
+test "a car that's turned away never leaves, though it comes and goes under a better plan" {
+  tab = open_tab("/")
+  tab.click("Misled")
+  plate = newest(tab)[1]
+  tab.click("All")
+  scrub_to(tab, 22, 0)
+  tab.type("Find a plate", plate)
+  wait(1s)
+  expect events(tab) == "Turned away with 47 spaces free"
+  tab.click("Add this count")
+  expect events(tab) == "Left | Entered"
+}
+
+test "the log goes back to its newest page when the moment changes" {
+  tab = open_tab("/")
+  tab.click("Next page")
+  expect newest(tab)[0] != "13:20"
+  scrub_to(tab, 15, 0)
+  expect newest(tab)[0] == "15:00"
+}
