@@ -1,3 +1,4 @@
+import widgets/dialog
 import widgets/tabs
 import widgets/tooltips
 import ./rules/scenarios { Scenario }
@@ -23,6 +24,7 @@ view Page() {
       <DayPicker/>
       <tabs.Panel id="days"><Dashboard/></tabs.Panel>
     </main>
+    <dialog.ConfirmDialog/>
     <tooltips.Tooltips/>
   </div>
 }

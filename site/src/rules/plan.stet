@@ -1,4 +1,5 @@
 // What the supervisor may change: when the sign closes, and when the attendant counts by hand.
+import json { Json }
 import ./clock { at, last_minute, time_text }
 
 pub const capacity = 200
@@ -21,6 +22,8 @@ pub type Plan { pub readonly closes_at: Threshold, pub readonly counts: List<Cou
   claim every later in 0..@counts.size {
     every earlier in 0..later { @counts[earlier] != @counts[later] }
   }
+
+pub Plan is Json
 
 // Today the attendant counts once, at the change of shift.
 pub const current_practice = Plan { closes_at: capacity, counts: [at(15, 0)] }

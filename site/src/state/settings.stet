@@ -1,5 +1,6 @@
 // The day that's being replayed, the plan that it's replayed under, and the baseline to compare
 // with.
+import storage
 import ../rules/plan { CountTime, Plan, Threshold, current_practice }
 import ../rules/replay { Replay }
 import ../rules/scenarios { Scenario }
@@ -9,14 +10,18 @@ pub data Drag { from: CountTime, to: CountTime }
 
 pub var scenario = Scenario.tuesday
 pub var drag: Drag? = none
-var kept_plan = current_practice
-pub var baseline = current_practice
 
-pub live plan = with_drag(@kept_plan, @drag)
-pub live plan_without_dragged = without_count(@kept_plan, @drag?.from)
+// Another tab may have moved the count that's being dragged in this one.
+live saved_plan = storage.slot("plan", current_practice, on.outside_change: cancel_drag())
+live saved_baseline = storage.slot("baseline", current_practice)
+
+pub live baseline = @saved_baseline.value
+pub live plan = with_drag(@saved_plan.value, @drag)
+pub live plan_without_dragged = without_count(@saved_plan.value, @drag?.from)
 pub live day = @scenario.day()
 pub live replay = Replay(@day, @plan)
 pub live baseline_replay = Replay(@day, @baseline)
+pub live is_untouched = @plan == current_practice and @baseline == current_practice
 
 fn with_drag(take kept: Plan, held: Drag?) -> Plan {
   if held is some(count) { kept.move_count(count.from, count.to) }
@@ -30,7 +35,12 @@ fn without_count(take kept: Plan, time: CountTime?) -> Plan {
 
 pub fn choose_day(chosen: Scenario) { @scenario = chosen }
 
-pub fn keep_as_baseline() { @baseline = @plan }
+pub fn keep_as_baseline() { @saved_baseline.set(@plan) }
+
+pub fn start_over() {
+  keep(current_practice)
+  @saved_baseline.set(current_practice)
+}
 
 pub fn close_sign_at(cars: Threshold) { change_plan(it => it.close_at(cars)) }
 
@@ -54,12 +64,12 @@ pub fn drop_count() {
 pub fn cancel_drag() { @drag = none }
 
 fn change_plan(change: fn(edit Plan)) {
-  var changed = @plan
+  var changed = copy @plan
   change(edit changed)
   keep(changed)
 }
 
-fn keep(take changed: Plan) {
-  @kept_plan = changed
+fn keep(changed: Plan) {
+  @saved_plan.set(changed)
   @drag = none
 }

@@ -64,3 +64,11 @@ test "the arrow keys step a pin over other counts, and stop at the end of the da
   for _ in 0..2 { tab.press_in("Hand count 1", "right") }
   expect text(tab, ".count-mark") == "Hand count 21:30 | Hand count 13:30"
 }
+
+test "a change from another tab ends a drag, and isn't overwritten by the drop" {
+  tab = open_tab("/")
+  start_dragging(tab, 15, 9)
+  tab.store(:local, "plan", `{"closes_at":200,"counts":[540,60]}`)
+  tab.pointer_up()
+  expect text(tab, ".count-mark") == "Hand count 15:00 | Hand count 07:00"
+}

@@ -1,14 +1,21 @@
 import icons { Icon }
+import widgets/dialog
 import ../rules/clock { time_text }
 import ../rules/plan {
-  CountTime, Threshold, capacity, count_times, highest_threshold, lowest_threshold,
+  CountTime, Threshold, capacity, count_times, current_practice, highest_threshold,
+  lowest_threshold,
 }
 import ../state/playback
 import ../state/settings
 
 pub view PlanEditor() {
   <section class="card panel plan" aria-labelledby="plan-title" tabindex="-1">
-    <header><h2 id="plan-title">"Your plan"</h2></header>
+    <header>
+      <h2 id="plan-title">"Your plan"</h2>
+      <button class="ghost small" disabled={settings.is_untouched} on.click={start_over()}>
+        "Start over"
+      </button>
+    </header>
     <SignSetting/>
     <h3>"Hand counts"</h3>
     <div class="counts">
@@ -21,6 +28,15 @@ pub view PlanEditor() {
     </div>
     <Outcome/>
   </section>
+}
+
+action start_over() {
+  skip if running
+
+  detail = "Your plan and the baseline both go back to: {current_practice.summary()}."
+  if await dialog.confirm("Go back to current practice?", detail: detail, accept: "Reset both") {
+    settings.start_over()
+  }
 }
 
 view Outcome() {

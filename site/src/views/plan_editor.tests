@@ -43,3 +43,39 @@ test "changing the settings and changing them back gives the same page" {
   tab.type("Time of hand count 1", "15:00")
   expect tab.screen() == before
 }
+
+test "the plan and the baseline outlast a reload, until Start over is confirmed" {
+  tab = open_tab("/")
+  expect tab.is_disabled("Start over")
+  tab.click("Add this count")
+  tab.click("Make your plan the baseline")
+  tab.click("Add this count")
+  tab.click("Start over")
+  tab.click("Cancel")
+  tab.reload()
+  expect text(tab, "#outcome dd") == "30 | 0"
+  tab.click("Start over")
+  tab.click("Reset both")
+  tab.reload()
+  expect text(tab, "#outcome dd") == "126 | 126"
+}
+
+test "two tabs edit one plan, and neither undoes the other's change" {
+  (first, second) = (open_tab("/"), open_tab("/"))
+  first.click("Add at 13:30")
+  second.type("Sign says FULL at", "190")
+  first.click("Remove the 15:00 count")
+  for tab in [first, second] { expect tab.is_visible("FULL at 190, hand count at 13:30") }
+}
+
+test "a saved plan that breaks the rules gives way to current practice" {
+  tab = open_tab("/")
+  for counts in ["[60,60]", "[61]", "[9000]", "[30,60,90,120,150]"] {
+    tab.store(:local, "plan", `{"closes_at":200,"counts":` + counts + "}")
+    tab.reload()
+    expect text(tab, ".plans dd:last-child") == "FULL at 200, hand count at 15:00"
+  }
+
+  tab.store(:local, "plan", `{"closes_at":200,"counts":[60]}`)
+  expect text(tab, ".plans dd:last-child") == "FULL at 200, hand count at 07:00"
+}
