@@ -32,6 +32,8 @@ html, body { background: light-dark(#eef1f5, #0e1116); }
 
 .masthead h1 { margin: 0; font-size: 20px; }
 .masthead p { margin: 0; color: #b9cbe4; font-size: 12px; }
+.masthead button { flex: none; background: #ffffff1f; color: white; }
+.masthead button:hover { background: #ffffff33; }
 
 main { padding: 0 var(--margin) 24px; }
 

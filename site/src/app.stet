@@ -1,4 +1,6 @@
+import icons { Icon }
 import widgets/dialog
+import widgets/shortcuts
 import widgets/tabs
 import widgets/tooltips
 import ./rules/scenarios { Scenario }
@@ -7,23 +9,39 @@ import ./state/settings
 import ./views/building { Building }
 import ./views/comparison { Comparison }
 import ./views/event_log { EventLog, LatestEvent }
+import ./views/help { Help, Shortcut }
 import ./views/plan_editor { PlanEditor }
 import ./views/street_sign { StreetSign }
 import ./views/timeline { Timeline }
 import ./views/totals { Totals }
 
+var shows_help = false
+
+fn run(shortcut: Shortcut) {
+  match shortcut {
+    :play_or_pause => playback.play_or_pause()
+    :replay => playback.play_from_opening()
+    :step(minutes) => playback.go_to(playback.minute + minutes)
+    :help => @shows_help = true
+  }
+}
+
 view Page() {
-  <div>
+  var listener = shortcuts.Listener()
+
+  <div on.keydown={if @listener.press(event, help.commands) is some(shortcut) { run(shortcut) }}>
     <header class="masthead">
       <hgroup>
         <p>"City of Harwick · Parking Services · Alder Street Garage"</p>
         <h1>"Garage Count Drift Monitor"</h1>
       </hgroup>
+      <button on.click={@shows_help = true}><Icon name={icons.info}/>"How it works"</button>
     </header>
     <main>
       <DayPicker/>
       <tabs.Panel id="days"><Dashboard/></tabs.Panel>
     </main>
+    if @shows_help { <Help on.close={@shows_help = false}/> }
     <dialog.ConfirmDialog/>
     <tooltips.Tooltips/>
   </div>

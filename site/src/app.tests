@@ -36,3 +36,30 @@ test "each day opens at a moment when its sign is wrong" {
   tab.click("Market Saturday")
   expect text(tab, "#clock") == "11:30" and text(tab, "#truth").ends_with("but there are none.")
 }
+
+test "the keys step through the day, but not while a plate is being typed" {
+  tab = open_tab("/")
+  for key in ["l", "l", "j", ".", ".", ","] { tab.press(key) }
+  expect text(tab, "#clock") == "13:36"
+  tab.press("r")
+  expect tab.is_visible("Pause")
+  tab.press("k")
+  expect tab.is_visible("Play")
+  tab.press("j")
+  tab.press_in("Find a plate", "l")
+  expect text(tab, "#clock") == "06:00"
+}
+
+test "the help opens by its button or its key, and closes again" {
+  tab = open_tab("/")
+  tab.click("How it works")
+  tab.click("Close")
+  expect not tab.is_visible("How the count drifts")
+  tab.press("?")
+  expect tab.is_visible("How the count drifts")
+}
+
+test "the page survives being used at random" {
+  set_time_limit(120s)
+  open_tab("/").run_random_steps(80)
+}
