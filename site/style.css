@@ -59,7 +59,7 @@ main > [role=tabpanel] { margin: 0; padding: 0; }
 .details { grid-area: details; display: grid; grid-template-columns: minmax(0, 3fr) minmax(0, 2fr); gap: 12px; }
 
 .panel { display: flex; flex-direction: column; gap: 10px; min-width: 0; padding: 14px; }
-.panel > header { display: flex; flex-wrap: wrap; align-items: center; justify-content: space-between; gap: 8px 16px; }
+.panel > header { display: flex; flex-wrap: wrap; align-items: center; justify-content: space-between; gap: 8px 16px; margin: 0; }
 .panel h2 { font-size: 15px; }
 .panel h3 { font-size: 13px; }
 .panel :is(h2, h3, p) { margin: 0; }
@@ -69,3 +69,19 @@ main > [role=tabpanel] { margin: 0; padding: 0; }
 .legend i { width: 16px; border-top: 2px solid; }
 
 .panel :is(td, th) { height: 33px; padding-block: 4px; font-size: 13px; }
+
+@media (width < 1080px) {
+  .dashboard {
+    grid-template: "street plan" "totals totals" "timeline timeline" "details details" / 1fr 1fr;
+  }
+
+  .details { grid-template-columns: minmax(0, 1fr); }
+}
+
+@media (width < 700px) {
+  .dashboard { grid-template: "street" "totals" "timeline" "plan" "details" / minmax(0, 1fr); }
+  .masthead h1 { font-size: 16px; }
+  .masthead p { font-size: 11px; }
+  [role=tab] { font-size: 13px; }
+  .panel :is(td, th) { padding-inline: 4px; }
+}

@@ -1,5 +1,5 @@
 // The figures in page tests are ones that the plain model in rules/scenarios.tests gives too.
-import test_tabs { open_tab }
+import test_tabs { css, open_tab }
 import ./helpers { figures, scrub_to, text }
 
 with test_tabs
@@ -31,10 +31,10 @@ test "in the evening the sign offers spaces that aren't there" {
 test "each day opens at a moment when its sign is wrong" {
   tab = open_tab("/")
   tab.click("Concert Friday")
-  expect text(tab, "#clock") == "19:15"
+  expect text(tab, "#clock") == "19:45"
     and text(tab, "#truth").starts_with("The sign says FULL, but")
   tab.click("Market Saturday")
-  expect text(tab, "#clock") == "11:30" and text(tab, "#truth").ends_with("but there are none.")
+  expect text(tab, "#clock") == "11:50" and text(tab, "#truth").ends_with("but there are none.")
 }
 
 test "the keys step through the day, but not while a plate is being typed" {
@@ -62,4 +62,12 @@ test "the help opens by its button or its key, and closes again" {
 test "the page survives being used at random" {
   set_time_limit(120s)
   open_tab("/").run_random_steps(80)
+}
+
+test "the page fits a phone, a tablet and a small laptop" {
+  tab = open_tab("/")
+  for width in [360, 768, 1100] {
+    tab.resize(width, 800)
+    expect not tab.overflows_horizontally(css("html"))
+  }
 }

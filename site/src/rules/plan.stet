@@ -19,6 +19,7 @@ pub const count_times: List<CountTime> =
 
 pub type Plan { pub readonly closes_at: Threshold, pub readonly counts: List<CountTime> }
   claim @counts.size <= max_hand_counts
+  // allow(slow-guard): The claim above leaves at most four counts to compare.
   claim every later in 0..@counts.size {
     every earlier in 0..later { @counts[earlier] != @counts[later] }
   }

@@ -2,7 +2,7 @@
 import ./clock { last_minute }
 import ./figures { Figures }
 
-pub const most_cars = 260
+pub const most_cars = 280
 
 pub fn inside_line(moments: [Figures]) -> Text {
   points(moments, moment => moment.inside).join(" ")

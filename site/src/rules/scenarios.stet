@@ -6,8 +6,8 @@ import ./traffic { Crowd, about }
 // A day opens at the moment that drivers complained about.
 pub table Scenario | title: Str         | complaint: Minute {
   tuesday          | "Ordinary Tuesday" | at(13, 20)
-  friday           | "Concert Friday"   | at(19, 15)
-  saturday         | "Market Saturday"  | at(11, 30)
+  friday           | "Concert Friday"   | at(19, 45)
+  saturday         | "Market Saturday"  | at(11, 50)
 }
 
 pub fn Scenario.story(self) -> Text {

@@ -1,6 +1,7 @@
 import ./clock { last_minute }
 import ./day { Gate }
 import ./plan { Plan, Threshold, count_times, current_practice }
+import ./plot { most_cars }
 import ./replay { Replay }
 
 test "a day has the same cars every time, each with a plate of its own" (scenario: Scenario) {
@@ -90,4 +91,9 @@ test "every minute matches a plain model under any plan" (
   set_time_limit(120s)
   counts = picks.map(pick => count_times[Int(pick) % count_times.size])
   expect_same_as_model(scenario.day(), Plan(closes_at, counts))
+}
+
+test "the lines stay on the chart when the sign closes as late as it can" (scenario: Scenario) {
+  replay = Replay(scenario.day(), Plan(240, []))
+  expect replay.moments.all(moment => max(moment.inside, moment.counter) <= most_cars)
 }

@@ -1,7 +1,7 @@
 #chart {
   position: relative;
   height: 100%;
-  min-height: 260px;
+  min-height: 280px;
   color: var(--muted-foreground);
   font-size: 11px;
   line-height: 1.3;
@@ -37,14 +37,13 @@ polyline { stroke-width: 2; stroke-linejoin: round; }
 .level { left: 4px; margin-bottom: 1px; padding-inline: 2px; background: var(--card); }
 
 .count-mark {
-  inset: 32px auto 0;
-  padding-bottom: 4px;
+  display: flex;
+  align-items: end;
+  inset-block: 32px 0;
+  padding-left: 2px;
   border-left: 1px dashed;
   color: var(--gain);
   font-weight: 600;
-  text-align: end;
-  text-shadow: 0 0 2px var(--card), 0 0 2px var(--card), 0 0 2px var(--card);
-  writing-mode: vertical-rl;
 }
 
 .future {

@@ -71,7 +71,7 @@ view Labels() {
   <span class="level" style.bottom="{percent_up(capacity)}%">"{capacity} spaces"</span>
   for time in settings.plan.counts {
     <span class="count-mark" style.left="{percent_across(time)}%">
-      "Hand count {time_text(time)}"
+      <span class="sr-only">"Hand count "</span>{time_text(time)}
     </span>
   }
   for i, barrier in settings.day.barriers key i {

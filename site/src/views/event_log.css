@@ -16,3 +16,9 @@ h2 small { margin-left: 6px; font-weight: 400; }
 .tone-low { color: var(--low-text); font-weight: 600; }
 .tone-barrier { color: var(--destructive); font-weight: 600; }
 .tone-count { color: var(--gain); font-weight: 600; }
+
+#latest .muted { flex: none; }
+
+@media (width < 700px) {
+  .events :global(:is(th, td, col):nth-child(n + 4)) { display: none; }
+}

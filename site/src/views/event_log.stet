@@ -73,6 +73,9 @@ pub view LatestEvent() {
   <p id="latest">
     if settings.replay.log.last_where(entry => entry.minute <= playback.minute) is some(entry) {
       <span class="muted">"{time_text(entry.minute)} "</span>
+      if entry.event.car() is some(car) {
+        <span class="muted">"{settings.day.visits[car].plate} "</span>
+      }
       <span class="tone-{log_lines.tone(entry.event).name}">{log_lines.describe(entry)}</span>
     } else {
       <span class="muted">"The garage has just opened."</span>

@@ -1,4 +1,5 @@
-.gains { position: relative; height: 56px; border-bottom: 1px solid var(--input); }
+.gains { position: relative; height: 60px; }
+.zero { position: absolute; inset-inline: 0; border-bottom: 1px solid var(--input); }
 
 .gain {
   position: absolute;

@@ -12,9 +12,14 @@ live gains = advice.gains(settings.day, settings.plan_without_dragged)
 live best = advice.best(@gains)
 
 pub view GainBars() {
-  live scale = max(least_scale, @gains.map(gain => gain.spared.abs()).max() else 0)
+  live lowest = min(0, @gains.map(gain => gain.spared).min() else 0)
+  live highest = max(least_scale, @best?.spared else 0)
+
+  // The rest of the track's height is for the number over the tallest bar.
+  live percent_per_driver = 72.0 / F64(@highest - @lowest)
 
   <div class="gains">
+    <div class="zero" style.bottom="{F64(-@lowest) * @percent_per_driver}%"></div>
     for gain in @gains {
       // The keyboard can add a count in the plan's panel, so these aren't thirty more tab stops.
       <button
@@ -28,7 +33,8 @@ pub view GainBars() {
         on.click={settings.add_count(gain.time)}
       >
         if gain.spared != 0 { <span>"{gain.spared}"</span> }
-        <i style.height="{gain.spared.abs() * 70 / @scale}%"></i>
+        <i style.height="{F64(gain.spared.abs()) * @percent_per_driver}%"></i>
+        <b style.height="{F64(min(0, gain.spared) - @lowest) * @percent_per_driver}%"></b>
       </button>
     }
   </div>

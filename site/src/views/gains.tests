@@ -33,3 +33,14 @@ test "no count is offered once the attendant has four" {
   tab.pointer_down()
   expect tab.count(css(".gain")) == 28
 }
+
+test "a count that would make things worse hangs below the line" {
+  tab = open_tab("/")
+  tab.click("Market Saturday")
+  tab.click("Remove the 15:00 count")
+  zero = tab.bounding_box(css(".zero")).y
+  harmful = tab.bounding_box(css("[aria-label='Add a count at 13:30: 16 more drivers misled'] i"))
+  tallest = tab.bounding_box(css(".gain.best i"))
+  expect (harmful.y - zero).abs() < 2.0 and (tallest.y + tallest.height - zero).abs() < 2.0
+  expect (tallest.height / harmful.height - 99.0 / 16.0).abs() < 0.1
+}

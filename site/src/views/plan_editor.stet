@@ -3,7 +3,7 @@ import widgets/dialog
 import ../rules/clock { time_text }
 import ../rules/plan {
   CountTime, Threshold, capacity, count_times, current_practice, highest_threshold,
-  lowest_threshold,
+  lowest_threshold, max_hand_counts,
 }
 import ../state/playback
 import ../state/settings
@@ -26,6 +26,9 @@ pub view PlanEditor() {
         </button>
       }
     </div>
+    <small class="muted">
+      "The attendant can walk the decks up to {max_hand_counts} times a day."
+    </small>
     <Outcome/>
   </section>
 }

@@ -1,5 +1,5 @@
 .totals { display: grid; grid-template-columns: repeat(4, minmax(0, 1fr)); gap: 12px; margin: 0; }
-.card { padding: 10px 14px; }
+.card { display: grid; grid-row: span 3; grid-template-rows: subgrid; gap: 0; padding: 10px 14px; }
 
 dt { color: var(--foreground); font-size: 13px; font-weight: 600; }
 dd { margin: 0; color: var(--muted-foreground); font-size: 12px; }

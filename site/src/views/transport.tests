@@ -43,7 +43,7 @@ test "scrubbing or changing the day pauses the replay" {
   tab.click("Play")
   tab.click("Concert Friday")
   wait(1s)
-  expect text(tab, "#clock") == "19:15"
+  expect text(tab, "#clock") == "19:45"
 }
 
 test "a moment reads the same whether it's played to, or scrubbed to from either side" {
