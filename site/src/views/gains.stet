@@ -52,7 +52,10 @@ pub view Suggestion() {
         <b>"A count at {time} would help most: "</b>
         "{advice.spared_text(best.spared)} over the day."
       </p>
-      <button class="small" on.click={settings.add_count(best.time)}>"Add this count"</button>
+      // The second half of a double click would accept the next suggestion unread.
+      <button class="small" on.click={if event.click_count < 2 { settings.add_count(best.time) }}>
+        "Add this count"
+      </button>
     } else if settings.plan_without_dragged.has_room() {
       <p>"One more count wouldn’t lower the number of drivers misled."</p>
     } else {

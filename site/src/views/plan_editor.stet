@@ -97,10 +97,11 @@ view CountField(number: Int, time: CountTime) {
         </option>
       }
     </select>
+    // The second half of a double click would remove the count that moves into this place.
     <button
       class="ghost icon"
       aria-label="Remove the {time_text(time)} count"
-      on.click={settings.remove_count(time)}
+      on.click={if event.click_count < 2 { settings.remove_count(time) }}
     >
       <Icon name={icons.x}/>
     </button>

@@ -79,3 +79,12 @@ test "a saved plan that breaks the rules gives way to current practice" {
   tab.store(:local, "plan", `{"closes_at":200,"counts":[60]}`)
   expect text(tab, ".plans dd:last-child") == "FULL at 200, hand count at 07:00"
 }
+
+test "a double click adds or removes one count, though another takes its place under the pointer" {
+  tab = open_tab("/")
+  tab.double_click("Add this count")
+  expect text(tab, ".count-mark") == "Hand count 15:00 | Hand count 08:30"
+  tab.double_click("Remove the 15:00 count")
+  expect text(tab, ".count-mark") == "Hand count 08:30"
+  expect tab.value("Time of hand count 1") == "150"
+}
