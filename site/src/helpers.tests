@@ -9,3 +9,13 @@ pub fn scrub_to(tab: BrowserTab, hour: Int, minute: Int) {
 
 // Cars inside, cars counted, drivers wrongly turned away and drivers wrongly admitted.
 pub fn figures(tab: BrowserTab) -> Text { text(tab, ".totals .figure") }
+
+// The minutes on the chart that line up with an element's left edge, middle and right edge.
+pub fn minutes_spanned(tab: BrowserTab, selector: Str) -> List<Int> {
+  chart = tab.bounding_box(css("#chart"))
+  box = tab.bounding_box(css(selector))
+  [0.0, 0.5, 1.0].map(part => {
+    across = (box.x + box.width * part - chart.x) / chart.width
+    (across * 960.0).round().to_int_clamped(-999, 9999)
+  })
+}

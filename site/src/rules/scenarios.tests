@@ -97,3 +97,9 @@ test "the lines stay on the chart when the sign closes as late as it can" (scena
   replay = Replay(scenario.day(), Plan(240, []))
   expect replay.moments.all(moment => max(moment.inside, moment.counter) <= most_cars)
 }
+
+test "every plan that Tuesday's advice tries matches a plain model" {
+  for time in count_times {
+    expect_same_as_model(tuesday(), Plan(200, [at(15, 0), time]))
+  }
+}

@@ -59,7 +59,7 @@ polyline { stroke-width: 2; stroke-linejoin: round; }
   border: 2px solid var(--card);
   border-radius: 50%;
   background: currentColor;
-  translate: -5px 50%;
+  translate: -50% 50%;
 }
 
 .legend :is(.high, .low) { border-top-width: 10px; opacity: 0.5; }

@@ -1,5 +1,5 @@
 import test_tabs { BrowserTab, css, open_tab }
-import ../helpers { text }
+import ../helpers { minutes_spanned, text }
 
 with test_tabs
 
@@ -30,4 +30,22 @@ test "dragging on the chart scrubs, stops at closing, and ends when the button i
   tab.pointer_up()
   tab.point_at(chart, width / 2.0, 99.0)
   expect text(tab, "#clock") == "22:00"
+}
+
+fn cars_at(tab: BrowserTab, selector: Str) -> F64 {
+  drawing = tab.bounding_box(css("#chart svg"))
+  box = tab.bounding_box(css(selector))
+  ((drawing.y + drawing.height - box.y - box.height / 2.0) / drawing.height * 280.0).round()
+}
+
+test "the dots, the barrier, the pin and the best bar all stand where their figures say" {
+  tab = open_tab("/")
+  expect cars_at(tab, ".dot.counted") == 200.0 and cars_at(tab, ".dot:not(.counted)") == 153.0
+  expect minutes_spanned(tab, ".dot.counted")[1] == 440
+    and minutes_spanned(tab, ".future")[0] == 440
+  expect minutes_spanned(tab, ".pin")[1] == 540 and minutes_spanned(tab, ".count-mark")[0] == 540
+  expect minutes_spanned(tab, ".gain.best")[1] == 150
+  tab.click("Concert Friday")
+  [from, _, until] = minutes_spanned(tab, "#chart .raised") else panic("There are always three.")
+  expect (from, until) == (620, 655)
 }

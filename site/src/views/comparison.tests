@@ -1,5 +1,5 @@
 import test_tabs { BrowserTab, css, open_tab }
-import ../helpers { text }
+import ../helpers { scrub_to, text }
 
 with test_tabs
 
@@ -16,6 +16,7 @@ test "a plan is compared with the baseline, for the whole day or up to the momen
   expect row(tab, 1) == "Admitted with nowhere to park | 30 | 30 | same"
   expect row(tab, 7) == "Hand counts made | 1 | 2 | +1"
   expect text(tab, "#outcome dd") == "126 | 30"
+  expect text(tab, ".comparison .success").starts_with("−96 | −96") and text(tab, ".danger") == ""
   tab.click("Up to 13:20")
   expect row(tab, 2) == "Drivers misled in all | 54 | 0 | −54"
   expect row(tab, 6) == "Cars let in | 219 | 273 | +54"
@@ -36,6 +37,7 @@ test "a plan that's made the baseline stays as it was when the plan changes agai
   tab.click("Make your plan the baseline")
   tab.click("Remove the 08:30 count")
   expect row(tab, 2) == "Drivers misled in all | 30 | 126 | +96"
+  expect text(tab, ".danger").starts_with("126 | +96 | +96") and text(tab, ".success") == ""
 }
 
 test "both plans carry over to another day" {
@@ -43,4 +45,15 @@ test "both plans carry over to another day" {
   tab.click("Add this count")
   tab.click("Market Saturday")
   expect row(tab, 2) == "Drivers misled in all | 186 | 85 | −101"
+}
+
+test "the ribbon's wrong spell begins and ends when the sign's does" {
+  tab = open_tab("/")
+  spell = css("#your-sign .spell-wrongly_open")
+  from = (tab.attribute(spell, "x") else "").to_int() else panic("It has no x.")
+  width = (tab.attribute(spell, "width") else "").to_int() else panic("It has no width.")
+  for minute in [from - 1, from, from + width - 1, from + width] {
+    scrub_to(tab, 6, minute)
+    expect text(tab, "#truth").ends_with("but there are none.") == (from <= minute < from + width)
+  }
 }
