@@ -37,7 +37,11 @@ pub fn Plan.new(closes_at: Threshold, counts: [CountTime]) -> Plan {
 
 pub fn Plan.close_at(edit self, cars: Threshold) { @closes_at = cars }
 
-pub fn Plan.counts_at(self, minute: Int) -> Bool { @counts.any(time => time == minute) }
+pub fn Plan.counts_at(self, minute: Int) -> Bool {
+  claim result == any time in @counts { time == minute }
+
+  @counts.any(time => time == minute)
+}
 
 pub fn Plan.has_room(self) -> Bool { @counts.size < max_hand_counts }
 

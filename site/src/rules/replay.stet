@@ -21,7 +21,7 @@ pub type Replay {
     moment.drift() == moment.missed_exits - moment.missed_entries
   }
   claim every minute, moment in @moments {
-    if @plan.counts_at(minute) { moment.drift() == 0 }
+    if @plan.counts_at(minute) { moment.counter == moment.inside }
   }
   // A car turned away never leaves.
   claim every refusal in @log {
@@ -40,9 +40,6 @@ pub fn Replay.new(day: Day, plan: Plan) -> Replay {
   var moments = List<Figures>()
   for minute in 0..=last_minute {
     invariant identical(garage, garage_after(day, plan, minute))
-    invariant every earlier, moment in moments {
-      if plan.counts_at(earlier) { moment.drift() == 0 }
-    }
 
     garage =
       run_minute(garage, minute, day.schedule[minute], plan.closes_at, plan.counts_at(minute))
@@ -71,7 +68,7 @@ fn run_minute(
   }
 
   claim result.figures.opening == old garage.figures.opening
-  claim if has_count { result.figures.drift() == 0 }
+  claim if has_count { result.figures.counter == result.figures.inside }
 
   for happening in happenings { garage.apply(minute, happening, closes_at) }
   if has_count { garage.count_by_hand(minute) }
