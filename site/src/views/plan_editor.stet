@@ -26,9 +26,7 @@ pub view PlanEditor() {
         </button>
       }
     </div>
-    <small class="muted">
-      "The attendant can walk the decks up to {max_hand_counts} times a day."
-    </small>
+    <small class="muted">"The attendant has time for {max_hand_counts} a day."</small>
     <Outcome/>
   </section>
 }

@@ -2,12 +2,12 @@
 import ../rules/clock { last_minute, time_text }
 import ../rules/plot { percent_across }
 import ../state/playback
+import ../state/settings
 import ./chart { Chart, Legend }
 import ./count_pins { CountPins }
 import ./gains { GainBars, Suggestion }
 import ./sign_ribbon { RibbonLegend, SignRibbon }
 import ./transport { Transport }
-import ../state/settings
 
 pub view Timeline() {
   <section class="card panel timeline" aria-label="The day">
