@@ -53,12 +53,7 @@ spec fn is_about_known_car(happening: Happening, cars: Int) -> Bool {
 
 // Within a minute the barriers move first, then cars leave, and then cars arrive.
 pub fn Day.new(take visits: List<Visit>, take barriers: List<RaisedBarrier> = []) -> Day {
-  var schedule = List.filled(last_minute + 1, List<Happening>())
-  for barrier in barriers {
-    schedule[barrier.from].push(:barrier(barrier.gate, true))
-    schedule[barrier.until].push(:barrier(barrier.gate, false))
-  }
-
+  var schedule = List.filled_by(last_minute + 1, minute => barrier_moves(barriers, minute))
   for car, visit in visits {
     if visit.leaves is some(minute) { schedule[minute].push(:leaves(car, visit.tailgates_out)) }
   }
@@ -75,6 +70,19 @@ pub fn Day.new(take visits: List<Visit>, take barriers: List<RaisedBarrier> = []
   Day { visits, barriers, schedule }
 }
 
-pub fn Day.is_raised(self, gate: Gate, minute: Minute) -> Bool {
-  @barriers.any(barrier => barrier.gate == gate and barrier.from <= minute < barrier.until)
+pub fn Day.is_raised(self, gate: Gate, minute: Minute) -> Bool { is_up(@barriers, gate, minute) }
+
+fn is_up(barriers: [RaisedBarrier], gate: Gate, minute: Int) -> Bool {
+  barriers.any(barrier => barrier.gate == gate and barrier.from <= minute < barrier.until)
+}
+
+// Spells at one gate may overlap or touch, so the end of one doesn't always lower the barrier.
+fn barrier_moves(barriers: [RaisedBarrier], minute: Minute) -> List<Happening> {
+  var moves = List<Happening>()
+  for gate in Gate.all {
+    is_raised = is_up(barriers, gate, minute)
+    if is_raised != is_up(barriers, gate, minute - 1) { moves.push(:barrier(gate, is_raised)) }
+  }
+
+  moves
 }

@@ -1,4 +1,5 @@
 import ./day { RaisedBarrier, Visit }
+import ./log { Event }
 
 // Three of five overnight cars leave under a raised barrier, one before 07:00, one at it and one
 // after.
@@ -35,4 +36,29 @@ test "a day with no cars has only its hand counts" {
   replay = Replay(Day([]), Plan(200, [90, 30]))
   expect replay.log.map(entry => entry.minute) == [30, 90]
   expect replay.at_closing().misled() == 0
+}
+
+// One car leaves at minute 70, while the exit is up for these spells.
+fn log_with_exit_up(spells: [(Minute, Minute)]) -> List<(Minute, Event)> {
+  barriers = spells.map(((from, until)) => RaisedBarrier { gate: :exit, from, until })
+  timed_events(Day([Visit { arrives: none, leaves: 70 }], barriers: barriers))
+}
+
+fn timed_events(day: Day) -> List<(Minute, Event)> {
+  Replay(day, Plan(200, [])).log.map(entry => (entry.minute, entry.event))
+}
+
+test "spells that overlap, touch, nest or repeat keep the barrier up until the last one ends" {
+  spells: List<(Minute, Minute)> = each(
+    [(10, 60), (30, 90)],
+    [(60, 90), (30, 60)],
+    [(30, 60), (60, 90)],
+    [(10, 90), (30, 60)],
+    [(0, 90), (0, 90)],
+  )
+  expect log_with_exit_up(spells) == [
+    (min(spells[0].0, spells[1].0), :barrier(:exit, true)),
+    (70, :left(0, :barrier_raised, false)),
+    (90, :barrier(:exit, false)),
+  ]
 }
