@@ -22,7 +22,7 @@ pub data Visit {
   // Such a driver slips through with the car in front, if there is one.
   tailgates_in: Bool = false,
   tailgates_out: Bool = false,
-}
+} where (arrives else 0) <= (leaves else last_minute)
 
 // The barrier is up from the start of one minute until the start of another.
 pub data RaisedBarrier { gate: Gate, from: Minute, until: Minute } where from < until
@@ -51,11 +51,13 @@ spec fn is_about_known_car(happening: Happening, cars: Int) -> Bool {
   }
 }
 
-// Within a minute the barriers move first, then cars leave, and then cars arrive.
+// Within a minute the barriers move first, then cars leave, and then cars arrive. A car that leaves
+// in the minute that it arrives has to wait until after that.
 pub fn Day.new(take visits: List<Visit>, take barriers: List<RaisedBarrier> = []) -> Day {
   var schedule = List.filled_by(last_minute + 1, minute => barrier_moves(barriers, minute))
   for car, visit in visits {
-    if visit.leaves is some(minute) { schedule[minute].push(:leaves(car, visit.tailgates_out)) }
+    minute = visit.leaves else continue
+    if visit.arrives != minute { schedule[minute].push(:leaves(car, visit.tailgates_out)) }
   }
 
   for car, visit in visits {
@@ -65,6 +67,11 @@ pub fn Day.new(take visits: List<Visit>, take barriers: List<RaisedBarrier> = []
 
   for car, visit in visits {
     if visit.arrives is some(minute) { schedule[minute].push(:arrives(car, visit.tailgates_in)) }
+  }
+
+  for car, visit in visits {
+    minute = visit.leaves else continue
+    if visit.arrives == minute { schedule[minute].push(:leaves(car, visit.tailgates_out)) }
   }
 
   Day { visits, barriers, schedule }

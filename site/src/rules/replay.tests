@@ -62,3 +62,17 @@ test "spells that overlap, touch, nest or repeat keep the barrier up until the l
     (90, :barrier(:exit, false)),
   ]
 }
+
+test "a visit that ends in the minute that it began leaves after that minute's arrivals" {
+  day = Day([
+    Visit { arrives: 50, leaves: 50 },
+    Visit { arrives: 50 },
+    Visit { arrives: none, leaves: 50 },
+  ])
+  expect timed_events(day) == [
+    (50, :left(2, none, false)),
+    (50, :entered(0, none, true)),
+    (50, :entered(1, none, true)),
+    (50, :left(0, none, false)),
+  ]
+}
