@@ -1,6 +1,7 @@
 // A day is what the drivers and the barriers mean to do. No plan changes it, so every plan is
 // replayed against the same arrivals.
 import ./clock { Minute, last_minute }
+import ./plan { capacity }
 
 // A driver who has found no space after this many minutes gives up and drives out.
 pub const patience = 10
@@ -24,6 +25,9 @@ pub data Visit {
   tailgates_out: Bool = false,
 } where (arrives else 0) <= (leaves else last_minute)
 
+// Every car that was parked overnight has a space.
+pub type Visits = List<Visit> where it.count(visit => visit.arrives is none) <= capacity
+
 // The barrier is up from the start of one minute until the start of another.
 pub data RaisedBarrier { gate: Gate, from: Minute, until: Minute } where from < until
 
@@ -34,7 +38,7 @@ pub type Happening =
   | leaves(car: Car, tailgates: Bool)
 
 pub type Day {
-  pub readonly visits: List<Visit>,
+  pub readonly visits: Visits,
   pub readonly barriers: List<RaisedBarrier>,
   // For each minute, this has what happens in it, in order.
   pub readonly schedule: List<List<Happening>>,
@@ -53,7 +57,7 @@ spec fn is_about_known_car(happening: Happening, cars: Int) -> Bool {
 
 // Within a minute the barriers move first, then cars leave, and then cars arrive. A car that leaves
 // in the minute that it arrives has to wait until after that.
-pub fn Day.new(take visits: List<Visit>, take barriers: List<RaisedBarrier> = []) -> Day {
+pub fn Day.new(take visits: Visits, take barriers: List<RaisedBarrier> = []) -> Day {
   var schedule = List.filled_by(last_minute + 1, minute => barrier_moves(barriers, minute))
   for car, visit in visits {
     minute = visit.leaves else continue
