@@ -1,4 +1,5 @@
 // The garage as it goes through a day: where each car really is, and what the counter believes.
+import ./audit
 import ./clock { Minute }
 import ./day { Car, Gate, Happening, Visit }
 import ./figures { Figures }
@@ -34,6 +35,8 @@ pub type Garage {
   claim @figures.exits == @log.count(entry => entry.event.is_exit())
   claim @figures.wrong_refusals == @log.count(entry => entry.event.is_wrong_refusal())
   claim @figures.wrong_admissions == @log.count(entry => entry.event.is_wrong_admission())
+  claim audit.adds_up(@figures, @log)
+  claim audit.is_truthful(@figures.opening, @log)
   // Missed cars account for all of the drift.
   claim @figures.counter - @figures.inside == @figures.missed_exits - @figures.missed_entries
   claim @figures.counter >= 0 and @figures.inside >= 0

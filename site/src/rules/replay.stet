@@ -1,5 +1,6 @@
 // A replay works out the whole day at once. The page only looks moments up in it, so a moment is
 // the same whether it's reached by playing, scrubbing or jumping.
+import ./audit
 import ./clock { Minute, last_minute }
 import ./day { Day, Happening }
 import ./figures { Figures }
@@ -18,11 +19,16 @@ pub type Replay {
     moment.inside == moment.opening + moment.entries - moment.exits
   }
   claim every moment in @moments {
-    moment.drift() == moment.missed_exits - moment.missed_entries
+    moment.counter - moment.inside == moment.missed_exits - moment.missed_entries
   }
   claim every minute, moment in @moments {
-    if @plan.counts_at(minute) { moment.counter == moment.inside }
+    if @plan.counts_at(minute) { is_corrected(moment) }
   }
+  // Each moment's figures, and each entry's, are what the log up to there adds up to.
+  claim every moment in @moments { moment.opening == @moments[0].opening }
+  claim every minute, moment in @moments { audit.adds_up(moment, audit.up_to(@log, minute)) }
+  claim audit.is_truthful(@moments[0].opening, @log)
+  claim audit.is_in_order(@log)
   // A car turned away never leaves.
   claim every refusal in @log {
     every exit in @log {
@@ -30,28 +36,49 @@ pub type Replay {
     }
   }
 
+spec fn is_corrected(moment: Figures) -> Bool {
+  moment.counter == moment.inside and moment.missed_entries == 0 and moment.missed_exits == 0
+}
+
 pub fn Replay.new(day: Day, plan: Plan) -> Replay {
   claim result.plan == plan and result.log == garage_after(day, plan, last_minute + 1).log
   claim every minute, moment in result.moments {
     moment == garage_after(day, plan, minute + 1).figures
   }
 
+  claim result.moments[0].opening == day.visits.count(visit => visit.arrives is none)
+
   var garage = Garage(day.visits)
   var moments = List<Figures>()
-  for minute in 0..=last_minute {
+  for minute in 0..last_minute + 1 {
     invariant identical(garage, garage_after(day, plan, minute))
+    invariant every entry in garage.log { entry.minute < minute }
+    invariant audit.is_in_order(garage.log)
+    invariant every past, moment in moments { audit.adds_up(moment, audit.up_to(garage.log, past)) }
 
+    spec earlier = garage.log
     garage =
       run_minute(garage, minute, day.schedule[minute], plan.closes_at, plan.counts_at(minute))
+    proof audit.a_minute_leaves_the_past_alone(garage.log, earlier, minute)
+    prove audit.up_to(garage.log, minute) == garage.log
     moments.push(garage.figures)
   }
 
   Replay { moments, log: garage.log, plan }
 }
 
-pub fn Replay.at(self, minute: Minute) -> Figures { @moments[minute] }
+pub fn Replay.at(self, minute: Minute) -> Figures {
+  claim result == @moments[minute]
+  claim audit.adds_up(result, audit.up_to(@log, minute))
 
-pub fn Replay.at_closing(self) -> Figures { @moments[last_minute] }
+  @moments[minute]
+}
+
+pub fn Replay.at_closing(self) -> Figures {
+  claim result == @moments[last_minute]
+
+  @moments[last_minute]
+}
 
 // A hand count comes last in its minute, so the figures for that minute show no drift.
 fn run_minute(
@@ -62,13 +89,9 @@ fn run_minute(
   has_count: Bool,
 ) -> Garage {
   // What's in the log already is never rewritten.
-  claim result.log.size >= old garage.log.size
-  claim every i, entry in result.log {
-    if i < old garage.log.size { entry == (old garage.log)[i] } else { entry.minute == minute }
-  }
-
+  claim audit.continues(result.log, old garage.log, minute)
   claim result.figures.opening == old garage.figures.opening
-  claim if has_count { result.figures.counter == result.figures.inside }
+  claim if has_count { is_corrected(result.figures) }
 
   for happening in happenings { garage.apply(minute, happening, closes_at) }
   if has_count { garage.count_by_hand(minute) }

@@ -1,0 +1,115 @@
+// What an auditor would check, given only a log. The claims about a replay are made in these terms.
+// None of this runs, and it calls no code that does, so a slip there can't change it too.
+import ./clock { Minute }
+import ./figures { Figures }
+import ./log { Entry }
+import ./plan { capacity }
+
+// The figures that the events add up to.
+pub spec data Tally {
+  inside: Int,
+  counter: Int,
+  entries: Int = 0,
+  exits: Int = 0,
+  wrong_refusals: Int = 0,
+  wrong_admissions: Int = 0,
+  missed_entries: Int = 0,
+  missed_exits: Int = 0,
+  latest_count: Minute? = none,
+}
+
+pub spec fn tally(opening: Int, log: [Entry]) -> Tally {
+  last = log.last() else return Tally { inside: opening, counter: opening }
+  after(tally(opening, log[..log.size - 1]), last)
+}
+
+// The counter moves only for a car that it saw, or at a hand count.
+spec fn after(before: Tally, entry: Entry) -> Tally {
+  match entry.event {
+    :entered(_, miss, _) => Tally {
+      ..before,
+      inside: before.inside + 1,
+      entries: before.entries + 1,
+      counter: before.counter + Int(miss is none),
+      missed_entries: before.missed_entries + Int(miss is not none),
+      wrong_admissions: before.wrong_admissions + Int(before.inside >= capacity),
+    }
+    :left(_, miss, _) => Tally {
+      ..before,
+      inside: before.inside - 1,
+      exits: before.exits + 1,
+      counter: before.counter - Int(miss is none),
+      missed_exits: before.missed_exits + Int(miss is not none),
+    }
+    :turned_away(_, _) => Tally {
+      ..before,
+      wrong_refusals: before.wrong_refusals + Int(before.inside < capacity),
+    }
+    :hand_count(_) => Tally {
+      ..before,
+      counter: before.inside,
+      missed_entries: 0,
+      missed_exits: 0,
+      latest_count: entry.minute,
+    }
+    :barrier(_, _) => before
+  }
+}
+
+// Every figure is what these events add up to.
+pub spec fn adds_up(figures: Figures, log: [Entry]) -> Bool {
+  tally(figures.opening, log) == Tally {
+    inside: figures.inside,
+    counter: figures.counter,
+    entries: figures.entries,
+    exits: figures.exits,
+    wrong_refusals: figures.wrong_refusals,
+    wrong_admissions: figures.wrong_admissions,
+    missed_entries: figures.missed_entries,
+    missed_exits: figures.missed_exits,
+    latest_count: figures.latest_count,
+  }
+}
+
+// Every number in the log is what the events up to there add up to.
+pub spec fn is_truthful(opening: Int, log: [Entry]) -> Bool {
+  last = log.last() else return true
+  earlier = log[..log.size - 1]
+  is_truthful(opening, earlier) and tells_truth(tally(opening, earlier), last)
+}
+
+spec fn tells_truth(before: Tally, entry: Entry) -> Bool {
+  now = after(before, entry)
+  entry.counter == now.counter and entry.inside == now.inside and match entry.event {
+    :entered(_, _, has_space) => has_space == (before.inside < capacity)
+    :turned_away(_, free_spaces) => free_spaces == max(0, capacity - before.inside)
+    :hand_count(counter_before) => counter_before == before.counter
+    :left(_, _, _) | :barrier(_, _) => true
+  }
+}
+
+pub spec fn is_in_order(log: [Entry]) -> Bool {
+  every later in 0..log.size {
+    every earlier in 0..later { log[earlier].minute <= log[later].minute }
+  }
+}
+
+// The log as it stood at the end of a minute.
+pub spec fn up_to(log: [Entry], minute: Int) -> [Entry] {
+  log.filter(entry => entry.minute <= minute)
+}
+
+// `longer` is `log` with one more minute's entries at its end.
+pub spec fn continues(longer: [Entry], log: [Entry], minute: Int) -> Bool {
+  longer.size >= log.size and every i, entry in longer {
+    if i < log.size { entry == log[i] } else { entry.minute == minute }
+  }
+}
+
+pub proof fn a_minute_leaves_the_past_alone(longer: [Entry], log: [Entry], minute: Int) {
+  require continues(longer, log, minute)
+  claim every past in 0..minute { up_to(longer, past) == up_to(log, past) }
+
+  prove longer == log + longer[log.size..]
+  prove every past in 0..minute { up_to(longer[log.size..], past).is_empty() }
+}
