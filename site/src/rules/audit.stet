@@ -88,6 +88,22 @@ spec fn tells_truth(before: Tally, entry: Entry) -> Bool {
   }
 }
 
+// A driver is turned away exactly when the counter has reached the sign's setting.
+pub spec fn obeys_sign(opening: Int, log: [Entry], closes_at: Int) -> Bool {
+  last = log.last() else return true
+  earlier = log[..log.size - 1]
+  says_full = tally(opening, earlier).counter >= closes_at
+  obeys_sign(opening, earlier, closes_at) and match last.event {
+    :turned_away(_, _) => says_full
+    :entered(_, _, _) => not says_full
+    else => true
+  }
+}
+
+pub spec fn hand_counts_at(log: [Entry], minute: Int) -> Int {
+  log.count(entry => entry.minute == minute and entry.event is :hand_count(_))
+}
+
 pub spec fn is_in_order(log: [Entry]) -> Bool {
   every later in 0..log.size {
     every earlier in 0..later { log[earlier].minute <= log[later].minute }

@@ -49,6 +49,10 @@ pub type Garage {
     }
   }
 
+pub spec fn Garage.obeys_sign(self, closes_at: Threshold) -> Bool {
+  audit.obeys_sign(@figures.opening, @log, closes_at)
+}
+
 // The counter starts the day right.
 pub fn Garage.new(visits: [Visit]) -> Garage {
   claim result.figures.opening == visits.count(visit => visit.arrives is none)
@@ -59,6 +63,13 @@ pub fn Garage.new(visits: [Visit]) -> Garage {
 }
 
 pub fn Garage.apply(edit self, minute: Minute, happening: Happening, closes_at: Threshold) {
+  claim audit.continues(@log, old @log, minute)
+  claim @figures.opening == old @figures.opening
+  claim if old @obeys_sign(closes_at) { @obeys_sign(closes_at) }
+  claim every time: Minute {
+    audit.hand_counts_at(@log, time) == audit.hand_counts_at(old @log, time)
+  }
+
   match happening {
     :barrier(gate, is_raised) => @move_barrier(minute, gate, is_raised)
     :arrives(car, tailgates) => @arrive(minute, car, tailgates, closes_at)

@@ -29,6 +29,12 @@ pub type Replay {
   claim every minute, moment in @moments { audit.adds_up(moment, audit.up_to(@log, minute)) }
   claim audit.is_truthful(@moments[0].opening, @log)
   claim audit.is_in_order(@log)
+  // The sign closes at the plan's number, and the attendant counts once at each of its times, and
+  // at no other.
+  claim audit.obeys_sign(@moments[0].opening, @log, @plan.closes_at)
+  claim every minute: Minute {
+    audit.hand_counts_at(@log, minute) == Int(@plan.counts_at(minute))
+  }
   // A car turned away never leaves.
   claim every refusal in @log {
     every exit in @log {
@@ -46,6 +52,10 @@ pub fn Replay.new(day: Day, plan: Plan) -> Replay {
     moment == garage_after(day, plan, minute + 1).figures
   }
 
+  claim every minute: Minute {
+    audit.up_to(result.log, minute) == garage_after(day, plan, minute + 1).log
+  }
+
   claim result.moments[0].opening == day.visits.count(visit => visit.arrives is none)
 
   var garage = Garage(day.visits)
@@ -54,6 +64,15 @@ pub fn Replay.new(day: Day, plan: Plan) -> Replay {
     invariant identical(garage, garage_after(day, plan, minute))
     invariant every entry in garage.log { entry.minute < minute }
     invariant audit.is_in_order(garage.log)
+    invariant every past in 0..minute {
+      audit.up_to(garage.log, past) == garage_after(day, plan, past + 1).log
+    }
+
+    invariant garage.obeys_sign(plan.closes_at)
+    invariant every time: Minute {
+      audit.hand_counts_at(garage.log, time) == Int(time < minute and plan.counts_at(time))
+    }
+
     invariant every past, moment in moments { audit.adds_up(moment, audit.up_to(garage.log, past)) }
 
     spec earlier = garage.log
@@ -92,6 +111,11 @@ fn run_minute(
   claim audit.continues(result.log, old garage.log, minute)
   claim result.figures.opening == old garage.figures.opening
   claim if has_count { is_corrected(result.figures) }
+  claim if old garage.obeys_sign(closes_at) { result.obeys_sign(closes_at) }
+  claim every time: Minute {
+    audit.hand_counts_at(result.log, time)
+      == audit.hand_counts_at(old garage.log, time) + Int(has_count and time == minute)
+  }
 
   for happening in happenings { garage.apply(minute, happening, closes_at) }
   if has_count { garage.count_by_hand(minute) }
@@ -117,11 +141,19 @@ spec fn agree_before(a: Plan, b: Plan, end: Int) -> Bool {
 }
 
 // Adding, moving or removing hand counts changes nothing before the first of those changes.
-pub proof fn hand_counts_leave_earlier_history_alone(day: Day, a: Plan, b: Plan, minutes: Int) {
+pub proof fn hand_counts_leave_earlier_history_alone(day: Day, a: Plan, b: Plan, minute: Minute) {
+  require agree_before(a, b, minute + 1)
+  claim if Replay(day, a) returns first and Replay(day, b) returns second {
+    first.at(minute) == second.at(minute)
+      and audit.up_to(first.log, minute) == audit.up_to(second.log, minute)
+  }
+
+  garages_agree(day, a, b, minute + 1)
+}
+
+proof fn garages_agree(day: Day, a: Plan, b: Plan, minutes: Int) {
   require agree_before(a, b, minutes)
   claim identical(garage_after(day, a, minutes), garage_after(day, b, minutes))
 
-  if minutes > 0 {
-    hand_counts_leave_earlier_history_alone(day, a, b, minutes - 1)
-  }
+  if minutes > 0 { garages_agree(day, a, b, minutes - 1) }
 }
