@@ -37,6 +37,9 @@ pub type Happening =
   | loses_patience(car: Car)
   | leaves(car: Car, tailgates: Bool)
 
+// The order of things within a minute. A brief visit is one that ends in the minute that it began.
+pub type Turn = barriers | exits | giving_up | arrivals | brief_exits
+
 pub type Day {
   pub readonly visits: Visits,
   pub readonly barriers: List<RaisedBarrier>,
@@ -44,44 +47,129 @@ pub type Day {
   pub readonly schedule: List<List<Happening>>,
 }
   claim @schedule.size == last_minute + 1
-  claim every happenings in @schedule {
-    every happening in happenings { is_about_known_car(happening, @visits.size) }
+  // The schedule has all that's due, and nothing else.
+  claim every minute, happenings in @schedule {
+    every happening in happenings { is_due(@visits, @barriers, happening, minute) }
   }
+  claim every minute, happenings in @schedule {
+    every happening: Happening {
+      if is_due(@visits, @barriers, happening, minute) { happenings.has(happening) }
+    }
+  }
+  claim every happenings in @schedule { is_in_turn(@visits, happenings) }
 
-spec fn is_about_known_car(happening: Happening, cars: Int) -> Bool {
+pub spec fn is_due(
+  visits: [Visit],
+  barriers: [RaisedBarrier],
+  happening: Happening,
+  minute: Int,
+) -> Bool {
   match happening {
-    :arrives(car, _) | :loses_patience(car) | :leaves(car, _) => car < cars
-    :barrier(_, _) => true
+    :barrier(gate, is_raised) => is_raised == is_covered(barriers, gate, minute)
+      and is_raised != is_covered(barriers, gate, minute - 1)
+    :arrives(car, tailgates) => visits.get(car) is some(visit)
+      and is_at(visit.arrives, minute)
+      and tailgates == visit.tailgates_in
+    :loses_patience(car) =>
+      visits.get(car) is some(visit) and is_at(visit.arrives, minute - patience)
+    :leaves(car, tailgates) => visits.get(car) is some(visit)
+      and is_at(visit.leaves, minute)
+      and tailgates == visit.tailgates_out
   }
 }
 
-// Within a minute the barriers move first, then cars leave, and then cars arrive. A car that leaves
-// in the minute that it arrives has to wait until after that.
+pub spec fn is_at(time: Minute?, minute: Int) -> Bool { time is some(known) and known == minute }
+
+// A barrier is up for as long as any of its spells lasts.
+pub spec fn is_covered(barriers: [RaisedBarrier], gate: Gate, minute: Int) -> Bool {
+  any spell in barriers { spell.gate == gate and spell.from <= minute < spell.until }
+}
+
+pub spec fn turn_of(visits: [Visit], happening: Happening) -> Turn {
+  match happening {
+    :barrier(_, _) => :barriers
+    :leaves(car, _) if visits.get(car) is some(visit) and visit.arrives != visit.leaves => :exits
+    :loses_patience(_) => :giving_up
+    :arrives(_, _) => :arrivals
+    :leaves(_, _) => :brief_exits
+  }
+}
+
+pub spec fn is_in_turn(visits: [Visit], happenings: [Happening]) -> Bool {
+  every later in 0..happenings.size {
+    every earlier in 0..later {
+      Int(turn_of(visits, happenings[earlier])) <= Int(turn_of(visits, happenings[later]))
+    }
+  }
+}
+
 pub fn Day.new(take visits: Visits, take barriers: List<RaisedBarrier> = []) -> Day {
+  claim result.visits == old visits and result.barriers == old barriers
+
   var schedule = List.filled_by(last_minute + 1, minute => barrier_moves(barriers, minute))
-  for car, visit in visits {
-    minute = visit.leaves else continue
-    if visit.arrives != minute { schedule[minute].push(:leaves(car, visit.tailgates_out)) }
-  }
+  for round, turn in Turn.all {
+    invariant is_filled_to(schedule, visits, barriers, round, 0)
 
-  for car, visit in visits {
-    minute = visit.arrives else continue
-    if minute + patience <= last_minute { schedule[minute + patience].push(:loses_patience(car)) }
-  }
+    for car, visit in visits {
+      invariant is_filled_to(schedule, visits, barriers, round, car)
 
-  for car, visit in visits {
-    if visit.arrives is some(minute) { schedule[minute].push(:arrives(car, visit.tailgates_in)) }
-  }
-
-  for car, visit in visits {
-    minute = visit.leaves else continue
-    if visit.arrives == minute { schedule[minute].push(:leaves(car, visit.tailgates_out)) }
+      if visit.happening(car, turn) is some((minute, happening)) {
+        schedule[minute].push(happening)
+      }
+    }
   }
 
   Day { visits, barriers, schedule }
 }
 
-pub fn Day.is_raised(self, gate: Gate, minute: Minute) -> Bool { is_up(@barriers, gate, minute) }
+// What this visit adds to the schedule in one of the turns, and when.
+fn Visit.happening(self, car: Car, turn: Turn) -> (Minute, Happening)? {
+  is_brief = @arrives == @leaves
+  match turn {
+    :exits if not is_brief => (try @leaves, :leaves(car, @tailgates_out))
+    :giving_up => (try Minute.of((try @arrives) + patience), :loses_patience(car))
+    :arrivals => (try @arrives, :arrives(car, @tailgates_in))
+    :brief_exits if is_brief => (try @leaves, :leaves(car, @tailgates_out))
+    else => none
+  }
+}
+
+// Day.new has added the turns before `round`, and in that one, the first `cars` cars.
+spec fn is_filled_to(
+  schedule: [List<Happening>],
+  visits: [Visit],
+  barriers: [RaisedBarrier],
+  round: Int,
+  cars: Int,
+) -> Bool {
+  schedule.size == last_minute + 1 and every minute, happenings in schedule {
+    is_in_turn(visits, happenings)
+      and (every happening in happenings {
+        is_due(visits, barriers, happening, minute) and is_before(visits, happening, round, cars)
+      })
+      and every happening: Happening {
+        if is_due(visits, barriers, happening, minute)
+            and is_before(visits, happening, round, cars) {
+          happenings.has(happening)
+        }
+      }
+  }
+}
+
+spec fn is_before(visits: [Visit], happening: Happening, round: Int, cars: Int) -> Bool {
+  turn = Int(turn_of(visits, happening))
+  match happening {
+    :barrier(_, _) => true
+    :arrives(car, _) | :loses_patience(car) | :leaves(car, _) =>
+      turn < round or (turn == round and car < cars)
+  }
+}
+
+pub fn Day.is_raised(self, gate: Gate, minute: Minute) -> Bool {
+  claim result == is_covered(@barriers, gate, minute)
+
+  is_up(@barriers, gate, minute)
+}
 
 fn is_up(barriers: [RaisedBarrier], gate: Gate, minute: Int) -> Bool {
   barriers.any(barrier => barrier.gate == gate and barrier.from <= minute < barrier.until)
@@ -89,6 +177,14 @@ fn is_up(barriers: [RaisedBarrier], gate: Gate, minute: Int) -> Bool {
 
 // Spells at one gate may overlap or touch, so the end of one doesn't always lower the barrier.
 fn barrier_moves(barriers: [RaisedBarrier], minute: Minute) -> List<Happening> {
+  claim every move in result {
+    move is :barrier(_, _) and is_due([], barriers, move, minute)
+  }
+
+  claim every move: Happening {
+    if is_due([], barriers, move, minute) { result.has(move) }
+  }
+
   var moves = List<Happening>()
   for gate in Gate.all {
     is_raised = is_up(barriers, gate, minute)
