@@ -1,6 +1,8 @@
-// What an auditor would check, given only a log. The claims about a replay are made in these terms.
-// None of this runs, and it calls no code that does, so a slip there can't change it too.
+// What an auditor would check, given a log, its day and its plan. The claims about a replay are
+// made in these terms. None of this runs, and it calls no code that does, so a slip there can't
+// change it too.
 import ./clock { Minute }
+import ./day { Day, is_at, is_covered, is_due, patience }
 import ./figures { Figures }
 import ./log { Entry }
 import ./plan { capacity }
@@ -102,6 +104,44 @@ pub spec fn obeys_sign(opening: Int, log: [Entry], closes_at: Int) -> Bool {
 
 pub spec fn hand_counts_at(log: [Entry], minute: Int) -> Int {
   log.count(entry => entry.minute == minute and entry.event is :hand_count(_))
+}
+
+// The event happened when the day said that it would. A raised barrier misses every car, and any
+// other miss has a true reason.
+pub spec fn belongs_to(day: Day, entry: Entry) -> Bool {
+  minute = entry.minute
+  match entry.event {
+    :entered(car, miss, _) => day.visits.get(car) is some(visit)
+      and is_at(visit.arrives, minute)
+      and (miss is some(:barrier_raised)) == is_covered(day.barriers, :entry, minute)
+      and (miss is not some(:tailgated) or visit.tailgates_in)
+      and miss is not some(:counter_at_zero)
+    :left(car, miss, gave_up) => day.visits.get(car) is some(visit)
+      and (is_at(visit.leaves, minute) or (gave_up and is_at(visit.arrives, minute - patience)))
+      and minute <= (visit.leaves else minute)
+      and (miss is some(:barrier_raised)) == is_covered(day.barriers, :exit, minute)
+      and (miss is not some(:tailgated) or visit.tailgates_out)
+      and (miss is not some(:counter_at_zero) or entry.counter == 0)
+    :turned_away(car, _) => day.visits.get(car) is some(visit) and is_at(visit.arrives, minute)
+    :barrier(gate, is_raised) => is_due(day.visits, day.barriers, :barrier(gate, is_raised), minute)
+    :hand_count(_) => true
+  }
+}
+
+// How often this car came to the entry, whether or not it was let in.
+pub spec fn arrivals(log: [Entry], car: Int) -> Int {
+  log.count(entry => match entry.event {
+    :entered(other, _, _) | :turned_away(other, _) => other == car
+    else => false
+  })
+}
+
+// How often this car drove off, from the exit or from the entry.
+pub spec fn departures(log: [Entry], car: Int) -> Int {
+  log.count(entry => match entry.event {
+    :left(other, _, _) | :turned_away(other, _) => other == car
+    else => false
+  })
 }
 
 pub spec fn is_in_order(log: [Entry]) -> Bool {

@@ -1,7 +1,7 @@
 // The garage as it goes through a day: where each car really is, and what the counter believes.
 import ./audit
 import ./clock { Minute }
-import ./day { Car, Gate, Happening, Visit }
+import ./day { Car, Day, Gate, Happening, Visit, is_covered, is_due }
 import ./figures { Figures }
 import ./log { Entry, Event, Miss }
 import ./plan { Threshold, capacity }
@@ -48,21 +48,80 @@ pub type Garage {
       else => true
     }
   }
+  claim every car, place in @places {
+    audit.departures(@log, car) == Int(place is :gone | :turned_away)
+  }
 
 pub spec fn Garage.obeys_sign(self, closes_at: Threshold) -> Bool {
   audit.obeys_sign(@figures.opening, @log, closes_at)
 }
 
+// The log so far is of this day's cars and barriers.
+pub spec fn Garage.is_replaying(self, day: Day) -> Bool {
+  @places.size == day.visits.size
+    and (every entry in @log { audit.belongs_to(day, entry) })
+    and every car, visit in day.visits {
+      audit.arrivals(@log, car) == Int(visit.arrives is not none and @places[car] != :expected)
+    }
+}
+
+// All that was due before this minute has happened.
+pub spec fn Garage.is_ready_for(self, day: Day, minute: Int) -> Bool {
+  @entry.is_raised == is_covered(day.barriers, :entry, minute - 1)
+    and @exit.is_raised == is_covered(day.barriers, :exit, minute - 1)
+    and every car, visit in day.visits {
+      match @places.get(car) {
+        some(:expected) => visit.arrives is some(time) and time >= minute
+        some(:inside) => if visit.leaves is some(time) { time >= minute }
+        else => true
+      }
+    }
+}
+
+// Whatever is due by now has happened, or is still to come in this minute.
+pub spec fn Garage.is_at_step(self, day: Day, minute: Minute, step: Int) -> Bool {
+  is_set(@entry, :entry, day, minute, step)
+    and is_set(@exit, :exit, day, minute, step)
+    and every car, visit in day.visits {
+      match @places.get(car) {
+        some(:expected) => visit.arrives is some(time)
+          and (time > minute or is_to_come(day, minute, step, :arrives(car, visit.tailgates_in)))
+        some(:inside) => if visit.leaves is some(time) {
+          time > minute or is_to_come(day, minute, step, :leaves(car, visit.tailgates_out))
+        }
+        else => true
+      }
+    }
+}
+
+spec fn is_set(lane: Lane, gate: Gate, day: Day, minute: Minute, step: Int) -> Bool {
+  is_raised = is_covered(day.barriers, gate, minute)
+  lane.is_raised == is_raised or is_to_come(day, minute, step, :barrier(gate, is_raised))
+}
+
+spec fn is_to_come(day: Day, minute: Minute, step: Int, happening: Happening) -> Bool {
+  any later, other in day.schedule[minute] { later >= step and other == happening }
+}
+
 // The counter starts the day right.
 pub fn Garage.new(visits: [Visit]) -> Garage {
   claim result.figures.opening == visits.count(visit => visit.arrives is none)
+  claim result.log.is_empty()
+  claim every day: Day {
+    if day.visits == visits { result.is_replaying(day) and result.is_ready_for(day, 0) }
+  }
 
   places = visits.map(visit => if visit.arrives is none { Place.inside } else { Place.expected })
   opening = places.count(place => place == :inside)
   Garage { figures: Figures { opening, inside: opening, counter: opening }, places }
 }
 
-pub fn Garage.apply(edit self, minute: Minute, happening: Happening, closes_at: Threshold) {
+// Runs one of this minute's happenings.
+pub fn Garage.run_step(edit self, day: Day, minute: Minute, step: Size, closes_at: Threshold) {
+  proved require step < day.schedule[minute].size
+  proved require @is_replaying(day) and @is_at_step(day, minute, step)
+  claim @is_replaying(day)
+  claim @is_at_step(day, minute, step + 1)
   claim audit.continues(@log, old @log, minute)
   claim @figures.opening == old @figures.opening
   claim if old @obeys_sign(closes_at) { @obeys_sign(closes_at) }
@@ -70,6 +129,22 @@ pub fn Garage.apply(edit self, minute: Minute, happening: Happening, closes_at: 
     audit.hand_counts_at(@log, time) == audit.hand_counts_at(old @log, time)
   }
 
+  happening = day.schedule[minute][step]
+  prove is_due(day.visits, day.barriers, happening, minute)
+  prove if happening is not :barrier(_, _) {
+    @entry.is_raised == is_covered(day.barriers, :entry, minute)
+      and @exit.is_raised == is_covered(day.barriers, :exit, minute)
+  }
+
+  prove if happening is :arrives(car, _) and day.visits[car].leaves == minute {
+    day.schedule[minute].has(:leaves(car, day.visits[car].tailgates_out))
+      and is_to_come(day, minute, step + 1, :leaves(car, day.visits[car].tailgates_out))
+  }
+
+  @apply(minute, happening, closes_at)
+}
+
+fn Garage.apply(edit self, minute: Minute, happening: Happening, closes_at: Threshold) {
   match happening {
     :barrier(gate, is_raised) => @move_barrier(minute, gate, is_raised)
     :arrives(car, tailgates) => @arrive(minute, car, tailgates, closes_at)

@@ -2,7 +2,7 @@
 // the same whether it's reached by playing, scrubbing or jumping.
 import ./audit
 import ./clock { Minute, last_minute }
-import ./day { Day, Happening }
+import ./day { Day }
 import ./figures { Figures }
 import ./garage { Garage }
 import ./log { Entry }
@@ -58,12 +58,20 @@ pub fn Replay.new(day: Day, plan: Plan) -> Replay {
 
   claim result.moments[0].opening == day.visits.count(visit => visit.arrives is none)
 
+  // Nothing is logged that wasn't due, and no driver is forgotten, repeated or left inside.
+  claim every entry in result.log { audit.belongs_to(day, entry) }
+  claim every car, visit in day.visits {
+    audit.arrivals(result.log, car) == Int(visit.arrives is not none)
+      and Int(visit.leaves is not none) <= audit.departures(result.log, car) <= 1
+  }
+
   var garage = Garage(day.visits)
   var moments = List<Figures>()
   for minute in 0..last_minute + 1 {
     invariant identical(garage, garage_after(day, plan, minute))
     invariant every entry in garage.log { entry.minute < minute }
     invariant audit.is_in_order(garage.log)
+    invariant garage.is_replaying(day) and garage.is_ready_for(day, minute)
     invariant every past in 0..minute {
       audit.up_to(garage.log, past) == garage_after(day, plan, past + 1).log
     }
@@ -76,8 +84,7 @@ pub fn Replay.new(day: Day, plan: Plan) -> Replay {
     invariant every past, moment in moments { audit.adds_up(moment, audit.up_to(garage.log, past)) }
 
     spec earlier = garage.log
-    garage =
-      run_minute(garage, minute, day.schedule[minute], plan.closes_at, plan.counts_at(minute))
+    garage = run_minute(garage, day, minute, plan.closes_at, plan.counts_at(minute))
     proof audit.a_minute_leaves_the_past_alone(garage.log, earlier, minute)
     prove audit.up_to(garage.log, minute) == garage.log
     moments.push(garage.figures)
@@ -102,11 +109,14 @@ pub fn Replay.at_closing(self) -> Figures {
 // A hand count comes last in its minute, so the figures for that minute show no drift.
 fn run_minute(
   take garage: Garage,
+  day: Day,
   minute: Minute,
-  happenings: [Happening],
   closes_at: Threshold,
   has_count: Bool,
 ) -> Garage {
+  proved require garage.is_replaying(day) and garage.is_ready_for(day, minute)
+  claim result.is_replaying(day) and result.is_ready_for(day, minute + 1)
+
   // What's in the log already is never rewritten.
   claim audit.continues(result.log, old garage.log, minute)
   claim result.figures.opening == old garage.figures.opening
@@ -117,7 +127,12 @@ fn run_minute(
       == audit.hand_counts_at(old garage.log, time) + Int(has_count and time == minute)
   }
 
-  for happening in happenings { garage.apply(minute, happening, closes_at) }
+  for step in 0..day.schedule[minute].size {
+    invariant garage.is_replaying(day) and garage.is_at_step(day, minute, step)
+
+    garage.run_step(day, minute, step, closes_at)
+  }
+
   if has_count { garage.count_by_hand(minute) }
   garage
 }
@@ -126,13 +141,11 @@ fn run_minute(
 spec fn garage_after(day: Day, plan: Plan, minutes: Int) -> Garage {
   if minutes <= 0 or minutes > last_minute + 1 { return Garage(day.visits) }
   minute = minutes - 1
-  run_minute(
-    garage_after(day, plan, minute),
-    minute,
-    day.schedule[minute],
-    plan.closes_at,
-    plan.counts_at(minute),
-  )
+  garage = garage_after(day, plan, minute)
+
+  // Replay.new shows that this never returns early.
+  if not (garage.is_replaying(day) and garage.is_ready_for(day, minute)) { return garage }
+  run_minute(garage, day, minute, plan.closes_at, plan.counts_at(minute))
 }
 
 spec fn agree_before(a: Plan, b: Plan, end: Int) -> Bool {
