@@ -104,6 +104,7 @@ pub spec fn is_in_turn(visits: [Visit], happenings: [Happening]) -> Bool {
 }
 
 pub fn Day.new(take visits: Visits, take barriers: List<RaisedBarrier> = []) -> Day {
+  claim never panics
   claim result.visits == old visits and result.barriers == old barriers
 
   var schedule = List.filled_by(last_minute + 1, minute => barrier_moves(barriers, minute))

@@ -40,6 +40,8 @@ pub type Garage {
   // Missed cars account for all of the drift.
   claim @figures.counter - @figures.inside == @figures.missed_exits - @figures.missed_entries
   claim @figures.counter >= 0 and @figures.inside >= 0
+  claim 0 <= @figures.missed_entries <= @figures.entries
+  claim 0 <= @figures.missed_exits <= @figures.exits
   // A car that has left or been turned away stays that way.
   claim every entry in @log {
     match entry.event {
@@ -120,6 +122,7 @@ pub fn Garage.new(visits: [Visit]) -> Garage {
 pub fn Garage.run_step(edit self, day: Day, minute: Minute, step: Size, closes_at: Threshold) {
   proved require step < day.schedule[minute].size
   proved require @is_replaying(day) and @is_at_step(day, minute, step)
+  claim never panics
   claim @is_replaying(day)
   claim @is_at_step(day, minute, step + 1)
   claim audit.continues(@log, old @log, minute)

@@ -47,6 +47,8 @@ spec fn is_corrected(moment: Figures) -> Bool {
 }
 
 pub fn Replay.new(day: Day, plan: Plan) -> Replay {
+  claim never panics
+  claim terminates
   claim result.plan == plan and result.log == garage_after(day, plan, last_minute + 1).log
   claim every minute, moment in result.moments {
     moment == garage_after(day, plan, minute + 1).figures
@@ -115,6 +117,7 @@ fn run_minute(
   has_count: Bool,
 ) -> Garage {
   proved require garage.is_replaying(day) and garage.is_ready_for(day, minute)
+  claim never panics
   claim result.is_replaying(day) and result.is_ready_for(day, minute + 1)
 
   // What's in the log already is never rewritten.
@@ -156,10 +159,8 @@ spec fn agree_before(a: Plan, b: Plan, end: Int) -> Bool {
 // Adding, moving or removing hand counts changes nothing before the first of those changes.
 pub proof fn hand_counts_leave_earlier_history_alone(day: Day, a: Plan, b: Plan, minute: Minute) {
   require agree_before(a, b, minute + 1)
-  claim if Replay(day, a) returns first and Replay(day, b) returns second {
-    first.at(minute) == second.at(minute)
-      and audit.up_to(first.log, minute) == audit.up_to(second.log, minute)
-  }
+  claim Replay(day, a).at(minute) == Replay(day, b).at(minute)
+  claim audit.up_to(Replay(day, a).log, minute) == audit.up_to(Replay(day, b).log, minute)
 
   garages_agree(day, a, b, minute + 1)
 }
