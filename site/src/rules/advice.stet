@@ -1,6 +1,7 @@
 // Finds when a hand count would help most, by replaying the day once for each free time.
+import ./clock { last_minute }
 import ./day { Day }
-import ./plan { CountTime, Plan }
+import ./plan { CountTime, Plan, max_hand_counts }
 import ./replay { Replay }
 
 // How many fewer drivers are misled in the whole day if a count is added at this time. It can be
@@ -9,6 +10,22 @@ pub data Gain { key time: CountTime, spared: Int }
 
 // There are none if the attendant has no time for another count.
 pub fn gains(day: Day, plan: Plan) -> List<Gain> {
+  claim every time: CountTime {
+    result.any(gain => gain.time == time)
+      == (plan.counts.size < max_hand_counts and not plan.counts.has(time))
+  }
+
+  claim every i in 1..result.size { result[i - 1].time < result[i].time }
+
+  // Adding the count spares just as many drivers as its bar promised.
+  claim every gain in result {
+    every changed: Plan {
+      if adds_count(changed, plan, gain.time) {
+        gain.spared == misled_under(day, plan) - misled_under(day, changed)
+      }
+    }
+  }
+
   if not plan.has_room() { return [] }
   misled = Replay(day, plan).at_closing().misled()
   plan.free_times()
@@ -16,8 +33,21 @@ pub fn gains(day: Day, plan: Plan) -> List<Gain> {
 }
 
 fn misled_with_count(day: Day, take plan: Plan, time: CountTime) -> Int {
+  claim every changed: Plan {
+    if adds_count(changed, old plan, time) { result == misled_under(day, changed) }
+  }
+
   plan.add_count(time)
   Replay(day, plan).at_closing().misled()
+}
+
+spec fn adds_count(changed: Plan, plan: Plan, time: CountTime) -> Bool {
+  changed.closes_at == plan.closes_at and changed.counts == plan.counts + [time]
+}
+
+spec fn misled_under(day: Day, plan: Plan) -> Int {
+  closing = Replay(day, plan).moments[last_minute]
+  closing.wrong_refusals + closing.wrong_admissions
 }
 
 // A tie goes to the first in the list.
@@ -26,6 +56,10 @@ pub fn best(options: [Gain]) -> Gain? {
   claim (result is none) == options.all(gain => gain.spared <= 0)
   claim if result is some(chosen) {
     options.has(chosen) and options.all(gain => gain.spared <= chosen.spared)
+  }
+
+  claim if result is some(chosen) {
+    options.first_where(gain => gain.spared >= chosen.spared) == chosen
   }
 
   var leader: Gain? = none
