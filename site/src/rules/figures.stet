@@ -28,4 +28,9 @@ pub fn Figures.circling(self) -> Int { max(0, @inside - capacity) }
 pub fn Figures.misled(self) -> Int { @wrong_refusals + @wrong_admissions }
 
 // The number on the street sign, which says FULL in place of 0.
-pub fn Figures.spaces_on_sign(self, closes_at: Threshold) -> Int { max(0, closes_at - @counter) }
+pub fn Figures.spaces_on_sign(self, closes_at: Threshold) -> Int {
+  // It says FULL just when a driver would be turned away.
+  claim (result == 0) == (@counter >= closes_at)
+
+  max(0, closes_at - @counter)
+}

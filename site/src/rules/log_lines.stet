@@ -1,5 +1,6 @@
 // The log, put into words.
 import fields
+import ./audit
 import ./clock { Minute, time_text }
 import ./day { Day }
 import ./log { Entry, Event, Miss }
@@ -37,6 +38,18 @@ fn Topic.covers(self, event: Event) -> Bool {
 
 // The whole day's lines on a topic, with the newest first.
 pub fn lines(day: Day, entries: [Entry], topic: Topic) -> List<Line> {
+  claim every line in result { is_line_of(entries, line) }
+  claim every number, entry in entries {
+    result.any(line => line.number == number) == topic.covers(entry.event)
+  }
+
+  claim if topic == :everything { result.size == entries.size }
+  claim every later in 0..result.size {
+    every earlier in 0..later { result[earlier].number > result[later].number }
+  }
+
+  claim if audit.is_in_order(entries) { is_newest_first(result) }
+
   var found = List<Line>()
   for number, entry in reverse entries {
     if not topic.covers(entry.event) { continue }
@@ -55,7 +68,24 @@ pub fn lines(day: Day, entries: [Entry], topic: Topic) -> List<Line> {
   found
 }
 
+spec fn is_line_of(entries: [Entry], line: Line) -> Bool {
+  entries.get(line.number) is some(entry)
+    and line.minute == entry.minute
+    and line.counter == entry.counter
+    and line.inside == entry.inside
+}
+
+spec fn is_newest_first(shown: [Line]) -> Bool {
+  every later in 0..shown.size {
+    every earlier in 0..later { shown[earlier].minute >= shown[later].minute }
+  }
+}
+
 pub fn up_to(newest_first: [Line], minute: Minute) -> [Line] {
+  claim if is_newest_first(newest_first) {
+    result == newest_first.filter(line => line.minute <= minute)
+  }
+
   newest_first[newest_first.partition_point(line => line.minute > minute)..]
 }
 

@@ -1,10 +1,13 @@
 // Whether the street sign is telling drivers the truth, and how to say so.
 import ./figures { Figures }
-import ./plan { Threshold }
+import ./plan { Threshold, capacity }
 
 pub type Truth = rightly_open | rightly_full | wrongly_open | wrongly_full
 
 pub fn truth(figures: Figures, closes_at: Threshold) -> Truth {
+  claim (result is :rightly_full | :wrongly_full) == (figures.counter >= closes_at)
+  claim (result is :rightly_full | :wrongly_open) == (figures.inside >= capacity)
+
   judge(figures.spaces_on_sign(closes_at) == 0, figures.free_spaces() == 0)
 }
 
