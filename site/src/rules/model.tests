@@ -6,7 +6,7 @@ import ./log { Entry, Event, Miss }
 import ./plan { Plan }
 import ./replay { Replay }
 
-data Model {
+pub data Model {
   // These are in the order that they came in, so the first 200 are parked.
   cars: List<Car>,
   now: Figures,
@@ -95,7 +95,7 @@ fn Model.run_minute(edit self, day: Day, plan: Plan, minute: Minute) {
   @moments.push(@now)
 }
 
-fn run(day: Day, plan: Plan) -> Model {
+pub fn run(day: Day, plan: Plan) -> Model {
   var cars = List<Car>()
   for car, visit in day.visits {
     if visit.arrives is none { cars.push(car) }
