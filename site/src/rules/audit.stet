@@ -165,7 +165,4 @@ pub spec fn continues(longer: [Entry], log: [Entry], minute: Int) -> Bool {
 pub proof fn a_minute_leaves_the_past_alone(longer: [Entry], log: [Entry], minute: Int) {
   require continues(longer, log, minute)
   claim every past in 0..minute { up_to(longer, past) == up_to(log, past) }
-
-  prove longer == log + longer[log.size..]
-  prove every past in 0..minute { up_to(longer[log.size..], past).is_empty() }
 }

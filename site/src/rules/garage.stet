@@ -54,57 +54,6 @@ pub type Garage {
     audit.departures(@log, car) == Int(place is :gone | :turned_away)
   }
 
-pub spec fn Garage.obeys_sign(self, closes_at: Threshold) -> Bool {
-  audit.obeys_sign(@figures.opening, @log, closes_at)
-}
-
-// The log so far is of this day's cars and barriers.
-pub spec fn Garage.is_replaying(self, day: Day) -> Bool {
-  @places.size == day.visits.size
-    and (every entry in @log { audit.belongs_to(day, entry) })
-    and every car, visit in day.visits {
-      audit.arrivals(@log, car) == Int(visit.arrives is not none and @places[car] != :expected)
-    }
-}
-
-// All that was due before this minute has happened.
-pub spec fn Garage.is_ready_for(self, day: Day, minute: Int) -> Bool {
-  @entry.is_raised == is_covered(day.barriers, :entry, minute - 1)
-    and @exit.is_raised == is_covered(day.barriers, :exit, minute - 1)
-    and every car, visit in day.visits {
-      match @places.get(car) {
-        some(:expected) => visit.arrives is some(time) and time >= minute
-        some(:inside) => if visit.leaves is some(time) { time >= minute }
-        else => true
-      }
-    }
-}
-
-// Whatever is due by now has happened, or is still to come in this minute.
-pub spec fn Garage.is_at_step(self, day: Day, minute: Minute, step: Int) -> Bool {
-  is_set(@entry, :entry, day, minute, step)
-    and is_set(@exit, :exit, day, minute, step)
-    and every car, visit in day.visits {
-      match @places.get(car) {
-        some(:expected) => visit.arrives is some(time)
-          and (time > minute or is_to_come(day, minute, step, :arrives(car, visit.tailgates_in)))
-        some(:inside) => if visit.leaves is some(time) {
-          time > minute or is_to_come(day, minute, step, :leaves(car, visit.tailgates_out))
-        }
-        else => true
-      }
-    }
-}
-
-spec fn is_set(lane: Lane, gate: Gate, day: Day, minute: Minute, step: Int) -> Bool {
-  is_raised = is_covered(day.barriers, gate, minute)
-  lane.is_raised == is_raised or is_to_come(day, minute, step, :barrier(gate, is_raised))
-}
-
-spec fn is_to_come(day: Day, minute: Minute, step: Int, happening: Happening) -> Bool {
-  any later, other in day.schedule[minute] { later >= step and other == happening }
-}
-
 // The counter starts the day right.
 pub fn Garage.new(visits: [Visit]) -> Garage {
   claim result.figures.opening == visits.count(visit => visit.arrives is none)
@@ -134,11 +83,14 @@ pub fn Garage.run_step(edit self, day: Day, minute: Minute, step: Size, closes_a
 
   happening = day.schedule[minute][step]
   prove is_due(day.visits, day.barriers, happening, minute)
+
+  // The barriers have had their turn before any car moves.
   prove if happening is not :barrier(_, _) {
     @entry.is_raised == is_covered(day.barriers, :entry, minute)
       and @exit.is_raised == is_covered(day.barriers, :exit, minute)
   }
 
+  // A brief visit's exit comes after its arrival.
   prove if happening is :arrives(car, _) and day.visits[car].leaves == minute {
     day.schedule[minute].has(:leaves(car, day.visits[car].tailgates_out))
       and is_to_come(day, minute, step + 1, :leaves(car, day.visits[car].tailgates_out))
@@ -242,4 +194,57 @@ fn Garage.let_out(edit self, minute: Minute, car: Car, tailgates: Bool) {
 
 fn logged(minute: Minute, event: Event, figures: Figures) -> Entry {
   Entry { minute, event, counter: figures.counter, inside: figures.inside }
+}
+
+// The rest is only for proofs.
+
+pub spec fn Garage.obeys_sign(self, closes_at: Threshold) -> Bool {
+  audit.obeys_sign(@figures.opening, @log, closes_at)
+}
+
+// The log so far is of this day's cars and barriers.
+pub spec fn Garage.is_replaying(self, day: Day) -> Bool {
+  @places.size == day.visits.size
+    and (every entry in @log { audit.belongs_to(day, entry) })
+    and every car, visit in day.visits {
+      audit.arrivals(@log, car) == Int(visit.arrives is not none and @places[car] != :expected)
+    }
+}
+
+// All that was due before this minute has happened.
+pub spec fn Garage.is_ready_for(self, day: Day, minute: Int) -> Bool {
+  @entry.is_raised == is_covered(day.barriers, :entry, minute - 1)
+    and @exit.is_raised == is_covered(day.barriers, :exit, minute - 1)
+    and every car, visit in day.visits {
+      match @places.get(car) {
+        some(:expected) => visit.arrives is some(time) and time >= minute
+        some(:inside) => if visit.leaves is some(time) { time >= minute }
+        else => true
+      }
+    }
+}
+
+// Whatever is due by now has happened, or is still to come in this minute.
+pub spec fn Garage.is_at_step(self, day: Day, minute: Minute, step: Int) -> Bool {
+  is_set(@entry, :entry, day, minute, step)
+    and is_set(@exit, :exit, day, minute, step)
+    and every car, visit in day.visits {
+      match @places.get(car) {
+        some(:expected) => visit.arrives is some(time)
+          and (time > minute or is_to_come(day, minute, step, :arrives(car, visit.tailgates_in)))
+        some(:inside) => if visit.leaves is some(time) {
+          time > minute or is_to_come(day, minute, step, :leaves(car, visit.tailgates_out))
+        }
+        else => true
+      }
+    }
+}
+
+spec fn is_set(lane: Lane, gate: Gate, day: Day, minute: Minute, step: Int) -> Bool {
+  is_raised = is_covered(day.barriers, gate, minute)
+  lane.is_raised == is_raised or is_to_come(day, minute, step, :barrier(gate, is_raised))
+}
+
+spec fn is_to_come(day: Day, minute: Minute, step: Int, happening: Happening) -> Bool {
+  any later, other in day.schedule[minute] { later >= step and other == happening }
 }

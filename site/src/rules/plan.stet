@@ -78,9 +78,7 @@ pub fn Plan.free_times(self) -> List<CountTime> {
   claim every time: CountTime { result.has(time) == not @counts.has(time) }
   claim every i in 1..result.size { result[i - 1] < result[i] }
 
-  prove every i, time in count_times { time == (i + 1) * count_step }
   prove every time: CountTime { count_times[time / count_step - 1] == time }
-  prove every time: CountTime { count_times.has(time) }
   count_times.filter(time => not @counts.has(time))
 }
 

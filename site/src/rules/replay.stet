@@ -162,6 +162,7 @@ pub proof fn hand_counts_leave_earlier_history_alone(day: Day, a: Plan, b: Plan,
   claim Replay(day, a).at(minute) == Replay(day, b).at(minute)
   claim audit.up_to(Replay(day, a).log, minute) == audit.up_to(Replay(day, b).log, minute)
 
+  // Up to there the two garages are the same throughout, and not only in what they show.
   garages_agree(day, a, b, minute + 1)
 }
 
