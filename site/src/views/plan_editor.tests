@@ -68,6 +68,13 @@ test "two tabs edit one plan, and neither undoes the other's change" {
   for tab in [first, second] { expect tab.is_visible("FULL at 190, hand count at 13:30") }
 }
 
+test "a tab that slept through another's changes keeps them when it adds a count" {
+  tab = open_tab("/")
+  tab.store(:local, "plan", `{"closes_at":190,"counts":[540,60]}`, is_heard: false)
+  tab.click("Add at 13:30")
+  expect text(tab, ".plans dd:last-child") == "FULL at 190, hand counts at 07:00, 13:30, 15:00"
+}
+
 test "a saved plan that breaks the rules gives way to current practice" {
   tab = open_tab("/")
   for counts in ["[60,60]", "[61]", "[9000]", "[30,60,90,120,150]"] {
