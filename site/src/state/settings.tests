@@ -1,0 +1,82 @@
+// Every control has to make its one change to the newest saved plan, even in a tab that hasn't
+// heard of that plan.
+import json
+import random { Rng }
+import test_tabs { BrowserTab, css, open_tab }
+import ../helpers { text }
+import ../rules/plan { count_times }
+
+with test_tabs
+
+type Control = sign_slider | add_button | gain_bar | suggestion | remove | menu | pin_key | pin_drag
+
+// Uses a control of a page that shows current practice, and does to `expected` what was meant.
+fn Control.use(self, tab: BrowserTab, edit expected: Plan) {
+  match self {
+    :sign_slider => {
+      tab.type("Sign says FULL at", "177")
+      expected.close_at(177)
+    }
+    :add_button => {
+      tab.click("Add at 13:30")
+      expected.add_count(450)
+    }
+    :gain_bar => {
+      tab.click("Add a count at 07:00: 21 fewer drivers misled")
+      expected.add_count(60)
+    }
+    :suggestion => {
+      tab.click("Add this count")
+      expected.add_count(150)
+    }
+    :remove => {
+      tab.click("Remove the 15:00 count")
+      expected.remove_count(540)
+    }
+    :menu => {
+      tab.type("Time of hand count 1", "10:00")
+      expected.move_count(540, 240)
+    }
+    :pin_key => {
+      tab.press_in("Hand count 1", "right")
+      expected.move_count(540, 570)
+    }
+    :pin_drag => {
+      tab.drag("Hand count 1", css("#pins"))
+      expected.move_count(540, 480)
+    }
+  }
+}
+
+// Most of these still have the 15:00 count.
+fn random_plan(edit rng: Rng) -> Plan {
+  var counts = List<CountTime>()
+  if rng.below(4) > 0 { counts.push(540) }
+  for _ in 0..rng.below(4) { counts.push(count_times[rng.below(count_times.size)]) }
+  rng.shuffle(edit counts)
+  Plan(160 + rng.below(81), counts)
+}
+
+test "each control changes the newest saved plan, and shows the result" (control: Control) {
+  set_time_limit(120s)
+  var rng = random.new(Int(control))
+  tab = open_tab("/")
+  for _ in 0..6 {
+    var expected = random_plan(edit rng)
+    tab.store(:local, "plan", json.encode(current_practice))
+    tab.store(:local, "plan", json.encode(expected), is_heard: false)
+    control.use(tab, edit expected)
+    expect tab.stored(:local, "plan") == json.encode(expected)
+    expect text(tab, ".plans dd:last-child") == expected.summary()
+  }
+}
+
+test "changes add up while storage is full, and are saved once there's room" {
+  tab = open_tab("/")
+  tab.set_storage_full(true)
+  for time in ["13:30", "13:00"] { tab.click("Add at {time}") }
+  tab.set_storage_full(false)
+  tab.click("Remove the 15:00 count")
+  tab.reload()
+  expect text(tab, ".plans dd:last-child") == "FULL at 200, hand counts at 13:00, 13:30"
+}
