@@ -38,8 +38,9 @@ pub fn choose_day(chosen: Scenario) { @scenario = chosen }
 pub fn keep_as_baseline() { @saved_baseline.set(@plan) }
 
 pub fn start_over() {
-  keep(current_practice)
+  @saved_plan.set(current_practice)
   @saved_baseline.set(current_practice)
+  @drag = none
 }
 
 pub fn close_sign_at(cars: Threshold) { change_plan(it => it.close_at(cars)) }
@@ -58,18 +59,21 @@ pub fn drag_count_to(time: CountTime) {
 }
 
 pub fn drop_count() {
-  if @drag is not none { keep(@plan) }
+  if @drag is not none {
+    change_plan(_ => {})
+  }
 }
 
 pub fn cancel_drag() { @drag = none }
 
-fn change_plan(change: fn(edit Plan)) {
-  var changed = copy @plan
-  change(edit changed)
-  keep(changed)
-}
+// Drops any count that's in hand, and then makes the change. Both go to the newest saved plan,
+// which a tab that was asleep may not have heard of.
+fn change_plan(change: pure fn(edit Plan)) {
+  held = @drag
+  @saved_plan.change(it => {
+    it = with_drag(it, held)
+    change(edit it)
+  })
 
-fn keep(changed: Plan) {
-  @saved_plan.set(changed)
   @drag = none
 }

@@ -57,8 +57,9 @@ fn random_plan(edit rng: Rng) -> Plan {
   Plan(160 + rng.below(81), counts)
 }
 
-test "each control changes the newest saved plan, and shows the result" (control: Control) {
+test "each control changes the newest saved plan, and shows the result" {
   set_time_limit(120s)
+  control = each(Control.all)
   var rng = random.new(Int(control))
   tab = open_tab("/")
   for _ in 0..6 {
