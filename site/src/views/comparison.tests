@@ -22,6 +22,14 @@ test "a plan is compared with the baseline, for the whole day or up to the momen
   expect row(tab, 6) == "Cars let in | 219 | 273 | +54"
 }
 
+test "the largest drift is as large as the one that a hand count corrects" {
+  tab = open_tab("/")
+  tab.type("Time of hand count 1", "16:30")
+  scrub_to(tab, 16, 30)
+  expect text(tab, "#latest") == "16:30 Hand count corrected 168 to 119"
+  expect row(tab, 5) == "Largest drift, in cars | 47 | 49 | +2"
+}
+
 test "each ribbon is drawn from its own plan" {
   tab = open_tab("/")
   tab.click("Add this count")
