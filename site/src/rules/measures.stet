@@ -1,5 +1,7 @@
 // The ways in which two replays of the same arrivals are compared.
+import ./audit
 import ./clock { Minute }
+import ./log { Entry }
 import ./replay { Replay }
 import ./sign { Truth }
 
@@ -16,6 +18,8 @@ pub table Measure | title: Str                        | is_harm: Bool {
 
 // Covers the day from opening to the end of this minute.
 pub fn Measure.up_to(self, replay: Replay, minute: Minute) -> Int {
+  claim if self == :largest_drift { is_largest_drift(result, replay.log, minute) }
+
   now = replay.at(minute)
   so_far = replay.moments[..minute + 1]
   closes_at = replay.plan.closes_at
@@ -29,6 +33,13 @@ pub fn Measure.up_to(self, replay: Replay, minute: Minute) -> Int {
     :entries => now.entries
     :hand_counts => replay.plan.counts.count(time => time <= minute)
   }
+}
+
+// No line of the log so far shows a wider gap, and some line shows this one, unless it's zero.
+spec fn is_largest_drift(cars: Int, log: [Entry], minute: Minute) -> Bool {
+  so_far = audit.up_to(log, minute)
+  (every entry in so_far { -cars <= entry.counter - entry.inside <= cars })
+    and (cars == 0 or any entry in so_far { (entry.counter - entry.inside).abs() == cars })
 }
 
 // A run of minutes in which the sign is right or wrong in the same way.
