@@ -97,8 +97,8 @@ fn Session.expect_shown(self, tab: BrowserTab) {
     )
 
   compared = tab.texts(css(".comparison td"))
-  expect compared.chunks(4).map(row => row[1]).list() == measures(baseline.moments, @baseline)
-  expect compared.chunks(4).map(row => row[2]).list() == measures(yours.moments, @yours)
+  expect compared.chunks(4).map(row => row[1]).list() == measures(baseline, @baseline)
+  expect compared.chunks(4).map(row => row[2]).list() == measures(yours, @yours)
 }
 
 fn expect_totals(tab: BrowserTab, now: Figures) {
@@ -113,7 +113,8 @@ fn expect_totals(tab: BrowserTab, now: Figures) {
 }
 
 // One plan's column of the comparison, for the whole day.
-fn measures(moments: [Figures], settings: Settings) -> List<Text> {
+fn measures(garage: model.Model, settings: Settings) -> List<Text> {
+  moments = garage.moments
   closing = moments[960]
   [
     closing.wrong_refusals,
@@ -121,7 +122,7 @@ fn measures(moments: [Figures], settings: Settings) -> List<Text> {
     closing.wrong_refusals + closing.wrong_admissions,
     moments.count(now => now.counter >= settings.closes_at and now.inside < 200),
     moments.count(now => now.counter < settings.closes_at and now.inside >= 200),
-    moments.map(now => (now.counter - now.inside).abs()).max() else 0,
+    garage.log.map(entry => (entry.counter - entry.inside).abs()).max() else 0,
     closing.entries,
     settings.counts.size,
   ].map(number => "{number}")

@@ -29,10 +29,18 @@ pub fn Measure.up_to(self, replay: Replay, minute: Minute) -> Int {
     :misled => now.misled()
     :wrongly_full => so_far.count(moment => sign.truth(moment, closes_at) == :wrongly_full)
     :wrongly_open => so_far.count(moment => sign.truth(moment, closes_at) == :wrongly_open)
-    :largest_drift => so_far.map(moment => moment.drift().abs()).max() else 0
+    :largest_drift => largest_drift(replay.log, minute)
     :entries => now.entries
     :hand_counts => replay.plan.counts.count(time => time <= minute)
   }
+}
+
+// The moments won't do for this, since a hand count can erase a peak before its minute ends.
+fn largest_drift(entries: [Entry], minute: Minute) -> Int {
+  claim is_largest_drift(result, entries, minute)
+
+  so_far = entries.filter(entry => entry.minute <= minute)
+  so_far.map(entry => (entry.counter - entry.inside).abs()).max() else 0
 }
 
 // No line of the log so far shows a wider gap, and some line shows this one, unless it's zero.
