@@ -54,6 +54,35 @@ test "a pin that's dropped on another stays at the last free time that it crosse
   expect text(tab, ".count-mark") == "Hand count 15:00 | Hand count 14:00"
 }
 
+test "a shaky click near a pin's edge leaves its count alone" {
+  tab = open_tab("/")
+  tab.resize(1100, 800)
+  tab.point_at("Hand count 1", 23.0, 13.0)
+  tab.pointer_down()
+  tab.point_at("Hand count 1", 23.0, 14.0)
+  tab.pointer_up()
+  expect text(tab, ".count-mark") == "Hand count 15:00"
+}
+
+test "a pin that's flung to the end of the track lands on the last time" {
+  tab = open_tab("/")
+  start_dragging(tab, 15, 19)
+  point_at_hour(tab, 22)
+  tab.pointer_up()
+  expect text(tab, ".count-mark") == "Hand count 21:30"
+}
+
+test "a finger keeps its own pin when a second finger touches another" {
+  tab = open_tab("/")
+  tab.store(:local, "plan", `{"closes_at":200,"counts":[540,180]}`)
+  tab.finger_down(css("#pins"), x_of(tab, 15), 13.0)
+  tab.finger_down(css("#pins"), x_of(tab, 9), 13.0, finger: 2)
+  tab.finger_move(css("#pins"), x_of(tab, 19), 13.0)
+  tab.finger_up()
+  tab.finger_up(finger: 2)
+  expect text(tab, ".count-mark") == "Hand count 19:00 | Hand count 09:00"
+}
+
 test "the arrow keys step a pin over other counts, and stop at the end of the day" {
   tab = open_tab("/")
   tab.click("Add at 13:30")
