@@ -1,3 +1,4 @@
+import random
 import test_tabs { BrowserTab, css, open_blank_tab, open_tab }
 import ../helpers { text }
 
@@ -81,6 +82,38 @@ test "a finger keeps its own pin when a second finger touches another" {
   tab.finger_up()
   tab.finger_up(finger: 2)
   expect text(tab, ".count-mark") == "Hand count 19:00 | Hand count 09:00"
+}
+
+test "a pin goes as far as the pointer that took it, within the day, and no other pin moves" {
+  set_time_limit(120s)
+  width = each(390, 1280)
+  var rng = random.new(width)
+  tab = open_tab("/")
+  tab.resize(width, 800)
+  track = css("#pins")
+  half_hour = tab.bounding_box(track).width / 32.0
+  for _ in 0..10 {
+    // These are in half hours since opening, and the other pin is always well clear.
+    from = rng.between(1, 31)
+    to = [0, 32, from, rng.between(1, 31)][rng.below(4)]
+    other = [4, 12, 20, 28].first_where(place => (place - from).abs() > 3 and place != to)
+      else panic("At most three places are ruled out.")
+    off_center = F64(rng.between(-11, 11))
+    tab.store(:local, "plan", `{"closes_at":200,"counts":` + "[{from * 30},{other * 30}]}")
+
+    tab.point_at(track, F64(from) * half_hour + off_center, 13.0)
+    tab.pointer_down()
+    if rng.below(2) == 0 {
+      tab.finger_down(track, F64(other) * half_hour, 13.0)
+      tab.finger_move(track, F64(rng.between(1, 31)) * half_hour, 13.0)
+      if rng.below(2) == 0 { tab.finger_up() } else { tab.cancel_touch() }
+    }
+
+    tab.point_at(track, F64(to) * half_hour + off_center, 14.0)
+    tab.pointer_up()
+    expect tab.stored(:local, "plan")
+      == `{"closes_at":200,"counts":` + "[{to.clamp(1, 31) * 30},{other * 30}]}"
+  }
 }
 
 test "the arrow keys step a pin over other counts, and stop at the end of the day" {
