@@ -5,15 +5,21 @@ import ../rules/plan { CountTime, count_step }
 import ../rules/plot { minute_under, percent_across }
 import ../state/settings
 
+// The pointer that took a pin, and how many pixels to the right of the pin's middle it did so.
+data Grip { pointer: Int = 0, offset: F64 = 0.0 }
+
+var grip = Grip {}
+
 pub view CountPins() {
   <div
     id="pins"
     on.pointermove={
-      time = CountTime.of(minute_under(event.x, event.width, step: count_step)) else return
-      settings.drag_count_to(time)
+      if event.id != @grip.pointer { return }
+      minute = minute_under(event.x - @grip.offset, event.width, step: count_step)
+      settings.drag_count_to(minute.clamp(count_step, last_minute - count_step))
     }
-    on.pointerup={settings.drop_count()}
-    on.pointercancel={settings.cancel_drag()}
+    on.pointerup={if event.id == @grip.pointer { settings.drop_count() }}
+    on.pointercancel={if event.id == @grip.pointer { settings.cancel_drag() }}
   >
     for i, time in settings.plan.counts key i { <Pin number={i + 1} time={time}/> }
     if settings.plan.counts.is_empty() {
@@ -38,7 +44,11 @@ view Pin(number: Int, time: CountTime) {
     aria-valuenow={time}
     aria-valuetext={time_text(time)}
     style.left="{percent_across(time)}%"
-    on.pointerdown={if event.button == 0 { settings.pick_up_count(time) }}
+    on.pointerdown={
+      if event.button != 0 or settings.drag is not none { return }
+      @grip = Grip { pointer: event.id, offset: event.x - event.width / 2.0 }
+      settings.pick_up_count(time)
+    }
     on.pointermove={}
     on.keydown.left.prevent={move_to(settings.plan.free_time_before(time))}
     on.keydown.right.prevent={move_to(settings.plan.free_time_after(time))}
