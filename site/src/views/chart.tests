@@ -32,6 +32,24 @@ test "dragging on the chart scrubs, stops at closing, and ends when the button i
   expect text(tab, "#clock") == "22:00"
 }
 
+test "a finger that scrolls the page from the chart leaves the moment alone" {
+  tab = open_tab("/")
+  tab.finger_down(css("#chart"), 100.0, 250.0)
+  tab.finger_move(css("#chart"), 102.0, 20.0)
+  tab.finger_up()
+  expect text(tab, "#clock") == "13:20"
+}
+
+test "a double click on a dialog's button doesn't scrub the chart behind it" {
+  tab = open_tab("/")
+  tab.click("Add at 13:30")
+  chart = tab.bounding_box(css("#chart"))
+  tab.click("Start over")
+  expect tab.bounding_box("Cancel").overlaps(chart)
+  tab.double_click("Cancel")
+  expect text(tab, "#clock") == "13:20"
+}
+
 fn cars_at(tab: BrowserTab, selector: Str) -> F64 {
   drawing = tab.bounding_box(css("#chart svg"))
   box = tab.bounding_box(css(selector))
