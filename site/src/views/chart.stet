@@ -5,25 +5,38 @@ import ../rules/plot { most_cars, percent_across, percent_up }
 import ../state/playback
 import ../state/settings
 
+// A press may not be meant for the chart. A finger may be starting to scroll the page, and a double
+// click may have begun on a dialog that has since closed.
+type Press = lifted | undecided(x: F64, y: F64) | scrubbing
+
+const least_swipe_pixels = 8.0
+
 pub view Chart() {
-  var is_scrubbing = false
+  var press = Press.lifted
 
   <div
     id="chart"
     role="img"
     aria-label="Cars counted and cars really inside, from 06:00 to 22:00"
-    on.pointerdown={
-      if event.button != 0 { return }
-      @is_scrubbing = true
-      // A finger may only be starting to scroll the page.
-      if not event.touch { scrub(event) }
+    on.pointerdown={if event.button == 0 { @press = :undecided(event.x, event.y) }}
+    on.mousedown={
+      // A pointerdown doesn't know how many clicks there have been.
+      if @press == :lifted or event.click_count > 1 { return }
+      @press = :scrubbing
+      scrub(event)
     }
-    on.pointermove={if @is_scrubbing { scrub(event) }}
+    on.pointermove={
+      if @press is :undecided(x, y) and is_sideways(event.x - x, event.y - y) {
+        @press = :scrubbing
+      }
+      if @press == :scrubbing { scrub(event) }
+    }
     on.pointerup={
-      if @is_scrubbing { scrub(event) }
-      @is_scrubbing = false
+      is_tap = event.touch and @press is :undecided(_, _)
+      if is_tap or @press == :scrubbing { scrub(event) }
+      @press = :lifted
     }
-    on.pointercancel={@is_scrubbing = false}
+    on.pointercancel={@press = :lifted}
   >
     <Backdrop/>
     <Lines/>
@@ -32,6 +45,10 @@ pub view Chart() {
     <Dot cars={playback.figures.inside}/>
     <Dot cars={playback.figures.counter} class="counted"/>
   </div>
+}
+
+fn is_sideways(across: F64, down: F64) -> Bool {
+  across.abs() > max(down.abs(), least_swipe_pixels)
 }
 
 fn scrub(pointer: PointerEvent) { playback.go_to(plot.minute_under(pointer.x, pointer.width)) }
