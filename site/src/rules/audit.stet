@@ -2,7 +2,7 @@
 // made in these terms. None of this runs, and it calls no code that does, so a slip there can't
 // change it too.
 import ./clock { Minute }
-import ./day { Day, is_at, is_covered, is_due, patience }
+import ./day { Day, is_at, is_covered, is_due }
 import ./figures { Figures }
 import ./log { Entry }
 import ./plan { capacity }
@@ -117,7 +117,7 @@ pub spec fn belongs_to(day: Day, entry: Entry) -> Bool {
       and (miss is not some(:tailgated) or visit.tailgates_in)
       and miss is not some(:counter_at_zero)
     :left(car, miss, gave_up) => day.visits.get(car) is some(visit)
-      and (is_at(visit.leaves, minute) or (gave_up and is_at(visit.arrives, minute - patience)))
+      and (is_at(visit.leaves, minute) or (gave_up and is_at(visit.arrives, minute - 10)))
       and minute <= (visit.leaves else minute)
       and (miss is some(:barrier_raised)) == is_covered(day.barriers, :exit, minute)
       and (miss is not some(:tailgated) or visit.tailgates_out)

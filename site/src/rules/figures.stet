@@ -32,5 +32,8 @@ pub fn Figures.spaces_on_sign(self, closes_at: Threshold) -> Int {
   // It says FULL just when a driver would be turned away.
   claim (result == 0) == (@counter >= closes_at)
 
+  // Otherwise it offers as many spaces as there are cars still to be counted before it closes.
+  claim if result != 0 { @counter + result == closes_at }
+
   max(0, closes_at - @counter)
 }

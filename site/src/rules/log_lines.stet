@@ -38,7 +38,7 @@ fn Topic.covers(self, event: Event) -> Bool {
 
 // The whole day's lines on a topic, with the newest first.
 pub fn lines(day: Day, entries: [Entry], topic: Topic) -> List<Line> {
-  claim every line in result { is_line_of(entries, line) }
+  claim every line in result { is_line_of(day, entries, line) }
   claim every number, entry in entries {
     result.any(line => line.number == number) == topic.covers(entry.event)
   }
@@ -68,11 +68,17 @@ pub fn lines(day: Day, entries: [Entry], topic: Topic) -> List<Line> {
   found
 }
 
-spec fn is_line_of(entries: [Entry], line: Line) -> Bool {
+spec fn is_line_of(day: Day, entries: [Entry], line: Line) -> Bool {
   entries.get(line.number) is some(entry)
     and line.minute == entry.minute
     and line.counter == entry.counter
     and line.inside == entry.inside
+    and line.time == time_text(entry.minute)
+    and match entry.event {
+      :entered(car, _, _) | :left(car, _, _) | :turned_away(car, _) =>
+        day.visits.get(car) is some(visit) and line.plate == visit.plate
+      :barrier(_, _) | :hand_count(_) => line.plate == ""
+    }
 }
 
 spec fn is_newest_first(shown: [Line]) -> Bool {

@@ -18,7 +18,15 @@ pub table Measure | title: Str                        | is_harm: Bool {
 
 // Covers the day from opening to the end of this minute.
 pub fn Measure.up_to(self, replay: Replay, minute: Minute) -> Int {
-  claim if self == :largest_drift { is_largest_drift(result, replay.log, minute) }
+  spec total = audit.tally(replay.moments[0].opening, audit.up_to(replay.log, minute))
+  claim match self {
+    :refused => result == total.wrong_refusals
+    :stranded => result == total.wrong_admissions
+    :misled => result == total.wrong_refusals + total.wrong_admissions
+    :entries => result == total.entries
+    :largest_drift => is_largest_drift(result, replay.log, minute)
+    :wrongly_full | :wrongly_open | :hand_counts => true
+  }
 
   now = replay.at(minute)
   so_far = replay.moments[..minute + 1]

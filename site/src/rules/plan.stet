@@ -35,7 +35,11 @@ pub fn Plan.new(closes_at: Threshold, counts: [CountTime]) -> Plan {
   plan
 }
 
-pub fn Plan.close_at(edit self, cars: Threshold) { @closes_at = cars }
+pub fn Plan.close_at(edit self, cars: Threshold) {
+  claim @closes_at == cars and @counts == old @counts
+
+  @closes_at = cars
+}
 
 pub fn Plan.counts_at(self, minute: Int) -> Bool {
   claim result == any time in @counts { time == minute }
