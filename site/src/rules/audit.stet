@@ -128,6 +128,30 @@ pub spec fn belongs_to(day: Day, entry: Entry) -> Bool {
   }
 }
 
+// A tailgater had a car in front, and a driver who gave up had come in with nowhere to park.
+pub spec fn has_causes(log: [Entry]) -> Bool {
+  last = log.last() else return true
+  earlier = log[..log.size - 1]
+  has_causes(earlier) and match last.event {
+    :entered(_, some(:tailgated), _) => has_entry_at(earlier, last.minute)
+    :left(car, miss, gave_up) => (miss is not some(:tailgated) or has_exit_at(earlier, last.minute))
+      and (not gave_up or found_no_space(earlier, car))
+    else => true
+  }
+}
+
+pub spec fn has_entry_at(log: [Entry], minute: Int) -> Bool {
+  any entry in log { entry.minute == minute and entry.event is :entered(_, _, _) }
+}
+
+pub spec fn has_exit_at(log: [Entry], minute: Int) -> Bool {
+  any entry in log { entry.minute == minute and entry.event is :left(_, _, _) }
+}
+
+pub spec fn found_no_space(log: [Entry], car: Int) -> Bool {
+  any entry in log { entry.event is :entered(other, _, false) and other == car }
+}
+
 // How often this car came to the entry, whether or not it was let in.
 pub spec fn arrivals(log: [Entry], car: Int) -> Int {
   log.count(entry => match entry.event {

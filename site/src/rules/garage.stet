@@ -53,6 +53,10 @@ pub type Garage {
   claim every car, place in @places {
     audit.departures(@log, car) == Int(place is :gone | :turned_away)
   }
+  claim audit.has_causes(@log)
+  claim if @entry.last_used is some(minute) { audit.has_entry_at(@log, minute) }
+  claim if @exit.last_used is some(minute) { audit.has_exit_at(@log, minute) }
+  claim every car in @circling { audit.found_no_space(@log, car) }
 
 // The counter starts the day right.
 pub fn Garage.new(visits: [Visit]) -> Garage {

@@ -29,6 +29,7 @@ pub type Replay {
   claim every minute, moment in @moments { audit.adds_up(moment, audit.up_to(@log, minute)) }
   claim audit.is_truthful(@moments[0].opening, @log)
   claim audit.is_in_order(@log)
+  claim audit.has_causes(@log)
   // The sign closes at the plan's number, and the attendant counts once at each of its times, and
   // at no other.
   claim audit.obeys_sign(@moments[0].opening, @log, @plan.closes_at)
