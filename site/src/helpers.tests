@@ -1,10 +1,17 @@
+import json
 import test_tabs { BrowserTab, css }
 import ./rules/clock { at }
+import ./rules/plan { CountTime, Plan, Threshold }
 
 pub fn text(tab: BrowserTab, selector: Str) -> Text { tab.texts(css(selector)).join(" | ") }
 
 pub fn scrub_to(tab: BrowserTab, hour: Int, minute: Int) {
   tab.type("Time of day", "{at(hour, minute)}")
+}
+
+// Saves a plan, as another tab would.
+pub fn store_plan(tab: BrowserTab, counts: [CountTime], closes_at: Threshold = 200) {
+  tab.store(:local, "plan", json.encode(Plan(closes_at, counts)))
 }
 
 // Cars inside, cars counted, drivers wrongly turned away and drivers wrongly admitted.

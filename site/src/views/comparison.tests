@@ -1,5 +1,6 @@
 import test_tabs { BrowserTab, css, open_tab }
-import ../helpers { scrub_to, text }
+import ../helpers { scrub_to, store_plan, text }
+import ../rules/clock { at }
 
 with test_tabs
 
@@ -64,4 +65,38 @@ test "the ribbon's wrong spell begins and ends when the sign's does" {
     scrub_to(tab, 6, minute)
     expect text(tab, "#truth").ends_with("but there are none.") == (from <= minute < from + width)
   }
+}
+
+test "a minute in which a driver is wrongly turned away counts, though its count opens the sign" {
+  tab = open_tab("/")
+  tab.click("Concert Friday")
+  store_plan(tab, [at(16, 30), at(19, 30)], closes_at: 210)
+  expect row(tab, 3) == "Minutes FULL with spaces free | 124 | 1 | −123"
+  marked = css("#your-sign .spell-wrongly_full")
+  expect tab.attribute(marked, "x") == "{at(19, 30)}" and tab.attribute(marked, "width") == "1"
+  scrub_to(tab, 19, 29)
+  tab.click("Up to 19:29")
+  expect row(tab, 3).contains(" | 0 | −")
+  scrub_to(tab, 19, 30)
+  expect row(tab, 3).contains(" | 1 | −")
+  expect text(tab, "#sign") == "36"
+  expect text(tab, "#truth") == "The sign offers 36 spaces, and 26 are really free."
+}
+
+test "a minute in which a driver is wrongly admitted counts, though it ends with the sign at FULL" {
+  tab = open_tab("/")
+  tab.click("Market Saturday")
+  store_plan(tab, [at(7, 30)])
+  expect row(tab, 2) == "Drivers misled in all | 186 | 109 | −77"
+  expect row(tab, 3) == "Minutes FULL with spaces free | 44 | 57 | +13"
+  expect row(tab, 4) == "Minutes open with none free | 109 | 57 | −52"
+}
+
+test "each day's ribbon names its wrong minutes under current practice" {
+  (day, full, open) =
+    each(("Ordinary Tuesday", 165, 82), ("Concert Friday", 124, 0), ("Market Saturday", 44, 109))
+  tab = open_tab("/")
+  tab.click(day)
+  expect tab.name_of(css("#your-sign"))
+    == "Minutes wrongly FULL: {full}. Minutes wrongly open: {open}."
 }
