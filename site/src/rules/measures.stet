@@ -2,6 +2,7 @@
 import ./audit
 import ./clock { Minute }
 import ./log { Entry }
+import ./plan { capacity }
 import ./replay { Replay }
 import ./sign { Truth }
 
@@ -25,7 +26,11 @@ pub fn Measure.up_to(self, replay: Replay, minute: Minute) -> Int {
     :misled => result == total.wrong_refusals + total.wrong_admissions
     :entries => result == total.entries
     :largest_drift => is_largest_drift(result, replay.log, minute)
-    :wrongly_full | :wrongly_open | :hand_counts => true
+    :wrongly_full =>
+      result == range_list(0, minute + 1).count(past => was_wrongly_full(replay, past))
+    :wrongly_open =>
+      result == range_list(0, minute + 1).count(past => was_wrongly_open(replay, past))
+    :hand_counts => true
   }
 
   now = replay.at(minute)
@@ -62,6 +67,25 @@ spec fn is_largest_drift(cars: Int, log: [Entry], minute: Minute) -> Bool {
 pub data Spell { key from: Int, minutes: Int, truth: Truth }
 
 pub fn spells(replay: Replay) -> List<Spell> {
+  claim every minute: Minute {
+    any spell in result { spell.covers(minute) }
+  }
+
+  claim every spell in result {
+    every minute: Minute {
+      if spell.covers(minute) { is_drawn_as(replay, minute, spell.truth) }
+    }
+  }
+
+  // The ribbon never shows a misled driver's minute as right.
+  claim every spell in result {
+    every entry in replay.log {
+      if spell.covers(entry.minute) and spell.truth is :rightly_open | :rightly_full {
+        not entry.event.is_wrong_refusal() and not entry.event.is_wrong_admission()
+      }
+    }
+  }
+
   var found = List<Spell>()
   for minute, moment in replay.moments {
     truth = sign.truth(moment, replay.plan.closes_at)
@@ -73,4 +97,24 @@ pub fn spells(replay: Replay) -> List<Spell> {
   }
 
   found
+}
+
+spec fn Spell.covers(self, minute: Int) -> Bool { @from <= minute < @from + @minutes }
+
+spec fn is_drawn_as(replay: Replay, minute: Minute, truth: Truth) -> Bool {
+  if was_wrongly_full(replay, minute) { return truth == :wrongly_full }
+  if was_wrongly_open(replay, minute) { return truth == :wrongly_open }
+  truth == if replay.moments[minute].inside < capacity { Truth.rightly_open } else { :rightly_full }
+}
+
+spec fn was_wrongly_full(replay: Replay, minute: Int) -> Bool {
+  end = replay.moments.get(minute) else return false
+  (end.counter >= replay.plan.closes_at and end.inside < capacity)
+    or any entry in replay.log { entry.minute == minute and entry.event.is_wrong_refusal() }
+}
+
+spec fn was_wrongly_open(replay: Replay, minute: Int) -> Bool {
+  end = replay.moments.get(minute) else return false
+  (end.counter < replay.plan.closes_at and end.inside >= capacity)
+    or any entry in replay.log { entry.minute == minute and entry.event.is_wrong_admission() }
 }
