@@ -114,14 +114,24 @@ fn expect_totals(tab: BrowserTab, now: Figures) {
 
 // One plan's column of the comparison, for the whole day.
 fn measures(garage: model.Model, settings: Settings) -> List<Text> {
-  moments = garage.moments
-  closing = moments[960]
+  var wrongly_full = Set<Int>(), wrongly_open = Set<Int>()
+  for minute, now in garage.moments {
+    if now.counter >= settings.closes_at and now.inside < 200 { wrongly_full.add(minute) }
+    if now.counter < settings.closes_at and now.inside >= 200 { wrongly_open.add(minute) }
+  }
+
+  for entry in garage.log {
+    if entry.event is :turned_away(_, _) and entry.inside < 200 { wrongly_full.add(entry.minute) }
+    if entry.event is :entered(_, _, _) and entry.inside > 200 { wrongly_open.add(entry.minute) }
+  }
+
+  closing = garage.moments[960]
   [
     closing.wrong_refusals,
     closing.wrong_admissions,
     closing.wrong_refusals + closing.wrong_admissions,
-    moments.count(now => now.counter >= settings.closes_at and now.inside < 200),
-    moments.count(now => now.counter < settings.closes_at and now.inside >= 200),
+    wrongly_full.size,
+    wrongly_open.size,
     garage.log.map(entry => (entry.counter - entry.inside).abs()).max() else 0,
     closing.entries,
     settings.counts.size,

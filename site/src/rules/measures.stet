@@ -34,14 +34,12 @@ pub fn Measure.up_to(self, replay: Replay, minute: Minute) -> Int {
   }
 
   now = replay.at(minute)
-  so_far = replay.moments[..minute + 1]
-  closes_at = replay.plan.closes_at
   match self {
     :refused => now.wrong_refusals
     :stranded => now.wrong_admissions
     :misled => now.misled()
-    :wrongly_full => so_far.count(moment => sign.truth(moment, closes_at) == :wrongly_full)
-    :wrongly_open => so_far.count(moment => sign.truth(moment, closes_at) == :wrongly_open)
+    :wrongly_full => verdicts(replay)[..minute + 1].count(verdict => verdict.is_wrongly_full())
+    :wrongly_open => verdicts(replay)[..minute + 1].count(verdict => verdict.is_wrongly_open())
     :largest_drift => largest_drift(replay.log, minute)
     :entries => now.entries
     :hand_counts => replay.plan.counts.count(time => time <= minute)
@@ -63,6 +61,36 @@ spec fn is_largest_drift(cars: Int, log: [Entry], minute: Minute) -> Bool {
     and (cars == 0 or any entry in so_far { (entry.counter - entry.inside).abs() == cars })
 }
 
+// How the sign did in one minute. It can mislead a driver, and be right again by the end.
+data Verdict { at_end: Truth, has_wrong_refusal: Bool = false, has_wrong_admission: Bool = false }
+
+fn Verdict.is_wrongly_full(self) -> Bool { @at_end == :wrongly_full or @has_wrong_refusal }
+
+fn Verdict.is_wrongly_open(self) -> Bool { @at_end == :wrongly_open or @has_wrong_admission }
+
+// A minute may be wrong both ways, but a ribbon has room for only one.
+fn Verdict.truth(self) -> Truth {
+  if @is_wrongly_full() { return :wrongly_full }
+  if @is_wrongly_open() { :wrongly_open } else { @at_end }
+}
+
+fn verdicts(replay: Replay) -> List<Verdict> {
+  claim result.size == replay.moments.size
+  claim every minute, verdict in result {
+    verdict.at_end == sign.truth(replay.moments[minute], replay.plan.closes_at)
+      and verdict.is_wrongly_full() == was_wrongly_full(replay, minute)
+      and verdict.is_wrongly_open() == was_wrongly_open(replay, minute)
+  }
+
+  var found = replay.moments.map(end => Verdict { at_end: sign.truth(end, replay.plan.closes_at) })
+  for entry in replay.log {
+    if entry.event.is_wrong_refusal() { found[entry.minute].has_wrong_refusal = true }
+    if entry.event.is_wrong_admission() { found[entry.minute].has_wrong_admission = true }
+  }
+
+  found
+}
+
 // A run of minutes in which the sign is right or wrong in the same way.
 pub data Spell { key from: Int, minutes: Int, truth: Truth }
 
@@ -71,11 +99,7 @@ pub fn spells(replay: Replay) -> List<Spell> {
     any spell in result { spell.covers(minute) }
   }
 
-  claim every spell in result {
-    every minute: Minute {
-      if spell.covers(minute) { is_drawn_as(replay, minute, spell.truth) }
-    }
-  }
+  claim every spell in result { spell.is_true_of(replay) }
 
   // The ribbon never shows a misled driver's minute as right.
   claim every spell in result {
@@ -87,8 +111,15 @@ pub fn spells(replay: Replay) -> List<Spell> {
   }
 
   var found = List<Spell>()
-  for minute, moment in replay.moments {
-    truth = sign.truth(moment, replay.plan.closes_at)
+  for minute, verdict in verdicts(replay) {
+    invariant if found.last() is some(last) { last.from + last.minutes == minute }
+    invariant every past in 0..minute {
+      any spell in found { spell.covers(past) }
+    }
+
+    invariant every spell in found { spell.minutes > 0 and spell.is_true_of(replay) }
+
+    truth = verdict.truth()
     if found.last()?.truth == truth {
       found[found.size - 1].minutes += 1
     } else {
@@ -100,6 +131,12 @@ pub fn spells(replay: Replay) -> List<Spell> {
 }
 
 spec fn Spell.covers(self, minute: Int) -> Bool { @from <= minute < @from + @minutes }
+
+spec fn Spell.is_true_of(self, replay: Replay) -> Bool {
+  every minute: Minute {
+    if @covers(minute) { is_drawn_as(replay, minute, @truth) }
+  }
+}
 
 spec fn is_drawn_as(replay: Replay, minute: Minute, truth: Truth) -> Bool {
   if was_wrongly_full(replay, minute) { return truth == :wrongly_full }

@@ -27,3 +27,14 @@ test "the spells cover the day in order" {
     Spell { from: 120, minutes: 841, truth: :rightly_full },
   ]
 }
+
+// Three drivers come at 07:00 for the last space. All are admitted, which closes the sign, and all
+// leave unseen in the same minute.
+test "a minute that's wrong both ways counts once in each row, and is drawn as wrongly FULL" {
+  visits =
+    List.filled(199, Visit { arrives: none }) + List.filled(3, Visit { arrives: 60, leaves: 60 })
+  exit = RaisedBarrier { gate: :exit, from: 60, until: 61 }
+  replay = Replay(Day(visits, barriers: [exit]), Plan(202, [90]))
+  expect Measure.all[..5].map(measure => measure.up_to(replay, 60)) == [0, 2, 2, 1, 1]
+  expect spells(replay)[1] == Spell { from: 60, minutes: 30, truth: :wrongly_full }
+}

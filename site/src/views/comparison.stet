@@ -46,6 +46,10 @@ pub view Comparison() {
         }
       }
     </data_table.Table>
+    <small class="muted">
+      "A minute counts if the sign is wrong at its end. Part minutes count too, if a driver was "
+      "misled in them."
+    </small>
     <button
       disabled={settings.plan.is_same_as(settings.baseline)}
       on.click={settings.keep_as_baseline()}

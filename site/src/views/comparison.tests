@@ -72,6 +72,7 @@ test "a minute in which a driver is wrongly turned away counts, though its count
   tab.click("Concert Friday")
   store_plan(tab, [at(16, 30), at(19, 30)], closes_at: 210)
   expect row(tab, 3) == "Minutes FULL with spaces free | 124 | 1 | −123"
+  expect text(tab, ".comparison > small").contains("Part minutes count too")
   marked = css("#your-sign .spell-wrongly_full")
   expect tab.attribute(marked, "x") == "{at(19, 30)}" and tab.attribute(marked, "width") == "1"
   scrub_to(tab, 19, 29)
