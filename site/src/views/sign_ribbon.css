@@ -1,6 +1,9 @@
 svg { display: block; width: 100%; height: 14px; border-radius: 2px; }
 rect { fill: currentColor; shape-rendering: crispEdges; }
 
+/* A minute can be narrower than a pixel, and a wrong one still has to show. */
+rect:is(.spell-wrongly_full, .spell-wrongly_open) { stroke: currentColor; vector-effect: non-scaling-stroke; }
+
 .spell-rightly_open { color: var(--accent); }
 .spell-rightly_full { color: var(--muted-foreground); }
 .spell-wrongly_full { color: var(--high); }

@@ -7,6 +7,10 @@ pub view SignRibbon(replay: Replay, ...svg) {
   live full = Measure.wrongly_full.up_to(replay, last_minute)
   live open = Measure.wrongly_open.up_to(replay, last_minute)
 
+  // The wrong spells are drawn last, so that their outlines aren't covered.
+  live spells = measures.spells(replay)
+    .sorted_by(spell => (spell.truth == :wrongly_full, spell.truth == :wrongly_open))
+
   <svg
     viewBox="0 0 {last_minute} 1"
     preserveAspectRatio="none"
@@ -14,7 +18,7 @@ pub view SignRibbon(replay: Replay, ...svg) {
     aria-label="Minutes wrongly FULL: {@full}. Minutes wrongly open: {@open}."
     ...
   >
-    for spell in measures.spells(replay) {
+    for spell in @spells {
       <rect class="spell-{spell.truth.name}" x={spell.from} width={spell.minutes} height="1"/>
     }
   </svg>
