@@ -58,3 +58,29 @@ test "the log goes back to its newest page when the moment changes" {
   scrub_to(tab, 15, 0)
   expect newest(tab)[0] == "15:00"
 }
+
+fn search(tab: BrowserTab, typed: Str) {
+  tab.type("Find a plate", typed)
+  wait(1s)
+}
+
+fn times_and_plates(tab: BrowserTab) -> Text {
+  text(tab, ".events tr:has(button.link) td:nth-child(-n + 2)")
+}
+
+test "Find a plate finds plates, and not words or times" {
+  tab = open_tab("/")
+  scrub_to(tab, 22, 0)
+  search(tab, "er")
+  expect text(tab, "#log-title small") == "2 events up to 22:00"
+  expect times_and_plates(tab) == "20:06 | ER-4372 | 19:56 | ER-4372"
+  for typed in ["hs2962", "HS 2962"] {
+    search(tab, typed)
+    expect times_and_plates(tab) == "13:20 | HS-2962"
+  }
+
+  for typed in ["left", "13:20"] {
+    search(tab, typed)
+    expect text(tab, "#log-title small") == "0 events up to 22:00" and times_and_plates(tab) == ""
+  }
+}
