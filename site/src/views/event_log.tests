@@ -1,5 +1,11 @@
+import random { Rng }
 import test_tabs { BrowserTab, css, open_tab, wait }
 import ../helpers { scrub_to, text }
+import ../rules/clock { time_text }
+import ../rules/log_lines { Topic }
+import ../rules/model
+import ../rules/plan { current_practice }
+import ../rules/scenarios { Scenario }
 
 with test_tabs
 
@@ -82,5 +88,53 @@ test "Find a plate finds plates, and not words or times" {
   for typed in ["left", "13:20"] {
     search(tab, typed)
     expect text(tab, "#log-title small") == "0 events up to 22:00" and times_and_plates(tab) == ""
+  }
+}
+
+// Text that's pasted from a complaint may have a space or a hyphen that doesn't break, or a dash.
+const separators: List<Text> = ["", "", "", " ", "-", " - ", "\u{a0}", "\u{2011}", "\u{2013}"]
+
+fn typed_loosely(edit rng: Rng, part: Str) -> Text {
+  var typed = separators[rng.below(separators.size)]
+  for i in 0..part.size {
+    letter = part[i..i + 1]
+    typed += if rng.below(2) == 0 { letter.lower_ascii() } else { letter.upper_ascii() }
+    typed += separators[rng.below(separators.size)]
+  }
+
+  typed
+}
+
+// A plate is two letters, a hyphen and four digits.
+fn without_hyphen(plate: Str) -> Text {
+  if plate == "" { "" } else { plate[..2] + plate[3..] }
+}
+
+test "a search leaves just the topic's events so far whose plate has that part, however it's typed" {
+  set_time_limit(120s)
+  topic = each(Topic.all)
+  var rng = random.new(Int(topic))
+  day = Scenario.tuesday.day()
+  lines = log_lines.lines(day, model.run(day, current_practice).log, topic)
+  tab = open_tab("/")
+  tab.click(topic.title)
+  for _ in 0..25 {
+    plate = without_hyphen(lines[rng.below(lines.size)].plate)
+    from = rng.between(0, plate.size)
+    part = if rng.below(4) == 0 {
+      ["UP", "COUNT", "08", ":", "E", "%", "É"][rng.below(7)]
+    } else {
+      plate[from..min(from + rng.between(1, 6), plate.size)]
+    }
+
+    minute = rng.between(300, 960)
+    search(tab, typed_loosely(edit rng, part))
+    scrub_to(tab, 6, minute)
+    found =
+      lines.filter(line => line.minute <= minute and without_hyphen(line.plate).contains(part))
+    expect text(tab, "#log-title small")
+      == "{found.size.with_noun("event", "events")} up to {time_text(minute)}"
+    expect times_and_plates(tab)
+      == found[..min(10, found.size)].map(line => "{line.time} | {line.plate}").join(" | ")
   }
 }
