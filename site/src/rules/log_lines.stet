@@ -1,5 +1,6 @@
 // The log, put into words.
 import fields
+import unicode
 import ./audit
 import ./clock { Minute, time_text }
 import ./day { Day }
@@ -93,6 +94,17 @@ pub fn up_to(newest_first: [Line], minute: Minute) -> [Line] {
   }
 
   newest_first[newest_first.partition_point(line => line.minute > minute)..]
+}
+
+// Case, spaces and hyphens are ignored, so every line matches if nothing else is typed.
+pub fn with_plate(shown: [Line], typed: Str) -> List<Line> {
+  part = plate_key(typed)
+  shown.filter(line => part.is_empty() or plate_key(line.plate).contains(part))
+}
+
+fn plate_key(text: Str) -> Text {
+  unspaced = unicode.words(text.upper_ascii()).join("")
+  unicode.split_where(unspaced, char => unicode.category(char) == :dash_punctuation).join("")
 }
 
 pub fn describe(entry: Entry) -> Text {

@@ -8,17 +8,28 @@ pub view EventLog() {
   var topic = Topic.everything
   var query = data_table.Query { page_size: 10 }
 
-  live whole_day = log_lines.lines(settings.day, settings.replay.log, @topic)
-  live lines = log_lines.up_to(@whole_day, playback.minute).list()
+  live typed = @query.search
+  live on_topic = log_lines.lines(settings.day, settings.replay.log, @topic)
+  live whole_day = log_lines.with_plate(@on_topic, @typed)
+  live found = @query.page_of(log_lines.up_to(@whole_day, playback.minute))
   live columns = [
     data_table.column("time", "Time", sortable: false, width: 60),
     data_table.column("plate", "Plate", sortable: false, width: 92),
     data_table.column("words", "Event", sortable: false, cell_class: "wrap"),
-    data_table.column("counter", "Counted", sortable: false, width: 80, searchable: false),
-    data_table.column("inside", "Inside", sortable: false, width: 68, searchable: false),
+    data_table.column("counter", "Counted", sortable: false, width: 80),
+    data_table.column("inside", "Inside", sortable: false, width: 68),
   ]
-  live table =
-    data_table.table(@lines, line => "{line.number}", @columns, @query, on.query: @query = value)
+
+  // The table's own search can't ignore hyphens. Given a page and a total, it leaves searching to
+  // us.
+  live table = data_table.table(
+    @found.rows,
+    line => "{line.number}",
+    @columns,
+    @query,
+    server_total: @found.total,
+    on.query: @query = value,
+  )
 
   task return_to_newest {
     restart on playback.minute, @topic

@@ -89,6 +89,18 @@ test "Find a plate finds plates, and not words or times" {
     search(tab, typed)
     expect text(tab, "#log-title small") == "0 events up to 22:00" and times_and_plates(tab) == ""
   }
+
+  tab.click("Clear filters")
+  expect tab.value("Find a plate") == "" and newest(tab)[0] == "22:00"
+}
+
+test "a search starts at its newest page, and has pages of its own" {
+  tab = open_tab("/")
+  tab.click("Page 40")
+  search(tab, "2")
+  expect newest(tab)[..2] == ["13:20", "HS-2962"]
+  tab.click("Next page")
+  expect newest(tab)[0] < "13:20" and newest(tab)[1].contains("2")
 }
 
 // Text that's pasted from a complaint may have a space or a hyphen that doesn't break, or a dash.
@@ -96,8 +108,8 @@ const separators: List<Text> = ["", "", "", " ", "-", " - ", "\u{a0}", "\u{2011}
 
 fn typed_loosely(edit rng: Rng, part: Str) -> Text {
   var typed = separators[rng.below(separators.size)]
-  for i in 0..part.size {
-    letter = part[i..i + 1]
+  for char in part.chars {
+    letter = "{char}"
     typed += if rng.below(2) == 0 { letter.lower_ascii() } else { letter.upper_ascii() }
     typed += separators[rng.below(separators.size)]
   }
