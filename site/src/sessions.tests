@@ -67,7 +67,11 @@ fn Session.take_step(edit self, tab: BrowserTab, step: Step) {
     }
     :keep_as_baseline => {
       button = "Make your plan the baseline"
-      if not tab.is_disabled(button) { tab.click(button) }
+      if not tab.is_disabled(button) {
+        tab.click(button)
+        tab.click("Replace it")
+      }
+
       @baseline = @yours
     }
     :reload => {

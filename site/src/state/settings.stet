@@ -35,7 +35,13 @@ fn without_count(take kept: Plan, time: CountTime?) -> Plan {
 
 pub fn choose_day(chosen: Scenario) { @scenario = chosen }
 
-pub fn keep_as_baseline() { @saved_baseline.set(@plan) }
+// A tab that was asleep may not have heard of it.
+pub fn newest_baseline() -> Plan {
+  @saved_baseline.read_again()
+  @baseline
+}
+
+pub fn set_baseline(chosen: Plan) { @saved_baseline.set(chosen) }
 
 pub fn start_over() {
   @saved_plan.set(current_practice)

@@ -1,5 +1,6 @@
 import fields
 import extra/data_table
+import widgets/dialog
 import ../rules/clock { Minute, last_minute, time_text }
 import ../rules/measures { Measure }
 import ../state/playback
@@ -50,13 +51,27 @@ pub view Comparison() {
       "A minute counts if the sign is wrong at its end. Part minutes count too, if a driver was "
       "misled in them."
     </small>
-    <button
-      disabled={settings.plan.is_same_as(settings.baseline)}
-      on.click={settings.keep_as_baseline()}
-    >
+    <button disabled={settings.plan.is_same_as(settings.baseline)} on.click={replace_baseline()}>
       "Make your plan the baseline"
     </button>
   </section>
+}
+
+action replace_baseline() {
+  skip if running
+
+  // If another tab replaces the baseline during the question, she's asked about that one.
+  loop {
+    (lost, chosen) = (settings.newest_baseline(), settings.plan)
+    detail =
+      "This baseline will be lost: {lost.summary()}. The new one will be: {chosen.summary()}."
+    is_agreed = await dialog.confirm("Replace the baseline?", detail: detail, accept: "Replace it")
+    if not is_agreed { return }
+    if settings.newest_baseline().is_same_as(lost) {
+      settings.set_baseline(chosen)
+      return
+    }
+  }
 }
 
 view Plans() {

@@ -44,6 +44,7 @@ test "a plan that's made the baseline stays as it was when the plan changes agai
   expect tab.is_disabled("Make your plan the baseline")
   tab.click("Add this count")
   tab.click("Make your plan the baseline")
+  tab.click("Replace it")
   tab.click("Remove the 08:30 count")
   expect row(tab, 2) == "Drivers misled in all | 30 | 126 | +96"
   expect text(tab, ".danger").starts_with("126 | +96 | +96") and text(tab, ".success") == ""
@@ -100,4 +101,44 @@ test "each day's ribbon names its wrong minutes under current practice" {
   tab.click(day)
   expect tab.name_of(css("#your-sign"))
     == "Minutes wrongly FULL: {full}. Minutes wrongly open: {open}."
+}
+
+fn ask_with_count_at_eight() -> BrowserTab {
+  tab = open_tab("/")
+  tab.type("Time of hand count 1", "08:00")
+  tab.click("Make your plan the baseline")
+  tab
+}
+
+fn would_lose(tab: BrowserTab, plan: Str) -> Bool {
+  text(tab, "dialog").contains("will be lost: {plan}.")
+}
+
+test "replacing the baseline asks first, and names the one that would be lost" {
+  tab = ask_with_count_at_eight()
+  expect would_lose(tab, "FULL at 200, hand count at 15:00")
+  if each(true, false) { tab.click("Cancel") } else { tab.press("escape") }
+  expect text(tab, "#outcome dd") == "126 | 20" and tab.stored(:local, "baseline") is none
+  tab.click("Make your plan the baseline")
+  tab.click("Replace it")
+  expect text(tab, "#outcome dd") == "20 | 20"
+  tab.reload()
+  expect text(tab, "#outcome dd") == "20 | 20"
+}
+
+test "a baseline that another tab saves during the question isn't lost without being named" {
+  tab = ask_with_count_at_eight()
+  other = `{"closes_at":190,"counts":[]}`
+  tab.store(:local, "baseline", other, is_heard: each(true, false))
+  tab.click("Replace it")
+  expect would_lose(tab, "FULL at 190, no hand counts") and tab.stored(:local, "baseline") == other
+  tab.click("Replace it")
+  expect text(tab, "#outcome dd") == "20 | 20"
+}
+
+test "the new baseline is the plan that the question named, though another tab has changed it" {
+  tab = ask_with_count_at_eight()
+  store_plan(tab, [])
+  tab.click("Replace it")
+  expect text(tab, ".plans dd") == "FULL at 200, hand count at 08:00 | FULL at 200, no hand counts"
 }

@@ -49,6 +49,7 @@ test "the plan and the baseline outlast a reload, until Start over is confirmed"
   expect tab.is_disabled("Start over")
   tab.click("Add this count")
   tab.click("Make your plan the baseline")
+  tab.click("Replace it")
   tab.click("Add this count")
   tab.click("Start over")
   tab.click("Cancel")
