@@ -38,6 +38,7 @@ view Page() {
       <button on.click={@shows_help = true}><Icon name={icons.info}/>"How it works"</button>
     </header>
     <main>
+      <UnreadableNotice/>
       <DayPicker/>
       <tabs.Panel id="days"><Dashboard/></tabs.Panel>
     </main>
@@ -45,6 +46,19 @@ view Page() {
     <dialog.ConfirmDialog/>
     <tooltips.Tooltips/>
   </div>
+}
+
+view UnreadableNotice() {
+  which = match (settings.is_plan_unreadable, settings.is_baseline_unreadable) {
+    (true, true) => "plan and baseline"
+    (true, false) => "plan"
+    (false, true) => "baseline"
+    (false, false) => return
+  }
+
+  <p id="unreadable" class="alert warning" role="alert">
+    "Your saved {which} couldn’t be read, so current practice is shown instead."
+  </p>
 }
 
 view DayPicker() {

@@ -1,5 +1,6 @@
 // The day that's being replayed, the plan that it's replayed under, and the baseline to compare
 // with.
+import json
 import storage
 import ../rules/plan { CountTime, Plan, Threshold, current_practice }
 import ../rules/replay { Replay }
@@ -21,7 +22,12 @@ pub live plan_without_dragged = without_count(@saved_plan.value, @drag?.from)
 pub live day = @scenario.day()
 pub live replay = Replay(@day, @plan)
 pub live baseline_replay = Replay(@day, @baseline)
-pub live is_untouched = @plan == current_practice and @baseline == current_practice
+pub live is_plan_unreadable = @saved_plan.is_unreadable
+pub live is_baseline_unreadable = @saved_baseline.is_unreadable
+
+pub live is_untouched = @plan == current_practice
+  and @baseline == current_practice
+  and not (@is_plan_unreadable or @is_baseline_unreadable)
 
 fn with_drag(take kept: Plan, held: Drag?) -> Plan {
   if held is some(count) { kept.move_count(count.from, count.to) }
@@ -41,13 +47,20 @@ pub fn newest_baseline() -> Plan {
   @baseline
 }
 
-pub fn set_baseline(chosen: Plan) { @saved_baseline.set(chosen) }
+pub fn set_baseline(chosen: Plan) {
+  @saved_baseline.set(chosen)
+  if @is_baseline_unreadable { overwrite("baseline", chosen) }
+}
 
 pub fn start_over() {
   @saved_plan.set(current_practice)
-  @saved_baseline.set(current_practice)
+  if @is_plan_unreadable { overwrite("plan", current_practice) }
+  set_baseline(current_practice)
   @drag = none
 }
+
+// A slot won't save its default over text that it can't read. If this fails too, the notice stays.
+fn overwrite(key: Str, chosen: Plan) { _ = Storage.set(:local, key, json.encode(chosen)) }
 
 pub fn close_sign_at(cars: Threshold) { change_plan(it => it.close_at(cars)) }
 

@@ -2,7 +2,7 @@
 // heard of that plan.
 import json
 import random { Rng }
-import test_tabs { BrowserTab, css, open_tab }
+import test_tabs { BrowserTab, css, open_blank_tab, open_tab }
 import ../helpers { text }
 import ../rules/plan { count_times }
 
@@ -80,4 +80,66 @@ test "changes add up while storage is full, and are saved once there's room" {
   tab.click("Remove the 15:00 count")
   tab.reload()
   expect text(tab, ".plans dd:last-child") == "FULL at 200, hand counts at 13:00, 13:30"
+}
+
+const count_at_eight = `{"closes_at":200,"counts":[120]}`
+
+fn open_with(plan: Str, baseline: Str) -> BrowserTab {
+  tab = open_blank_tab()
+  tab.store(:local, "plan", plan)
+  tab.store(:local, "baseline", baseline)
+  tab.visit("/")
+  tab
+}
+
+fn notice_of(which: Str) -> Text {
+  "Your saved {which} couldn’t be read, so current practice is shown instead."
+}
+
+test "a first visit has no notice" { expect text(open_tab("/"), "#unreadable") == "" }
+
+test "a damaged plan has a notice of its own, until the plan is saved again" {
+  damaged = each("", "null", `{"closes_at":2`, `{"closes_at":200,"counts":[60,60]}`)
+  tab = open_with(damaged, count_at_eight)
+  expect text(tab, ".plans dd")
+    == "FULL at 200, hand count at 08:00 | FULL at 200, hand count at 15:00"
+  expect text(tab, "#unreadable") == notice_of("plan")
+  tab.reload()
+  expect text(tab, "#unreadable") == notice_of("plan")
+  tab.click("Add at 13:30")
+  expect text(tab, "#unreadable") == ""
+  tab.reload()
+  expect text(tab, "#unreadable") == ""
+}
+
+test "saving one of two damaged plans leaves the other's notice" {
+  tab = open_with("?", "?")
+  expect text(tab, "#unreadable") == notice_of("plan and baseline")
+  if each(true, false) {
+    tab.click("Add at 13:30")
+    expect text(tab, "#unreadable") == notice_of("baseline")
+  } else {
+    tab.click("Make your plan the baseline")
+    tab.click("Replace it")
+    expect text(tab, "#unreadable") == notice_of("plan")
+  }
+}
+
+test "Start over saves current practice in place of whatever was damaged" {
+  tab = open_with("?", "?")
+  tab.click("Start over")
+  tab.click("Reset both")
+  expect text(tab, "#unreadable") == ""
+  tab.reload()
+  expect text(tab, "#unreadable") == "" and tab.is_disabled("Start over")
+}
+
+test "the notice stays if storage is too full to save the plan" {
+  tab = open_with("?", count_at_eight)
+  tab.set_storage_full(true)
+  tab.click("Add at 13:30")
+  expect text(tab, "#unreadable") == notice_of("plan")
+  tab.set_storage_full(false)
+  tab.click("Add at 13:00")
+  expect text(tab, "#unreadable") == ""
 }
