@@ -78,6 +78,15 @@ pub fn Plan.move_count(edit self, from: CountTime, to: CountTime) {
   if @counts.find(from) is some(index) { @counts[index] = to }
 }
 
+// Each count's time and its place in the list, earliest first.
+pub fn Plan.counts_by_time(self) -> List<(CountTime, Int)> {
+  claim result.size == @counts.size
+  claim every pair in result { @counts.get(pair.1) == pair.0 }
+  claim every i in 1..result.size { result[i - 1].0 < result[i].0 }
+
+  List.filled_by(@counts.size, i => (@counts[i], Int(i))).sorted_by(pair => pair.0)
+}
+
 pub fn Plan.free_times(self) -> List<CountTime> {
   claim every time: CountTime { result.has(time) == not @counts.has(time) }
   claim every i in 1..result.size { result[i - 1] < result[i] }

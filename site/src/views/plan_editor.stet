@@ -19,7 +19,9 @@ pub view PlanEditor() {
     <SignSetting/>
     <h3>"Hand counts"</h3>
     <div class="counts">
-      for i, time in settings.plan.counts key i { <CountField number={i + 1} time={time}/> }
+      for (time, i) in settings.plan.counts_by_time() key i {
+        <CountField number={i + 1} time={time}/>
+      }
       if settings.plan.has_room() and settings.plan.free_time_near(playback.minute) is some(time) {
         <button on.click={settings.add_count(time)}>
           <Icon name={icons.plus}/>"Add at {time_text(time)}"

@@ -1,5 +1,6 @@
-import test_tabs { css, open_tab }
-import ../helpers { figures, scrub_to, text }
+import test_tabs { BrowserTab, css, open_tab }
+import ../helpers { figures, scrub_to, store_plan, text }
+import ../rules/clock { at }
 
 with test_tabs
 
@@ -92,7 +93,46 @@ test "a double click adds or removes one count, though another takes its place u
   tab = open_tab("/")
   tab.double_click("Add this count")
   expect text(tab, ".count-mark") == "Hand count 15:00 | Hand count 08:30"
+  tab.click("Add at 13:30")
+  tab.double_click("Remove the 13:30 count")
+  expect text(tab, ".count-mark") == "Hand count 15:00 | Hand count 08:30"
   tab.double_click("Remove the 15:00 count")
   expect text(tab, ".count-mark") == "Hand count 08:30"
   expect tab.value("Time of hand count 1") == "150"
+}
+
+fn listed(tab: BrowserTab) -> Text {
+  List
+    .filled_by(tab.count(css(".count")), i => {
+      tab.name_of(css(".count:nth-child({i + 1}) button")).words().list()[2].utf8_lossy()
+    })
+    .join(" ")
+}
+
+test "the counts are listed by time, and not in the order added" {
+  tab = open_tab("/")
+  tab.click("Concert Friday")
+  scrub_to(tab, 22, 0)
+  for time in ["21:30", "21:00", "20:30"] { tab.click("Add at {time}") }
+  expect listed(tab) == "15:00 20:30 21:00 21:30"
+}
+
+test "a count keeps the focus as it passes others, in either direction" {
+  tab = open_tab("/")
+  store_plan(tab, [at(15, 0), at(15, 30), at(16, 30)])
+  field = "Time of hand count 1"
+  first_place = tab.bounding_box(field)
+  for (key, expected) in [
+    ("down", "15:30 16:00 16:30"),
+    ("down", "15:30 16:30 17:00"),
+    ("up", "15:30 16:00 16:30"),
+    ("up", "15:00 15:30 16:30"),
+    ("end", "15:30 16:30 21:30"),
+    ("home", "06:30 15:30 16:30"),
+  ] {
+    tab.press_in(field, key)
+    expect listed(tab) == expected and tab.is_focused(field)
+  }
+
+  expect tab.bounding_box(field) == first_place
 }
