@@ -17,7 +17,8 @@ live saved_plan = storage.slot("plan", current_practice, on.outside_change: canc
 live saved_baseline = storage.slot("baseline", current_practice)
 
 pub live baseline = @saved_baseline.value
-pub live plan = with_drag(@saved_plan.value, @drag)
+pub live plan_before_drag = @saved_plan.value
+pub live plan = with_drag(@plan_before_drag, @drag)
 pub live plan_without_dragged = without_count(@saved_plan.value, @drag?.from)
 pub live day = @scenario.day()
 pub live replay = Replay(@day, @plan)

@@ -1,5 +1,6 @@
 #chart {
   position: relative;
+  container-type: inline-size;
   height: 100%;
   min-height: 280px;
   color: var(--muted-foreground);
@@ -37,13 +38,20 @@ polyline { stroke-width: 2; stroke-linejoin: round; }
 .level { left: 4px; margin-bottom: 1px; padding-inline: 2px; background: var(--card); }
 
 .count-mark {
-  display: flex;
-  align-items: end;
-  inset-block: 32px 0;
-  padding-left: 2px;
+  inset-block: 32px calc(var(--row) * 15px);
+  left: calc(var(--percent) * 1%);
   border-left: 1px dashed;
   color: var(--gain);
   font-weight: 600;
+}
+
+/* It's centered on the foot of its line, as far as the chart's edges allow. */
+.count-label {
+  position: absolute;
+  z-index: 1;
+  bottom: 0;
+  background: var(--card);
+  translate: clamp(var(--percent) * -1cqw, -50%, (100 - var(--percent)) * 1cqw - 100% - 1px);
 }
 
 .future {

@@ -2,6 +2,7 @@
 import ../rules/clock { last_minute, time_text }
 import ../rules/plan { capacity }
 import ../rules/plot { most_cars, percent_across, percent_up }
+import ../rules/stagger
 import ../state/playback
 import ../state/settings
 
@@ -10,6 +11,10 @@ import ../state/settings
 type Press = lifted | undecided(x: F64, y: F64) | scrubbing
 
 const least_swipe_pixels = 8.0
+
+// On a phone, a count's label needs this many minutes, since it's pushed inward at the chart's
+// ends.
+const label_minutes = 150
 
 pub view Chart() {
   var press = Press.lifted
@@ -85,10 +90,12 @@ view Lines() {
 }
 
 view Labels() {
+  live rows = stagger.rows(settings.plan.counts, label_minutes)
+
   <span class="level" style.bottom="{percent_up(capacity)}%">"{capacity} spaces"</span>
   for time in settings.plan.counts {
-    <span class="count-mark" style.left="{percent_across(time)}%">
-      <span class="sr-only">"Hand count "</span>{time_text(time)}
+    <span class="count-mark" style.--percent={percent_across(time)} style.--row={@rows[time]}>
+      <span class="count-label"><span class="sr-only">"Hand count "</span>{time_text(time)}</span>
     </span>
   }
   for i, barrier in settings.day.barriers key i {

@@ -1,6 +1,7 @@
 #pins {
+  --row-height: 28px;
   position: relative;
-  height: 26px;
+  height: calc(26px + var(--last-row) * var(--row-height));
   border-radius: 13px;
   background: var(--secondary);
   line-height: 26px;
@@ -10,6 +11,7 @@
 
 .pin {
   position: absolute;
+  top: calc(var(--row) * var(--row-height));
   display: grid;
   place-items: center;
   width: 26px;
@@ -23,4 +25,4 @@
   touch-action: none;
 }
 
-.pin:active { cursor: grabbing; }
+.pin:active { z-index: 1; cursor: grabbing; }

@@ -3,16 +3,25 @@ import icons { Icon }
 import ../rules/clock { last_minute, time_text }
 import ../rules/plan { CountTime, count_step }
 import ../rules/plot { minute_under, percent_across }
+import ../rules/stagger
 import ../state/settings
 
 // The pointer that took a pin, and how many pixels to the right of the pin's middle it did so.
 data Grip { pointer: Int = 0, offset: F64 = 0.0 }
 
+// On a phone, a pin is nearly this many minutes wide.
+const pin_minutes = 90
+
 var grip = Grip {}
 
 pub view CountPins() {
+  // No pin changes its row during a drag, so the one in hand stays under the pointer.
+  live counts = settings.plan_before_drag.counts
+  live rows = stagger.rows(@counts, pin_minutes)
+
   <div
     id="pins"
+    style.--last-row={@rows.values().max() else 0}
     on.pointermove={
       if event.id != @grip.pointer { return }
       minute = minute_under(event.x - @grip.offset, event.width, step: count_step)
@@ -21,14 +30,16 @@ pub view CountPins() {
     on.pointerup={if event.id == @grip.pointer { settings.drop_count() }}
     on.pointercancel={if event.id == @grip.pointer { settings.cancel_drag() }}
   >
-    for i, time in settings.plan.counts key i { <Pin number={i + 1} time={time}/> }
+    for i, time in settings.plan.counts key i {
+      <Pin number={i + 1} time={time} row={@rows[@counts[i]]}/>
+    }
     if settings.plan.counts.is_empty() {
       <small class="muted">"None, so the counter is never corrected."</small>
     }
   </div>
 }
 
-view Pin(number: Int, time: CountTime) {
+view Pin(number: Int, time: CountTime, row: Int) {
   fn move_to(target: CountTime?) {
     if target is some(free) { settings.move_count(time, free) }
   }
@@ -44,6 +55,7 @@ view Pin(number: Int, time: CountTime) {
     aria-valuenow={time}
     aria-valuetext={time_text(time)}
     style.left="{percent_across(time)}%"
+    style.--row={row}
     on.pointerdown={
       if event.button != 0 or settings.drag is not none { return }
       @grip = Grip { pointer: event.id, offset: event.x - event.width / 2.0 }

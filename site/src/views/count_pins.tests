@@ -1,6 +1,8 @@
 import random
 import test_tabs { BrowserTab, css, open_blank_tab, open_tab }
-import ../helpers { text }
+import ../helpers { store_plan, text }
+import ../rules/clock { at, time_text }
+import ../rules/plan { CountTime }
 
 with test_tabs
 
@@ -133,4 +135,66 @@ test "a change from another tab ends a drag, and isn't overwritten by the drop" 
   tab.store(:local, "plan", `{"closes_at":200,"counts":[540,60]}`)
   tab.pointer_up()
   expect text(tab, ".count-mark") == "Hand count 15:00 | Hand count 07:00"
+}
+
+fn expect_apart(tab: BrowserTab, selector: Str) {
+  boxes = tab.bounding_boxes(css(selector))
+  expect boxes.size == 4
+  for i, box in boxes { expect boxes[..i].all(other => not box.overlaps(other)) }
+}
+
+fn expect_all_clear(tab: BrowserTab) {
+  expect_apart(tab, ".pin")
+  expect_apart(tab, ".count-label")
+  chart = tab.bounding_box(css("#chart"))
+  for label in tab.bounding_boxes(css(".count-label")) {
+    expect chart.x <= label.x.round() and (label.x + label.width).round() <= chart.x + chart.width
+  }
+
+  track = tab.bounding_box(css("#pins"))
+  for pin in tab.bounding_boxes(css(".pin")) {
+    expect track.y <= pin.y and pin.y + pin.height <= track.y + track.height
+  }
+}
+
+test "counts at 20:30, 21:00 and 21:30 can each be read, and dragged without moving another" {
+  set_time_limit(120s)
+  counts: List<CountTime> = [at(15, 0), at(21, 30), at(21, 0), at(20, 30)]
+  tab = open_tab("/")
+  tab.resize(each(390, 820, 1366), 1400)
+  tab.click("Concert Friday")
+  for i, taken in counts {
+    store_plan(tab, counts)
+    expect_all_clear(tab)
+    tab.point_at("Hand count {i + 1}", 13.0, 13.0)
+    tab.pointer_down()
+    point_at_hour(tab, 17)
+    tab.pointer_up()
+    expect tab.texts(css(".count-mark"))
+      == counts.map(time => "Hand count {time_text(if time == taken { at(17, 0) } else { time })}")
+  }
+}
+
+test "no pin or label covers another on a phone, at any spacing and at either end of the day" {
+  set_time_limit(120s)
+  tab = open_tab("/")
+
+  // The narrower is what's left of the window beside a scroll bar.
+  tab.resize(each(375, 390), 800)
+  for gap in 30..=180 by 30 {
+    for first in [30, 300, 930 - 3 * gap] {
+      store_plan(tab, [first + gap, first + 3 * gap, first, first + 2 * gap])
+      expect_all_clear(tab)
+    }
+  }
+}
+
+test "a dragged pin stays in its row until it's dropped" {
+  tab = open_tab("/")
+  store_plan(tab, [at(15, 0), at(9, 0)])
+  before = tab.bounding_box("Hand count 1").y
+  start_dragging(tab, 15, 10)
+  expect tab.bounding_box("Hand count 1").y == before
+  tab.pointer_up()
+  expect tab.bounding_box("Hand count 1").y > tab.bounding_box("Hand count 2").y
 }
