@@ -50,6 +50,40 @@ spec fn misled_under(day: Day, plan: Plan) -> Int {
   closing.wrong_refusals + closing.wrong_admissions
 }
 
+// The gains for moving a count are those of the plan without it. The moved plan lists its counts in
+// another order than adding one would, but it spares just as many.
+pub proof fn a_move_spares_its_gain(day: Day, plan: Plan, from: CountTime, gain: Gain) {
+  require plan.counts.has(from) and gains(day, without(plan, from)).has(gain)
+  claim gain.spared
+    == misled_under(day, without(plan, from)) - misled_under(day, moved(plan, from, gain.time))
+
+  added = with_count(without(plan, from), gain.time)
+  replay.hand_counts_leave_earlier_history_alone(
+    day,
+    added,
+    moved(plan, from, gain.time),
+    last_minute,
+  )
+}
+
+spec fn with_count(plan: Plan, time: CountTime) -> Plan {
+  var changed = plan
+  changed.add_count(time)
+  changed
+}
+
+spec fn without(plan: Plan, time: CountTime) -> Plan {
+  var changed = plan
+  changed.remove_count(time)
+  changed
+}
+
+spec fn moved(plan: Plan, from: CountTime, to: CountTime) -> Plan {
+  var changed = plan
+  changed.move_count(from, to)
+  changed
+}
+
 // A tie goes to the first in the list.
 pub fn best(options: [Gain]) -> Gain? {
   // The attendant is never sent on a count that does no good.

@@ -19,7 +19,8 @@ live saved_baseline = storage.slot("baseline", current_practice)
 pub live baseline = @saved_baseline.value
 pub live plan_before_drag = @saved_plan.value
 pub live plan = with_drag(@plan_before_drag, @drag)
-pub live plan_without_dragged = without_count(@saved_plan.value, @drag?.from)
+pub live count_in_hand = @drag?.to
+pub live rest_of_plan = without_count(@plan_before_drag, @drag?.from)
 pub live day = @scenario.day()
 pub live replay = Replay(@day, @plan)
 pub live baseline_replay = Replay(@day, @baseline)

@@ -51,7 +51,10 @@ pub view Comparison() {
       "A minute counts if the sign is wrong at its end. Part minutes count too, if a driver was "
       "misled in them."
     </small>
-    <button disabled={settings.plan.is_same_as(settings.baseline) and not settings.is_baseline_unreadable} on.click={replace_baseline()}>
+    <button
+      disabled={settings.plan.is_same_as(settings.baseline) and not settings.is_baseline_unreadable}
+      on.click={replace_baseline()}
+    >
       "Make your plan the baseline"
     </button>
   </section>

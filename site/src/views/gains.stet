@@ -1,14 +1,14 @@
-// Shows what one more hand count would do at each time. During a drag, that's the count in hand.
+// Shows what a hand count would do at each time. That's the count in hand, or else one more.
 import ../rules/advice { Gain }
 import ../rules/clock { time_text }
-import ../rules/plan { max_hand_counts }
+import ../rules/plan { CountTime, max_hand_counts }
 import ../rules/plot { percent_across }
 import ../state/settings
 
 // A gain of a driver or two shouldn't fill the track.
 const least_scale = 20
 
-live gains = advice.gains(settings.day, settings.plan_without_dragged)
+live gains = advice.gains(settings.day, settings.rest_of_plan)
 live best = advice.best(@gains)
 
 pub view GainBars() {
@@ -22,7 +22,8 @@ pub view GainBars() {
     <div class="zero" style.bottom="{F64(-@lowest) * @percent_per_driver}%"></div>
     for gain in @gains {
       // The keyboard can add a count in the plan's panel, so these aren't thirty more tab stops.
-      <button
+      <OfferButton
+        time={gain.time}
         class="plain gain"
         class.best={gain == @best}
         class.harmful={gain.spared < 0}
@@ -30,38 +31,94 @@ pub view GainBars() {
         aria-label={describe(gain)}
         data-tip={describe(gain)}
         style.left="{percent_across(gain.time)}%"
-        on.click={settings.add_count(gain.time)}
       >
         if gain.spared != 0 { <span>"{gain.spared}"</span> }
         <i style.height="{F64(gain.spared.abs()) * @percent_per_driver}%"></i>
         <b style.height="{F64(min(0, gain.spared) - @lowest) * @percent_per_driver}%"></b>
-      </button>
+      </OfferButton>
     }
   </div>
 }
 
 fn describe(gain: Gain) -> Text {
-  "Add a count at {time_text(gain.time)}: {advice.spared_text(gain.spared)}"
+  (time, spared) = (time_text(gain.time), advice.spared_text(gain.spared))
+  from = settings.count_in_hand else return "Add a count at {time}: {spared}"
+  if from == gain.time {
+    return "Keep this count at {time}: {spared}, compared with leaving it out"
+  }
+
+  "Move the {time_text(from)} count to {time}: {spared}, compared with leaving it out"
 }
 
 pub view Suggestion() {
   <div id="suggestion">
-    if @best is some(best) {
-      time = time_text(best.time)
-      <p>
-        <b>"A count at {time} would help most: "</b>
-        "{advice.spared_text(best.spared)} over the day."
-      </p>
-      // The second half of a double click would accept the next suggestion unread.
-      <button class="small" on.click={if event.click_count < 2 { settings.add_count(best.time) }}>
-        "Add this count"
-      </button>
-    } else if settings.plan_without_dragged.has_room() {
-      <p>"One more count wouldn’t lower the number of drivers misled."</p>
+    if settings.count_in_hand is some(from) {
+      <SuggestedMove from={from}/>
     } else {
-      <p>
-        "The attendant has time for {max_hand_counts} counts. Drag one to see where it helps most."
-      </p>
+      <SuggestedCount/>
     }
   </div>
+}
+
+view SuggestedCount() {
+  if @best is some(best) {
+    <p>
+      <b>"A count at {time_text(best.time)} would help most: "</b>
+      "{advice.spared_text(best.spared)} over the day."
+    </p>
+    <OfferButton time={best.time} class="small">"Add this count"</OfferButton>
+  } else if settings.plan.has_room() {
+    <p>"One more count wouldn’t lower the number of drivers misled."</p>
+  } else {
+    <p>
+      "The attendant has time for {max_hand_counts} counts. Drag one to see where it helps most."
+    </p>
+  }
+}
+
+view SuggestedMove(from: CountTime) {
+  if @best is some(best) {
+    effect = "{advice.spared_text(best.spared)} than without it."
+    if best.time == from {
+      <p><b>"This count helps most where it is, at {time_text(from)}: "</b>{effect}</p>
+    } else {
+      <p><b>"Move the {time_text(from)} count to {time_text(best.time)}: "</b>{effect}</p>
+      <OfferButton time={best.time} class="small">"Move it"</OfferButton>
+    }
+  } else {
+    <p>"The {time_text(from)} count spares no drivers, wherever it’s moved."</p>
+  }
+}
+
+// A count to move, or a new one if `from` is none.
+data Offer { from: CountTime?, to: CountTime }
+
+// What's on offer can change while the button is held down, so it does what it showed at the press.
+view OfferButton(time: CountTime, children: view(), ...button) {
+  var pressed: Offer? = none
+
+  live shown = Offer { from: settings.count_in_hand, to: time }
+
+  fn accept(offer: Offer) {
+    if offer.from is some(from) {
+      settings.move_count(from, offer.to)
+    } else {
+      settings.add_count(offer.to)
+    }
+  }
+
+  <button
+    on.pointerdown={@pressed = @shown}
+    on.click={
+      offer = @pressed else @shown
+      @pressed = none
+
+      // A key makes no clicks. The second half of a double click would accept the next offer
+      // unread.
+      if event.click_count == 0 { accept(@shown) } else if event.click_count == 1 { accept(offer) }
+    }
+    ...
+  >
+    children()
+  </button>
 }

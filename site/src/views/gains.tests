@@ -1,5 +1,6 @@
-import test_tabs { css, open_tab }
-import ../helpers { scrub_to, text }
+import test_tabs { BrowserTab, css, open_tab }
+import ../helpers { scrub_to, store_plan, text }
+import ../rules/clock { at }
 
 with test_tabs
 
@@ -43,4 +44,41 @@ test "a count that would make things worse hangs below the line" {
   tallest = tab.bounding_box(css(".gain.best i"))
   expect (harmful.y - zero).abs() < 2.0 and (tallest.y + tallest.height - zero).abs() < 2.0
   expect (tallest.height / harmful.height - 99.0 / 16.0).abs() < 0.1
+}
+
+fn bar(time: Str) -> Text { css(".gain[aria-label*=' {time}:']") }
+
+fn your_plan(tab: BrowserTab) -> Text { text(tab, ".plans dd:last-child") }
+
+test "during a drag the advice is to move that count, and taking it moves the count" {
+  tab = open_tab("/")
+  tab.finger_down("Hand count 1", 13.0, 13.0)
+  expect text(tab, "#suggestion p")
+    == "Move the 15:00 count to 08:00: 137 fewer drivers misled than without it."
+  tab.finger_move(css("#pins"), tab.bounding_box(css("#pins")).width / 2.0, 13.0)
+  expect tab.name_of(bar("08:00"))
+    == "Move the 14:00 count to 08:00: 137 fewer drivers misled, compared with leaving it out"
+  tab.click(if each(true, false) { bar("08:00") } else { css("#suggestion button") })
+  tab.finger_up()
+  expect your_plan(tab) == "FULL at 200, hand count at 08:00"
+}
+
+test "a bar that's pressed during a drag still moves the count if the drag ends first" {
+  tab = open_tab("/")
+  tab.finger_down("Hand count 1", 13.0, 13.0)
+  tab.hover(bar("08:00"))
+  tab.pointer_down()
+  tab.cancel_touch()
+  tab.pointer_up()
+  expect your_plan(tab) == "FULL at 200, hand count at 08:00"
+}
+
+test "a suggestion adds the count that it showed when pressed, though another tab then changes it" {
+  tab = open_tab("/")
+  tab.hover("Add this count")
+  tab.pointer_down()
+  store_plan(tab, [at(9, 0)])
+  expect not text(tab, "#suggestion").contains("08:30")
+  tab.pointer_up()
+  expect your_plan(tab) == "FULL at 200, hand counts at 08:30, 09:00"
 }

@@ -21,10 +21,10 @@ pub view Timeline() {
     <Track
       label="Drivers spared"
       hint={
-        if settings.drag is none {
+        if settings.count_in_hand is none {
           "by one more count at each time"
         } else {
-          "by this count at each time"
+          "by this count, moved to each time"
         }
       }
     >
