@@ -12,6 +12,9 @@ pub data Drag { from: CountTime, to: CountTime }
 pub var scenario = Scenario.tuesday
 pub var drag: Drag? = none
 
+// The place in the plan of the count whose pin has the focus, if she reached it by keyboard.
+var keyboard_pin: Int? = none
+
 // Another tab may have moved the count that's being dragged in this one.
 live saved_plan = storage.slot("plan", current_practice, on.outside_change: cancel_drag())
 live saved_baseline = storage.slot("baseline", current_practice)
@@ -19,8 +22,15 @@ live saved_baseline = storage.slot("baseline", current_practice)
 pub live baseline = @saved_baseline.value
 pub live plan_before_drag = @saved_plan.value
 pub live plan = with_drag(@plan_before_drag, @drag)
-pub live count_in_hand = @drag?.to
-pub live rest_of_plan = without_count(@plan_before_drag, @drag?.from)
+
+pub live keyboard_count = if @drag is none and @keyboard_pin is some(place) {
+  @plan.counts.get(place)
+} else {
+  none
+}
+
+pub live count_in_hand = if @drag is some(held) { some(held.to) } else { @keyboard_count }
+pub live rest_of_plan = without_count(@plan, @count_in_hand)
 pub live day = @scenario.day()
 pub live replay = Replay(@day, @plan)
 pub live baseline_replay = Replay(@day, @baseline)
@@ -86,6 +96,15 @@ pub fn drop_count() {
 }
 
 pub fn cancel_drag() { @drag = none }
+
+pub fn set_keyboard_pin(place: Int?) { @keyboard_pin = place }
+
+// A pin gets no blur event when another tab removes its count.
+task forget_removed_pin {
+  restart on @plan.counts.size
+
+  if @keyboard_pin is some(place) and place >= @plan.counts.size { @keyboard_pin = none }
+}
 
 // Drops any count that's in hand, and then makes the change. Both go to the newest saved plan,
 // which a tab that was asleep may not have heard of.

@@ -8,7 +8,17 @@ import ../rules/plan { count_times }
 
 with test_tabs
 
-type Control = sign_slider | add_button | gain_bar | suggestion | remove | menu | pin_key | pin_drag
+type Control =
+  | sign_slider
+  | add_button
+  | gain_bar
+  | suggestion
+  | remove
+  | menu
+  | pin_key
+  | pin_drag
+  | pin_enter
+  | move_bar
 
 // Uses a control of a page that shows current practice, and does to `expected` what was meant.
 fn Control.use(self, tab: BrowserTab, edit expected: Plan) {
@@ -44,6 +54,15 @@ fn Control.use(self, tab: BrowserTab, edit expected: Plan) {
     :pin_drag => {
       tab.drag("Hand count 1", css("#pins"))
       expected.move_count(540, 480)
+    }
+    :pin_enter => {
+      tab.press_in("Hand count 1", "enter")
+      expected.move_count(540, 120)
+    }
+    :move_bar => {
+      tab.focus("Hand count 1")
+      tab.click(css("[aria-label^='Move the 15:00 count to 07:00']"))
+      expected.move_count(540, 60)
     }
   }
 }

@@ -5,6 +5,7 @@ import ../rules/plan { CountTime, count_step }
 import ../rules/plot { minute_under, percent_across }
 import ../rules/stagger
 import ../state/settings
+import ./gains
 
 // The pointer that took a pin, and how many pixels to the right of the pin's middle it did so.
 data Grip { pointer: Int = 0, offset: F64 = 0.0 }
@@ -31,7 +32,7 @@ pub view CountPins() {
     on.pointercancel={if event.id == @grip.pointer { settings.cancel_drag() }}
   >
     for i, time in settings.plan.counts key i {
-      <Pin number={i + 1} time={time} row={@rows[@counts[i]]}/>
+      <Pin place={i} time={time} row={@rows[@counts[i]]}/>
     }
     if settings.plan.counts.is_empty() {
       <small class="muted">"None, so the counter is never corrected."</small>
@@ -39,7 +40,9 @@ pub view CountPins() {
   </div>
 }
 
-view Pin(number: Int, time: CountTime, row: Int) {
+view Pin(place: Int, time: CountTime, row: Int) {
+  var was_clicked = false
+
   fn move_to(target: CountTime?) {
     if target is some(free) { settings.move_count(time, free) }
   }
@@ -49,7 +52,7 @@ view Pin(number: Int, time: CountTime, row: Int) {
     class="pin"
     role="slider"
     tabindex="0"
-    aria-label="Hand count {number}"
+    aria-label="Hand count {place + 1}"
     aria-valuemin={count_step}
     aria-valuemax={last_minute - count_step}
     aria-valuenow={time}
@@ -62,6 +65,19 @@ view Pin(number: Int, time: CountTime, row: Int) {
       settings.pick_up_count(time)
     }
     on.pointermove={}
+    on.mousedown={@was_clicked = true}
+    on.focus={if not @was_clicked { settings.set_keyboard_pin(place) }}
+    on.blur={
+      // If she only left the window, the click that brings her back mustn't change the bars.
+      if Window.find(".pin", "").any(((_, has_focus)) => has_focus) { return }
+      @was_clicked = false
+      settings.set_keyboard_pin(none)
+    }
+    on.keydown.tab={
+      // The button that adds a count has to be back before the browser looks for the next stop.
+      settings.set_keyboard_pin(none)
+    }
+    on.keydown.enter={if settings.keyboard_count == time { move_to(gains.best?.time) }}
     on.keydown.left.prevent={move_to(settings.plan.free_time_before(time))}
     on.keydown.right.prevent={move_to(settings.plan.free_time_after(time))}
     on.keydown.escape={settings.cancel_drag()}

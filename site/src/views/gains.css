@@ -25,6 +25,11 @@
 #suggestion { display: flex; align-items: center; gap: 12px; min-height: 30px; margin-top: 6px; font-size: 13px; }
 #suggestion button { flex: none; }
 
+/* It has room for its longest wording, so that nothing below moves when a pin loses the focus. */
+@media (width < 1250px) {
+  #suggestion { min-height: 2lh; }
+}
+
 @media (width < 700px) {
   .gain:not(.best) span { display: none; }
   #suggestion { min-height: 3lh; }

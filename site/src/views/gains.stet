@@ -9,7 +9,7 @@ import ../state/settings
 const least_scale = 20
 
 live gains = advice.gains(settings.day, settings.rest_of_plan)
-live best = advice.best(@gains)
+pub live best = advice.best(@gains)
 
 pub view GainBars() {
   live lowest = min(0, @gains.map(gain => gain.spared).min() else 0)
@@ -71,7 +71,8 @@ view SuggestedCount() {
     <p>"One more count wouldn’t lower the number of drivers misled."</p>
   } else {
     <p>
-      "The attendant has time for {max_hand_counts} counts. Drag one to see where it helps most."
+      "The attendant has time for {max_hand_counts} counts. Drag one, or tab to it with the "
+      "keyboard, to see where it helps most."
     </p>
   }
 }
@@ -83,7 +84,11 @@ view SuggestedMove(from: CountTime) {
       <p><b>"This count helps most where it is, at {time_text(from)}: "</b>{effect}</p>
     } else {
       <p><b>"Move the {time_text(from)} count to {time_text(best.time)}: "</b>{effect}</p>
-      <OfferButton time={best.time} class="small">"Move it"</OfferButton>
+      // Tabbing here would take the focus from the pin, so the pin hears Enter instead.
+      <OfferButton time={best.time} class="small" tabindex="-1">
+        "Move it"
+        if settings.keyboard_count is not none { " (Enter)" }
+      </OfferButton>
     }
   } else {
     <p>"The {time_text(from)} count spares no drivers, wherever it’s moved."</p>
@@ -109,6 +114,10 @@ view OfferButton(time: CountTime, children: view(), ...button) {
 
   <button
     on.pointerdown={@pressed = @shown}
+    on.mousedown={
+      // The pin keeps the focus, and so the bars stay as they are.
+      if @shown.from is not none { event.prevent_default() }
+    }
     on.click={
       offer = @pressed else @shown
       @pressed = none

@@ -82,3 +82,109 @@ test "a suggestion adds the count that it showed when pressed, though another ta
   tab.pointer_up()
   expect your_plan(tab) == "FULL at 200, hand counts at 08:30, 09:00"
 }
+
+fn tab_to_pin(tab: BrowserTab, number: Int) {
+  tab.focus("Time of day")
+  for _ in 0..number { tab.press("tab") }
+  expect tab.is_focused("Hand count {number}")
+}
+
+fn advice_shown(tab: BrowserTab) -> Text { text(tab, ".gain, #suggestion p") }
+
+test "a pin that's reached by keyboard has the bars that it has when it's dragged" {
+  tab = open_tab("/")
+  for_adding = advice_shown(tab)
+  tab.point_at("Hand count 1", 13.0, 13.0)
+  tab.pointer_down()
+  for_moving = advice_shown(tab)
+  tab.pointer_up()
+  tab_to_pin(tab, 1)
+  expect advice_shown(tab) == for_moving
+  expect ["08:00", "08:30", "15:00"].flat_map(time => tab.texts(bar(time))) == ["137", "128", "31"]
+  tab.press("shift+tab")
+  expect advice_shown(tab) == for_adding
+}
+
+test "a pin that has the focus from a pointer leaves the bars for adding a count" {
+  tab = open_tab("/")
+  for_adding = advice_shown(tab)
+  match each(0..3) {
+    0 => tab.click("Hand count 1")
+    1 => tab.right_click("Hand count 1")
+    else => tab.tap("Hand count 1")
+  }
+
+  expect tab.is_focused("Hand count 1") and advice_shown(tab) == for_adding
+  tab.press("enter")
+  expect your_plan(tab) == "FULL at 200, hand count at 15:00"
+}
+
+test "the advice moves the keyboard's count, whether it's taken by key, mouse or finger" {
+  set_time_limit(120s)
+  tab = open_tab("/")
+  tab_to_pin(tab, 1)
+  expect tab.bounding_box(bar("08:00")) == tab.bounding_box(css(".gain.best"))
+  match each(0..5) {
+    0 => tab.press("enter")
+    1 => tab.click("Move it (Enter)")
+    2 => tab.tap("Move it (Enter)")
+    3 => tab.double_click(bar("08:00"))
+    else => tab.tap(bar("08:00"))
+  }
+
+  expect your_plan(tab) == "FULL at 200, hand count at 08:00"
+  expect text(tab, "#outcome dd") == "126 | 20" and tab.is_focused("Hand count 1")
+  expect text(tab, "#suggestion")
+    == "This count helps most where it is, at 08:00: 137 fewer drivers misled than without it."
+}
+
+test "with four counts the hint mentions the keyboard, and a bar moves just the pin's count" {
+  tab = open_tab("/")
+  store_plan(tab, [at(15, 0), at(21, 30), at(7, 0), at(12, 0)])
+  expect text(tab, "#suggestion").contains("keyboard")
+  tab_to_pin(tab, 3)
+  expect tab.count(css(".gain")) == 28
+  tab.click(bar("19:30"))
+  expect your_plan(tab) == "FULL at 200, hand counts at 12:00, 15:00, 19:30, 21:30"
+}
+
+test "Tab goes from the last pin to the suggestion for one more count" {
+  tab = open_tab("/")
+  expect tab.bounding_box("Add this count").y > tab.bounding_box("Hand count 1").y
+  tab_to_pin(tab, 1)
+  tab.press("tab")
+  expect tab.is_focused("Add this count")
+  tab.press("enter")
+  expect your_plan(tab) == "FULL at 200, hand counts at 08:30, 15:00"
+}
+
+test "Enter leaves a count alone if it can spare no one" {
+  tab = open_tab("/")
+  store_plan(tab, [at(21, 30), at(8, 30), at(15, 0), at(19, 30)])
+  tab_to_pin(tab, 1)
+  tab.press("enter")
+  expect text(tab, "#suggestion") == "The 21:30 count spares no drivers, wherever it’s moved."
+}
+
+test "the keyboard's bars outlast a visit to another window, but not their count" {
+  tab = open_tab("/")
+  tab_to_pin(tab, 1)
+  tab.fire_event("Hand count 1", "blur")
+  expect tab.is_visible("Move it (Enter)")
+  store_plan(tab, [])
+  store_plan(tab, [at(15, 0)])
+  expect tab.is_visible("Add this count")
+}
+
+test "no control moves from under a press that takes the focus from a pin" {
+  set_time_limit(120s)
+  tab = open_tab("/")
+  store_plan(tab, each([540], [120], [540, 150, 810], [540, 930, 60, 360], [930, 150, 540, 810]))
+  for width in [390, 440, 699, 700, 820, 1080, 1200, 1366] {
+    tab.resize(width, 3600)
+    tab_to_pin(tab, 1)
+    before = tab.bounding_boxes(css("#pins, .plan, .details"))
+    tab.press("shift+tab")
+    expect tab.bounding_boxes(css("#pins, .plan, .details")) == before
+  }
+}
