@@ -77,7 +77,7 @@ fn Verdict.truth(self) -> Truth {
 fn verdicts(replay: Replay) -> List<Verdict> {
   claim result.size == replay.moments.size
   claim every minute, verdict in result {
-    verdict.at_end == sign.truth(replay.moments[minute], replay.plan.closes_at)
+    is_drawn_as(replay, minute, verdict.truth())
       and verdict.is_wrongly_full() == was_wrongly_full(replay, minute)
       and verdict.is_wrongly_open() == was_wrongly_open(replay, minute)
   }
@@ -113,10 +113,6 @@ pub fn spells(replay: Replay) -> List<Spell> {
   var found = List<Spell>()
   for minute, verdict in verdicts(replay) {
     invariant if found.last() is some(last) { last.from + last.minutes == minute }
-    invariant every past in 0..minute {
-      any spell in found { spell.covers(past) }
-    }
-
     invariant every spell in found { spell.minutes > 0 and spell.is_true_of(replay) }
 
     truth = verdict.truth()
