@@ -3,6 +3,7 @@ import ../rules/advice { Gain }
 import ../rules/clock { time_text }
 import ../rules/plan { CountTime, max_hand_counts }
 import ../rules/plot { percent_across }
+import ../rules/replay { Replay }
 import ../state/settings
 
 // A gain of a driver or two shouldn't fill the track.
@@ -78,12 +79,20 @@ view SuggestedCount() {
 }
 
 view SuggestedMove(from: CountTime) {
+  live misled_now = settings.replay.at_closing().misled().with_noun("driver", "drivers")
+  live misled_without = Replay(settings.day, settings.rest_of_plan).at_closing().misled()
+
   if @best is some(best) {
-    effect = "{advice.spared_text(best.spared)} than without it."
     if best.time == from {
-      <p><b>"This count helps most where it is, at {time_text(from)}: "</b>{effect}</p>
+      <p>
+        <b>"This count helps most where it is, at {time_text(from)}: "</b>
+        "{@misled_now} misled over the day."
+      </p>
     } else {
-      <p><b>"Move the {time_text(from)} count to {time_text(best.time)}: "</b>{effect}</p>
+      <p>
+        <b>"Move the {time_text(from)} count to {time_text(best.time)}: "</b>
+        "from {@misled_now} misled to {@misled_without - best.spared} over the day."
+      </p>
       // Tabbing here would take the focus from the pin, so the pin hears Enter instead.
       <OfferButton time={best.time} class="small" tabindex="-1">
         "Move it"

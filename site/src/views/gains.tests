@@ -54,8 +54,11 @@ test "during a drag the advice is to move that count, and taking it moves the co
   tab = open_tab("/")
   tab.finger_down("Hand count 1", 13.0, 13.0)
   expect text(tab, "#suggestion p")
-    == "Move the 15:00 count to 08:00: 137 fewer drivers misled than without it."
+    == "Move the 15:00 count to 08:00: from 126 drivers misled to 20 over the day."
   tab.finger_move(css("#pins"), tab.bounding_box(css("#pins")).width / 2.0, 13.0)
+  expect text(tab, "#outcome dd") == "126 | 104"
+  expect text(tab, "#suggestion p")
+    == "Move the 14:00 count to 08:00: from 104 drivers misled to 20 over the day."
   expect tab.name_of(bar("08:00"))
     == "Move the 14:00 count to 08:00: 137 fewer drivers misled, compared with leaving it out"
   tab.click(if each(true, false) { bar("08:00") } else { css("#suggestion button") })
@@ -135,7 +138,7 @@ test "the advice moves the keyboard's count, whether it's taken by key, mouse or
   expect your_plan(tab) == "FULL at 200, hand count at 08:00"
   expect text(tab, "#outcome dd") == "126 | 20" and tab.is_focused("Hand count 1")
   expect text(tab, "#suggestion")
-    == "This count helps most where it is, at 08:00: 137 fewer drivers misled than without it."
+    == "This count helps most where it is, at 08:00: 20 drivers misled over the day."
 }
 
 test "with four counts the hint mentions the keyboard, and a bar moves just the pin's count" {
