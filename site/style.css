@@ -49,6 +49,7 @@ main > [role=tabpanel] { margin: 0; padding: 0; }
     "street totals" auto
     "street timeline" auto
     "plan timeline" 1fr
+    "week week" auto
     "details details" auto
     / 336px minmax(0, 1fr);
   gap: 12px;
@@ -58,6 +59,7 @@ main > [role=tabpanel] { margin: 0; padding: 0; }
 .plan { grid-area: plan; }
 .totals { grid-area: totals; }
 .timeline { grid-area: timeline; }
+.week { grid-area: week; }
 .details { grid-area: details; display: grid; grid-template-columns: minmax(0, 3fr) minmax(0, 2fr); gap: 12px; }
 
 .panel { display: flex; flex-direction: column; gap: 10px; min-width: 0; padding: 14px; }
@@ -74,14 +76,14 @@ main > [role=tabpanel] { margin: 0; padding: 0; }
 
 @media (width < 1080px) {
   .dashboard {
-    grid-template: "street plan" "totals totals" "timeline timeline" "details details" / 1fr 1fr;
+    grid-template: "street plan" "totals totals" "timeline timeline" "week week" "details details" / 1fr 1fr;
   }
 
   .details { grid-template-columns: minmax(0, 1fr); }
 }
 
 @media (width < 700px) {
-  .dashboard { grid-template: "street" "totals" "timeline" "plan" "details" / minmax(0, 1fr); }
+  .dashboard { grid-template: "street" "totals" "timeline" "plan" "week" "details" / minmax(0, 1fr); }
   .masthead h1 { font-size: 16px; }
   .masthead p { font-size: 11px; }
   [role=tab] { font-size: 13px; }

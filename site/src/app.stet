@@ -14,6 +14,7 @@ import ./views/plan_editor { PlanEditor }
 import ./views/street_sign { StreetSign }
 import ./views/timeline { Timeline }
 import ./views/totals { Totals }
+import ./views/week_panel { WeekPanel }
 
 var shows_help = false
 
@@ -92,6 +93,7 @@ view Dashboard() {
     <Totals/>
     <Timeline/>
     <PlanEditor/>
+    <WeekPanel/>
     <div class="details"><EventLog/><Comparison/></div>
   </div>
 }

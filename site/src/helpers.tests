@@ -26,3 +26,12 @@ pub fn minutes_spanned(tab: BrowserTab, selector: Str) -> List<Int> {
     (across * 960.0).round().to_int_clamped(-999, 9999)
   })
 }
+
+// Drivers misled on Tuesday, Friday and Saturday, and then in the week.
+pub fn baseline_week(tab: BrowserTab) -> Text { week_row(tab, 0) }
+
+pub fn your_week(tab: BrowserTab) -> Text { week_row(tab, 1) }
+
+fn week_row(tab: BrowserTab, row: Int) -> Text {
+  tab.texts(css("#week-totals td"))[row * 5 + 1..row * 5 + 5].join(" | ")
+}

@@ -5,6 +5,7 @@ import storage
 import ../rules/plan { CountTime, Plan, Threshold, current_practice }
 import ../rules/replay { Replay }
 import ../rules/scenarios { Scenario }
+import ../rules/week { invented_days, misled_by_day, usual_week }
 
 // A hand count that's being dragged. The page follows it, but it isn't kept until it's dropped.
 pub data Drag { from: CountTime, to: CountTime }
@@ -34,6 +35,12 @@ pub live rest_of_plan = without_count(@plan, @count_in_hand)
 pub live day = @scenario.day()
 pub live replay = Replay(@day, @plan)
 pub live baseline_replay = Replay(@day, @baseline)
+
+live days = invented_days()
+pub live her_week = usual_week
+pub live misled = misled_by_day(@days, @plan)
+pub live baseline_misled = misled_by_day(@days, @baseline)
+
 pub live is_plan_unreadable = @saved_plan.is_unreadable
 pub live is_baseline_unreadable = @saved_baseline.is_unreadable
 
