@@ -4,6 +4,7 @@ import widgets/shortcuts
 import widgets/tabs
 import widgets/tooltips
 import ./rules/scenarios { Scenario }
+import ./rules/week { usual_week }
 import ./state/playback
 import ./state/settings
 import ./views/building { Building }
@@ -50,16 +51,24 @@ view Page() {
 }
 
 view UnreadableNotice() {
-  which = match (settings.is_plan_unreadable, settings.is_baseline_unreadable) {
-    (true, true) => "plan and baseline"
-    (true, false) => "plan"
-    (false, true) => "baseline"
-    (false, false) => return
-  }
+  live notices = unreadable_notices()
 
-  <p id="unreadable" class="alert warning" role="alert">
-    "Your saved {which} couldn’t be read, so current practice is shown instead."
-  </p>
+  if not @notices.is_empty() {
+    <p id="unreadable" class="alert warning" role="alert">{@notices.join(" ")}</p>
+  }
+}
+
+fn unreadable_notices() -> List<Text> {
+  var plans = List<Text>(), notices = List<Text>()
+  if settings.is_plan_unreadable { plans.push("plan") }
+  if settings.is_baseline_unreadable { plans.push("baseline") }
+  if not plans.is_empty() { notices.push(notice(plans.join(" and "), "current practice is")) }
+  if settings.is_week_unreadable { notices.push(notice("week", "{usual_week.summary()} are")) }
+  notices
+}
+
+fn notice(unreadable: Str, stand_in: Str) -> Text {
+  "Your saved {unreadable} couldn’t be read, so {stand_in} shown instead."
 }
 
 view DayPicker() {

@@ -35,3 +35,8 @@ pub fn your_week(tab: BrowserTab) -> Text { week_row(tab, 1) }
 fn week_row(tab: BrowserTab, row: Int) -> Text {
   tab.texts(css("#week-totals td"))[row * 5 + 1..row * 5 + 5].join(" | ")
 }
+
+pub fn enter(tab: BrowserTab, field: Str, typed: Str) {
+  tab.type(field, typed)
+  tab.press_in(field, "enter")
+}

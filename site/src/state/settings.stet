@@ -1,11 +1,11 @@
-// The day that's being replayed, the plan that it's replayed under, and the baseline to compare
-// with.
-import json
+// The day that's being replayed, the plan that it's replayed under, the baseline to compare with,
+// and the week that they're judged by.
+import json { Json }
 import storage
 import ../rules/plan { CountTime, Plan, Threshold, current_practice }
 import ../rules/replay { Replay }
 import ../rules/scenarios { Scenario }
-import ../rules/week { invented_days, misled_by_day, usual_week }
+import ../rules/week { Refusal, invented_days, misled_by_day, usual_week }
 
 // A hand count that's being dragged. The page follows it, but it isn't kept until it's dropped.
 pub data Drag { from: CountTime, to: CountTime }
@@ -19,6 +19,7 @@ var keyboard_pin: Int? = none
 // Another tab may have moved the count that's being dragged in this one.
 live saved_plan = storage.slot("plan", current_practice, on.outside_change: cancel_drag())
 live saved_baseline = storage.slot("baseline", current_practice)
+live saved_week = storage.slot("week", usual_week)
 
 pub live baseline = @saved_baseline.value
 pub live plan_before_drag = @saved_plan.value
@@ -37,16 +38,18 @@ pub live replay = Replay(@day, @plan)
 pub live baseline_replay = Replay(@day, @baseline)
 
 live days = invented_days()
-pub live her_week = usual_week
+pub live her_week = @saved_week.value
 pub live misled = misled_by_day(@days, @plan)
 pub live baseline_misled = misled_by_day(@days, @baseline)
 
 pub live is_plan_unreadable = @saved_plan.is_unreadable
 pub live is_baseline_unreadable = @saved_baseline.is_unreadable
+pub live is_week_unreadable = @saved_week.is_unreadable
 
 pub live is_untouched = @plan == current_practice
   and @baseline == current_practice
-  and not (@is_plan_unreadable or @is_baseline_unreadable)
+  and @her_week == usual_week
+  and not (@is_plan_unreadable or @is_baseline_unreadable or @is_week_unreadable)
 
 fn with_drag(take kept: Plan, held: Drag?) -> Plan {
   if held is some(count) { kept.move_count(count.from, count.to) }
@@ -71,15 +74,23 @@ pub fn set_baseline(chosen: Plan) {
   if @is_baseline_unreadable { overwrite("baseline", chosen) }
 }
 
+pub fn set_days_like(like: Scenario, typed: Str) {
+  count = typed.trim().to_int() else fail Refusal.not_a_count
+  @saved_week.change(it => it.set(like, count))
+  if @is_week_unreadable { overwrite("week", @her_week) }
+}
+
 pub fn start_over() {
   @saved_plan.set(current_practice)
   if @is_plan_unreadable { overwrite("plan", current_practice) }
   set_baseline(current_practice)
+  @saved_week.set(usual_week)
+  if @is_week_unreadable { overwrite("week", usual_week) }
   @drag = none
 }
 
 // A slot won't save its default over text that it can't read. If this fails too, the notice stays.
-fn overwrite(key: Str, chosen: Plan) { _ = Storage.set(:local, key, json.encode(chosen)) }
+fn overwrite<T: Json>(key: Str, chosen: T) { _ = Storage.set(:local, key, json.encode(chosen)) }
 
 pub fn close_sign_at(cars: Threshold) { change_plan(it => it.close_at(cars)) }
 

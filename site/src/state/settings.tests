@@ -3,7 +3,7 @@
 import json
 import random { Rng }
 import test_tabs { BrowserTab, css, open_blank_tab, open_tab }
-import ../helpers { text }
+import ../helpers { enter, text, your_week }
 import ../rules/plan { count_times }
 
 with test_tabs
@@ -147,7 +147,7 @@ test "saving one of two damaged plans leaves the other's notice" {
 test "Start over saves current practice in place of whatever was damaged" {
   tab = open_with("?", "?")
   tab.click("Start over")
-  tab.click("Reset both")
+  tab.click("Reset all")
   expect text(tab, "#unreadable") == ""
   tab.reload()
   expect text(tab, "#unreadable") == "" and tab.is_disabled("Start over")
@@ -161,4 +161,33 @@ test "the notice stays if storage is too full to save the plan" {
   tab.set_storage_full(false)
   tab.click("Add at 13:00")
   expect text(tab, "#unreadable") == ""
+}
+
+test "a damaged week has a notice, until the week is saved again" {
+  damaged = each(
+    "?",
+    `{"tuesdays":0,"fridays":0,"saturdays":0}`,
+    `{"tuesdays":4,"fridays":4,"saturdays":0}`,
+    `{"tuesdays":-1,"fridays":4,"saturdays":0}`,
+  )
+  tab = open_with(count_at_eight, count_at_eight)
+  expect text(tab, "#unreadable") == ""
+  tab.store(:local, "week", damaged)
+  tab.reload()
+  expect text(tab, "#unreadable")
+    == "Your saved week couldn’t be read, so 4 Tuesdays, 1 Friday and 1 Saturday are shown instead."
+  expect your_week(tab) == "20 | 68 | 114 | 262"
+  enter(tab, "Tuesdays", "3")
+  expect text(tab, "#unreadable") == ""
+}
+
+test "Start over resets a week that's changed or damaged, and says that it will" {
+  tab = open_tab("/")
+  tab.store(:local, "week", each("?", `{"tuesdays":1,"fridays":1,"saturdays":1}`))
+  tab.click("Start over")
+  expect text(tab, "dialog").contains("Your week goes back to 4 Tuesdays, 1 Friday and 1 Saturday")
+  tab.click("Reset all")
+  tab.reload()
+  expect your_week(tab) == "126 | 60 | 186 | 750"
+  expect text(tab, "#unreadable") == "" and tab.is_disabled("Start over")
 }

@@ -5,6 +5,7 @@ import ../rules/plan {
   CountTime, Threshold, capacity, count_times, current_practice, highest_threshold,
   lowest_threshold, max_hand_counts,
 }
+import ../rules/week { usual_week }
 import ../state/playback
 import ../state/settings
 
@@ -36,8 +37,9 @@ pub view PlanEditor() {
 action start_over() {
   skip if running
 
-  detail = "Your plan and the baseline both go back to: {current_practice.summary()}."
-  if await dialog.confirm("Go back to current practice?", detail: detail, accept: "Reset both") {
+  detail = "Your plan and the baseline both go back to: {current_practice.summary()}. "
+    + "Your week goes back to {usual_week.summary()}."
+  if await dialog.confirm("Go back to current practice?", detail: detail, accept: "Reset all") {
     settings.start_over()
   }
 }

@@ -57,7 +57,7 @@ test "the plan and the baseline outlast a reload, until Start over is confirmed"
   tab.reload()
   expect text(tab, "#outcome dd") == "30 | 0"
   tab.click("Start over")
-  tab.click("Reset both")
+  tab.click("Reset all")
   tab.reload()
   expect text(tab, "#outcome dd") == "126 | 126"
 }

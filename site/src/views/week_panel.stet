@@ -1,13 +1,56 @@
 import fields
 import extra/data_table
+import ../rules/scenarios { Scenario }
+import ../rules/week { Week, most_days }
 import ../state/settings
 import ./week_figures { Misled }
 
 pub view WeekPanel() {
   <section id="week" class="card panel week" aria-labelledby="week-title" tabindex="-1">
     <header><h2 id="week-title">"Your week"</h2></header>
-    <WeekTotals/>
+    <div class="stack"><DayCounts/><WeekTotals/></div>
   </section>
+}
+
+data Refused { reason: Text, kept: Week }
+
+view DayCounts() {
+  var refused: Refused? = none
+
+  fn enter(scenario: Scenario, typed: Str) {
+    @refused = none
+    settings.set_days_like(scenario, typed) catch refusal {
+      @refused = Refused { reason: refusal.reason, kept: settings.her_week }
+    }
+  }
+
+  task forget_refusal {
+    restart on settings.her_week
+
+    if @refused?.kept != settings.her_week { @refused = none }
+  }
+
+  <div role="group" class="stack" aria-labelledby="days-title">
+    <h3 id="days-title">"Days a week that are like each"</h3>
+    <div class="day-counts">
+      for scenario in Scenario.all {
+        <label>
+          "{scenario.weekday}s"
+          // On input, the first digit of a 12 would be taken before the 12 was refused.
+          <input
+            type="number"
+            min="0"
+            max={most_days}
+            value="{settings.her_week.days_like(scenario)}"
+            on.change={enter(scenario, value)}
+          />
+        </label>
+      }
+    </div>
+    <p id="week-refusal" role="alert">
+      if @refused is some(refused) { "{refused.reason} Yours stays at {refused.kept.summary()}." }
+    </p>
+  </div>
 }
 
 data Row { title: Text, is_baseline: Bool }
