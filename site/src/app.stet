@@ -62,13 +62,14 @@ fn unreadable_notices() -> List<Text> {
   var plans = List<Text>(), notices = List<Text>()
   if settings.is_plan_unreadable { plans.push("plan") }
   if settings.is_baseline_unreadable { plans.push("baseline") }
-  if not plans.is_empty() { notices.push(notice(plans.join(" and "), "current practice is")) }
-  if settings.is_week_unreadable { notices.push(notice("week", "{usual_week.summary()} are")) }
+  if not plans.is_empty() { notices.push(notice(plans.join(" and "), "current practice is shown")) }
+  if settings.is_week_unreadable { notices.push(notice("week", "{usual_week.summary()} are shown")) }
+  if settings.is_busy_unreadable { notices.push(notice("busy times", "every time is shown as free")) }
   notices
 }
 
 fn notice(unreadable: Str, stand_in: Str) -> Text {
-  "Your saved {unreadable} couldn’t be read, so {stand_in} shown instead."
+  "Your saved {unreadable} couldn’t be read, so {stand_in} instead."
 }
 
 view DayPicker() {

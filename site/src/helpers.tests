@@ -1,5 +1,6 @@
 import json
 import test_tabs { BrowserTab, css }
+import ./rules/busy_times { Busy }
 import ./rules/clock { at }
 import ./rules/plan { CountTime, Plan, Threshold }
 
@@ -12,6 +13,10 @@ pub fn scrub_to(tab: BrowserTab, hour: Int, minute: Int) {
 // Saves a plan, as another tab would.
 pub fn store_plan(tab: BrowserTab, counts: [CountTime], closes_at: Threshold = 200) {
   tab.store(:local, "plan", json.encode(Plan(closes_at, counts)))
+}
+
+pub fn store_busy(tab: BrowserTab, times: [CountTime], is_heard: Bool = true) {
+  tab.store(:local, "busy", json.encode(Busy { times: Set.of(times) }), is_heard: is_heard)
 }
 
 // Cars inside, cars counted, drivers wrongly turned away and drivers wrongly admitted.

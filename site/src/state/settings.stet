@@ -1,7 +1,8 @@
 // The day that's being replayed, the plan that it's replayed under, the baseline to compare with,
-// and the week that they're judged by.
+// the week that they're judged by, and the attendant's busy times.
 import json { Json }
 import storage
+import ../rules/busy_times { all_free }
 import ../rules/plan { CountTime, Plan, Threshold, current_practice }
 import ../rules/replay { Replay }
 import ../rules/scenarios { Scenario }
@@ -20,7 +21,9 @@ var keyboard_pin: Int? = none
 live saved_plan = storage.slot("plan", current_practice, on.outside_change: cancel_drag())
 live saved_baseline = storage.slot("baseline", current_practice)
 live saved_week = storage.slot("week", usual_week)
+live saved_busy = storage.slot("busy", all_free)
 
+pub live busy = @saved_busy.value
 pub live baseline = @saved_baseline.value
 pub live plan_before_drag = @saved_plan.value
 pub live plan = with_drag(@plan_before_drag, @drag)
@@ -45,11 +48,14 @@ pub live baseline_misled = misled_by_day(@days, @baseline)
 pub live is_plan_unreadable = @saved_plan.is_unreadable
 pub live is_baseline_unreadable = @saved_baseline.is_unreadable
 pub live is_week_unreadable = @saved_week.is_unreadable
+pub live is_busy_unreadable = @saved_busy.is_unreadable
 
 pub live is_untouched = @plan == current_practice
   and @baseline == current_practice
   and @her_week == usual_week
-  and not (@is_plan_unreadable or @is_baseline_unreadable or @is_week_unreadable)
+  and @busy == all_free
+  and not (@is_plan_unreadable or @is_baseline_unreadable)
+  and not (@is_week_unreadable or @is_busy_unreadable)
 
 fn with_drag(take kept: Plan, held: Drag?) -> Plan {
   if held is some(count) { kept.move_count(count.from, count.to) }
@@ -80,12 +86,18 @@ pub fn set_days_like(like: Scenario, typed: Str) {
   if @is_week_unreadable { overwrite("week", @her_week) }
 }
 
+pub fn mark_time(time: CountTime, is_busy: Bool) {
+  @saved_busy.change(it => it.mark(time, is_busy))
+}
+
 pub fn start_over() {
   @saved_plan.set(current_practice)
   if @is_plan_unreadable { overwrite("plan", current_practice) }
   set_baseline(current_practice)
   @saved_week.set(usual_week)
   if @is_week_unreadable { overwrite("week", usual_week) }
+  @saved_busy.set(all_free)
+  if @is_busy_unreadable { overwrite("busy", all_free) }
   @drag = none
 }
 

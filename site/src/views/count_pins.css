@@ -9,6 +9,9 @@
   user-select: none;
 }
 
+.busy { position: absolute; inset-block: 0; width: 3.125%; background: var(--busy); translate: -50%; }
+#pins small { position: relative; background: var(--secondary); }
+
 .pin {
   position: absolute;
   top: calc(var(--row) * var(--row-height));

@@ -1,7 +1,7 @@
 // Each hand count has a pin under the chart, which moves by dragging or by the arrow keys.
 import icons { Icon }
 import ../rules/clock { last_minute, time_text }
-import ../rules/plan { CountTime, count_step }
+import ../rules/plan { CountTime, count_step, count_times }
 import ../rules/plot { minute_under, percent_across }
 import ../rules/stagger
 import ../state/settings
@@ -31,6 +31,14 @@ pub view CountPins() {
     on.pointerup={if event.id == @grip.pointer { settings.drop_count() }}
     on.pointercancel={if event.id == @grip.pointer { settings.cancel_drag() }}
   >
+    for time in count_times.filter(time => settings.busy.has(time)) {
+      <span
+        class="busy"
+        role="img"
+        aria-label="{time_text(time)} is busy"
+        style.left="{percent_across(time)}%"
+      ></span>
+    }
     for i, time in settings.plan.counts key i {
       <Pin place={i} time={time} row={@rows[@counts[i]]}/>
     }

@@ -18,3 +18,5 @@ dl { display: flex; flex: none; gap: 20px; margin: 0; text-align: right; }
 dl div { display: block; }
 dt { font-size: 12px; }
 dd { margin: 0; font-size: 26px; font-weight: 700; line-height: 1.1; }
+
+#busy-warning { padding: 6px 10px; font-size: 12px; }

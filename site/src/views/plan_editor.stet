@@ -29,6 +29,7 @@ pub view PlanEditor() {
         </button>
       }
     </div>
+    <BusyWarning/>
     <small class="muted">"The attendant has time for {max_hand_counts} a day."</small>
     <Outcome/>
   </section>
@@ -38,9 +39,25 @@ action start_over() {
   skip if running
 
   detail = "Your plan and the baseline both go back to: {current_practice.summary()}. "
-    + "Your week goes back to {usual_week.summary()}."
+    + "Your week goes back to {usual_week.summary()}, and all busy times are freed."
   if await dialog.confirm("Go back to current practice?", detail: detail, accept: "Reset all") {
     settings.start_over()
+  }
+}
+
+view BusyWarning() {
+  // It waits for the drop, since a change in this panel's height would move the pins' track.
+  live clashes = settings.plan_before_drag.counts.filter(time => settings.busy.has(time)).sorted()
+
+  if not @clashes.is_empty() {
+    <p id="busy-warning" class="alert warning" role="alert">
+      "The attendant is busy at {@clashes.map(time => time_text(time)).join(", ")}. "
+      if @clashes.size == 1 {
+        "That count is still made until you move or remove it."
+      } else {
+        "Those counts are still made until you move or remove them."
+      }
+    </p>
   }
 }
 

@@ -3,12 +3,16 @@ import extra/data_table
 import ../rules/scenarios { Scenario }
 import ../rules/week { Week, most_days }
 import ../state/settings
+import ./busy_picker { BusyPicker }
 import ./week_figures { Misled }
 
 pub view WeekPanel() {
   <section id="week" class="card panel week" aria-labelledby="week-title" tabindex="-1">
     <header><h2 id="week-title">"Your week"</h2></header>
-    <div class="stack"><DayCounts/><WeekTotals/></div>
+    <div class="halves">
+      <div class="stack"><DayCounts/><WeekTotals/></div>
+      <BusyPicker/>
+    </div>
   </section>
 }
 

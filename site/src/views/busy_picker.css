@@ -1,0 +1,19 @@
+.stack { --gap: 6px; }
+.times { display: grid; grid-template-columns: repeat(auto-fill, minmax(72px, 1fr)); gap: 4px; }
+
+label {
+  display: flex;
+  align-items: center;
+  justify-content: center;
+  gap: 5px;
+  width: auto;
+  height: 32px;
+  border: 1px solid var(--border);
+  border-radius: var(--radius);
+  font-size: 13px;
+  cursor: pointer;
+  user-select: none;
+}
+
+label:has(:checked) { background: var(--busy); font-weight: 700; }
+input { margin: 0; }
