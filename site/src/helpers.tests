@@ -45,3 +45,6 @@ pub fn enter(tab: BrowserTab, field: Str, typed: Str) {
   tab.type(field, typed)
   tab.press_in(field, "enter")
 }
+
+// These are 07:30 to 09:30, and 16:30 to 18:30.
+pub const rush_hours: List<CountTime> = [90, 120, 150, 180, 210, 630, 660, 690, 720, 750]

@@ -1,4 +1,5 @@
 // Finds when a hand count would help most, by replaying the day once for each free time.
+import ./busy_times { Busy }
 import ./clock { last_minute }
 import ./day { Day }
 import ./plan { CountTime, Plan, max_hand_counts }
@@ -9,10 +10,10 @@ import ./replay { Replay }
 pub data Gain { key time: CountTime, spared: Int }
 
 // There are none if the attendant has no time for another count.
-pub fn gains(day: Day, plan: Plan) -> List<Gain> {
+pub fn gains(day: Day, plan: Plan, busy: Busy) -> List<Gain> {
   claim every time: CountTime {
     result.any(gain => gain.time == time)
-      == (plan.counts.size < max_hand_counts and not plan.counts.has(time))
+      == (plan.counts.size < max_hand_counts and not plan.counts.has(time) and not busy.has(time))
   }
 
   claim every i in 1..result.size { result[i - 1].time < result[i].time }
@@ -28,16 +29,18 @@ pub fn gains(day: Day, plan: Plan) -> List<Gain> {
 
   if not plan.has_room() { return [] }
   misled = Replay(day, plan).at_closing().misled()
-  plan.free_times()
-    .map(time => Gain { time, spared: misled - misled_with_count(day, copy plan, time) })
+  plan.free_times(busy)
+    .map(time => Gain { time, spared: misled - misled_with_count(day, copy plan, time, busy) })
 }
 
-fn misled_with_count(day: Day, take plan: Plan, time: CountTime) -> Int {
+fn misled_with_count(day: Day, take plan: Plan, time: CountTime, busy: Busy) -> Int {
   claim every changed: Plan {
-    if adds_count(changed, old plan, time) { result == misled_under(day, changed) }
+    if not busy.has(time) and adds_count(changed, old plan, time) {
+      result == misled_under(day, changed)
+    }
   }
 
-  plan.add_count(time)
+  plan.add_count(time, busy)
   Replay(day, plan).at_closing().misled()
 }
 
@@ -52,23 +55,24 @@ spec fn misled_under(day: Day, plan: Plan) -> Int {
 
 // The gains for moving a count are those of the plan without it. The moved plan lists its counts in
 // another order than adding one would, but it spares just as many.
-pub proof fn a_move_spares_its_gain(day: Day, plan: Plan, from: CountTime, gain: Gain) {
-  require plan.counts.has(from) and gains(day, without(plan, from)).has(gain)
+pub proof fn a_move_spares_its_gain(day: Day, plan: Plan, busy: Busy, from: CountTime, gain: Gain) {
+  require plan.counts.has(from) and gains(day, without(plan, from), busy).has(gain)
   claim gain.spared
-    == misled_under(day, without(plan, from)) - misled_under(day, moved(plan, from, gain.time))
+    == misled_under(day, without(plan, from))
+      - misled_under(day, moved(plan, from, gain.time, busy))
 
-  added = with_count(without(plan, from), gain.time)
+  added = with_count(without(plan, from), gain.time, busy)
   replay.hand_counts_leave_earlier_history_alone(
     day,
     added,
-    moved(plan, from, gain.time),
+    moved(plan, from, gain.time, busy),
     last_minute,
   )
 }
 
-spec fn with_count(plan: Plan, time: CountTime) -> Plan {
+spec fn with_count(plan: Plan, time: CountTime, busy: Busy) -> Plan {
   var changed = plan
-  changed.add_count(time)
+  changed.add_count(time, busy)
   changed
 }
 
@@ -78,9 +82,9 @@ spec fn without(plan: Plan, time: CountTime) -> Plan {
   changed
 }
 
-spec fn moved(plan: Plan, from: CountTime, to: CountTime) -> Plan {
+spec fn moved(plan: Plan, from: CountTime, to: CountTime, busy: Busy) -> Plan {
   var changed = plan
-  changed.move_count(from, to)
+  changed.move_count(from, to, busy)
   changed
 }
 

@@ -1,5 +1,6 @@
 // What the supervisor may change: when the sign closes, and when the attendant counts by hand.
 import json { Json }
+import ./busy_times { Busy, all_free }
 import ./clock { at, last_minute, time_text }
 
 pub const capacity = 200
@@ -31,7 +32,7 @@ pub const current_practice = Plan { closes_at: capacity, counts: [at(15, 0)] }
 
 pub fn Plan.new(closes_at: Threshold, counts: [CountTime]) -> Plan {
   var plan = Plan { closes_at, counts: [] }
-  for time in counts { plan.add_count(time) }
+  for time in counts { plan.add_count(time, all_free) }
   plan
 }
 
@@ -49,12 +50,22 @@ pub fn Plan.counts_at(self, minute: Int) -> Bool {
 
 pub fn Plan.has_room(self) -> Bool { @counts.size < max_hand_counts }
 
-pub fn Plan.add_count(edit self, time: CountTime) {
-  claim @closes_at == old @closes_at
-  claim @counts
-    == if old (@has_room() and not @counts.has(time)) { old @counts + [time] } else { old @counts }
+pub fn Plan.is_free_at(self, time: CountTime, busy: Busy) -> Bool {
+  not @counts.has(time) and not busy.has(time)
+}
 
-  if @has_room() and not @counts.has(time) { @counts.push(time) }
+// Any count that's at a busy time was there already.
+pub spec fn Plan.spares_busy_times(self, before: Plan, busy: Busy) -> Bool {
+  every time in @counts { before.counts.has(time) or not busy.times.has(time) }
+}
+
+pub fn Plan.add_count(edit self, time: CountTime, busy: Busy) {
+  spec is_allowed = old (@has_room() and not @counts.has(time)) and not busy.has(time)
+  claim @closes_at == old @closes_at
+  claim @counts == if is_allowed { old @counts + [time] } else { old @counts }
+  claim @spares_busy_times(old self, busy)
+
+  if @has_room() and @is_free_at(time, busy) { @counts.push(time) }
 }
 
 pub fn Plan.remove_count(edit self, time: CountTime) {
@@ -67,14 +78,17 @@ pub fn Plan.remove_count(edit self, time: CountTime) {
 }
 
 // A count keeps its place in the list, so that the control which is moving it keeps the focus.
-// It won't move onto another count.
-pub fn Plan.move_count(edit self, from: CountTime, to: CountTime) {
+// It won't move onto another count, or a busy time.
+pub fn Plan.move_count(edit self, from: CountTime, to: CountTime, busy: Busy) {
+  spec is_allowed = not old @counts.has(to) and not busy.has(to)
   claim @closes_at == old @closes_at and @counts.size == old @counts.size
   claim every i, time in old @counts {
-    @counts[i] == if time == from and not old @counts.has(to) { to } else { time }
+    @counts[i] == if time == from and is_allowed { to } else { time }
   }
 
-  if @counts.has(to) { return }
+  claim @spares_busy_times(old self, busy)
+
+  if not @is_free_at(to, busy) { return }
   if @counts.find(from) is some(index) { @counts[index] = to }
 }
 
@@ -87,24 +101,27 @@ pub fn Plan.counts_by_time(self) -> List<(CountTime, Int)> {
   List.filled_by(@counts.size, i => (@counts[i], Int(i))).sorted_by(pair => pair.0)
 }
 
-pub fn Plan.free_times(self) -> List<CountTime> {
-  claim every time: CountTime { result.has(time) == not @counts.has(time) }
+pub fn Plan.free_times(self, busy: Busy) -> List<CountTime> {
+  claim every time: CountTime {
+    result.has(time) == (not @counts.has(time) and not busy.has(time))
+  }
+
   claim every i in 1..result.size { result[i - 1] < result[i] }
 
   prove every time: CountTime { count_times[time / count_step - 1] == time }
-  count_times.filter(time => not @counts.has(time))
+  count_times.filter(time => @is_free_at(time, busy))
 }
 
-pub fn Plan.free_time_near(self, minute: Int) -> CountTime? {
-  @free_times().min_by(time => (time - minute).abs())
+pub fn Plan.free_time_near(self, minute: Int, busy: Busy) -> CountTime? {
+  @free_times(busy).min_by(time => (time - minute).abs())
 }
 
-pub fn Plan.free_time_before(self, minute: Int) -> CountTime? {
-  @free_times().filter(time => time < minute).max()
+pub fn Plan.free_time_before(self, minute: Int, busy: Busy) -> CountTime? {
+  @free_times(busy).filter(time => time < minute).max()
 }
 
-pub fn Plan.free_time_after(self, minute: Int) -> CountTime? {
-  @free_times().filter(time => time > minute).min()
+pub fn Plan.free_time_after(self, minute: Int, busy: Busy) -> CountTime? {
+  @free_times(busy).filter(time => time > minute).min()
 }
 
 // The order of the counts makes no difference to a replay.

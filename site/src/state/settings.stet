@@ -2,7 +2,7 @@
 // the week that they're judged by, and the attendant's busy times.
 import json { Json }
 import storage
-import ../rules/busy_times { all_free }
+import ../rules/busy_times { Busy, all_free }
 import ../rules/plan { CountTime, Plan, Threshold, current_practice }
 import ../rules/replay { Replay }
 import ../rules/scenarios { Scenario }
@@ -21,12 +21,12 @@ var keyboard_pin: Int? = none
 live saved_plan = storage.slot("plan", current_practice, on.outside_change: cancel_drag())
 live saved_baseline = storage.slot("baseline", current_practice)
 live saved_week = storage.slot("week", usual_week)
-live saved_busy = storage.slot("busy", all_free)
+live saved_busy = storage.slot("busy", all_free, on.outside_change: cancel_busy_drag())
 
 pub live busy = @saved_busy.value
 pub live baseline = @saved_baseline.value
 pub live plan_before_drag = @saved_plan.value
-pub live plan = with_drag(@plan_before_drag, @drag)
+pub live plan = with_drag(@plan_before_drag, @drag, @busy)
 
 pub live keyboard_count = if @drag is none and @keyboard_pin is some(place) {
   @plan.counts.get(place)
@@ -57,8 +57,8 @@ pub live is_untouched = @plan == current_practice
   and not (@is_plan_unreadable or @is_baseline_unreadable)
   and not (@is_week_unreadable or @is_busy_unreadable)
 
-fn with_drag(take kept: Plan, held: Drag?) -> Plan {
-  if held is some(count) { kept.move_count(count.from, count.to) }
+fn with_drag(take kept: Plan, held: Drag?, marked: Busy) -> Plan {
+  if held is some(count) { kept.move_count(count.from, count.to, marked) }
   kept
 }
 
@@ -88,6 +88,7 @@ pub fn set_days_like(like: Scenario, typed: Str) {
 
 pub fn mark_time(time: CountTime, is_busy: Bool) {
   @saved_busy.change(it => it.mark(time, is_busy))
+  cancel_busy_drag()
 }
 
 pub fn start_over() {
@@ -104,28 +105,34 @@ pub fn start_over() {
 // A slot won't save its default over text that it can't read. If this fails too, the notice stays.
 fn overwrite<T: Json>(key: Str, chosen: T) { _ = Storage.set(:local, key, json.encode(chosen)) }
 
-pub fn close_sign_at(cars: Threshold) { change_plan(it => it.close_at(cars)) }
+pub fn close_sign_at(cars: Threshold) { change_plan((it, _) => it.close_at(cars)) }
 
-pub fn add_count(time: CountTime) { change_plan(it => it.add_count(time)) }
+pub fn add_count(time: CountTime) { change_plan((it, marked) => it.add_count(time, marked)) }
 
-pub fn remove_count(time: CountTime) { change_plan(it => it.remove_count(time)) }
+pub fn remove_count(time: CountTime) { change_plan((it, _) => it.remove_count(time)) }
 
-pub fn move_count(from: CountTime, to: CountTime) { change_plan(it => it.move_count(from, to)) }
+pub fn move_count(from: CountTime, to: CountTime) {
+  change_plan((it, marked) => it.move_count(from, to, marked))
+}
 
 pub fn pick_up_count(time: CountTime) { @drag = Drag { from: time, to: time } }
 
 pub fn drag_count_to(time: CountTime) {
-  if @plan.counts_at(time) { return }
+  if not @plan.is_free_at(time, @busy) { return }
   if edit @drag is some(held) { held.to = time }
 }
 
 pub fn drop_count() {
   if @drag is not none {
-    change_plan(_ => {})
+    change_plan((_, _) => {})
   }
 }
 
 pub fn cancel_drag() { @drag = none }
+
+fn cancel_busy_drag() {
+  if @drag is some(held) and @busy.has(held.to) { cancel_drag() }
+}
 
 pub fn set_keyboard_pin(place: Int?) { @keyboard_pin = place }
 
@@ -137,12 +144,13 @@ task forget_removed_pin {
 }
 
 // Drops any count that's in hand, and then makes the change. Both go to the newest saved plan,
-// which a tab that was asleep may not have heard of.
-fn change_plan(change: pure fn(edit Plan)) {
-  held = @drag
+// and by the newest busy times, which a tab that was asleep may not have heard of.
+fn change_plan(change: pure fn(edit Plan, Busy)) {
+  @saved_busy.read_again()
+  (held, marked) = (@drag, @busy)
   @saved_plan.change(it => {
-    it = with_drag(it, held)
-    change(edit it)
+    it = with_drag(it, held, marked)
+    change(edit it, marked)
   })
 
   @drag = none

@@ -3,7 +3,7 @@
 import json
 import random { Rng }
 import test_tabs { BrowserTab, css, open_blank_tab, open_tab }
-import ../helpers { enter, text, your_week }
+import ../helpers { enter, store_busy, text, your_week }
 import ../rules/plan { count_times }
 
 with test_tabs
@@ -29,15 +29,15 @@ fn Control.use(self, tab: BrowserTab, edit expected: Plan) {
     }
     :add_button => {
       tab.click("Add at 13:30")
-      expected.add_count(450)
+      expected.add_count(450, all_free)
     }
     :gain_bar => {
       tab.click("Add a count at 07:00: 21 fewer drivers misled")
-      expected.add_count(60)
+      expected.add_count(60, all_free)
     }
     :suggestion => {
       tab.click("Add this count")
-      expected.add_count(150)
+      expected.add_count(150, all_free)
     }
     :remove => {
       tab.click("Remove the 15:00 count")
@@ -45,24 +45,24 @@ fn Control.use(self, tab: BrowserTab, edit expected: Plan) {
     }
     :menu => {
       tab.type("Time of hand count 1", "10:00")
-      expected.move_count(540, 240)
+      expected.move_count(540, 240, all_free)
     }
     :pin_key => {
       tab.press_in("Hand count 1", "right")
-      expected.move_count(540, 570)
+      expected.move_count(540, 570, all_free)
     }
     :pin_drag => {
       tab.drag("Hand count 1", css("#pins"))
-      expected.move_count(540, 480)
+      expected.move_count(540, 480, all_free)
     }
     :pin_enter => {
       tab.press_in("Hand count 1", "enter")
-      expected.move_count(540, 120)
+      expected.move_count(540, 120, all_free)
     }
     :move_bar => {
       tab.focus("Hand count 1")
       tab.click(css("[aria-label^='Move the 15:00 count to 07:00']"))
-      expected.move_count(540, 60)
+      expected.move_count(540, 60, all_free)
     }
   }
 }
@@ -89,6 +89,26 @@ test "each control changes the newest saved plan, and shows the result" {
     expect tab.stored(:local, "plan") == json.encode(expected)
     expect text(tab, ".plans dd:last-child") == expected.summary()
   }
+}
+
+test "no control puts a count at a time that another tab has marked busy unnoticed" {
+  set_time_limit(120s)
+  control = each(Control.all.filter(it => it is not :sign_slider | :remove))
+  tab = open_tab("/")
+  store_busy(tab, count_times, is_heard: false)
+  var meant = current_practice
+  control.use(tab, edit meant)
+  expect meant != current_practice
+  expect text(tab, ".plans dd:last-child") == current_practice.summary()
+  expect tab.value("Time of hand count 1") == "540" and tab.count(css("#pins .busy")) == 31
+}
+
+test "a busy time that storage is too full to save still holds" {
+  tab = open_tab("/")
+  tab.set_storage_full(true)
+  tab.click("Busy at 13:00")
+  for time in ["13:30", "14:00"] { tab.click("Add at {time}") }
+  expect tab.is_checked("Busy at 13:00")
 }
 
 test "changes add up while storage is full, and are saved once there's room" {

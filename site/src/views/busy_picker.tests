@@ -1,6 +1,7 @@
 import test_tabs { BrowserTab, css, open_tab }
-import ../helpers { minutes_spanned, store_busy, store_plan, text, your_week }
-import ../rules/clock { at }
+import ../helpers { minutes_spanned, rush_hours, store_busy, store_plan, text, your_week }
+import ../rules/clock { at, time_text }
+import ../rules/plan { count_times }
 
 with test_tabs
 
@@ -72,4 +73,85 @@ test "damaged busy times have a notice, until they're saved again" {
     == "Your saved busy times couldn’t be read, so every time is shown as free instead."
   tab.click("Busy at 09:00")
   expect text(tab, "#unreadable") == "" and tab.count(css("#pins .busy")) == 1
+}
+
+test "with the rush hours busy, nothing offers them, and the advice chooses among the rest" {
+  tab = open_tab("/")
+  for time in rush_hours { tab.click("Busy at {time_text(time)}") }
+  expect text(tab, "#suggestion p")
+    == "A count at 10:00 would help most: 96 fewer drivers misled over the day."
+  expect tab.count(css(".gain")) == 20
+  for time in count_times {
+    expect tab.is_disabled(css(".count option[value='{time}']")) == rush_hours.has(time)
+  }
+
+  tab.type("Time of day", "{at(9, 0)}")
+  expect tab.is_visible("Add at 10:00")
+  tab.press_in("Time of day", "tab")
+  expect text(tab, "#suggestion p")
+    == "Move the 15:00 count to 10:00: from 126 drivers misled to 29 over the day."
+  for _ in 0..3 { tab.press("right") }
+  expect your_plan(tab) == "FULL at 200, hand count at 19:00"
+}
+
+test "a count that has left a busy time steps over it, until Start over brings it back" {
+  tab = open_tab("/")
+  tab.click("Busy at 15:00")
+  tab.type("Time of hand count 1", "15:30")
+  tab.press_in("Hand count 1", "left")
+  expect your_plan(tab) == "FULL at 200, hand count at 14:30"
+  tab.click("Start over")
+  tab.click("Reset all")
+  expect your_plan(tab) == "FULL at 200, hand count at 15:00"
+  expect tab.count(css("#pins .busy, #busy-warning")) == 0
+}
+
+test "a count whose best time is busy is offered the best free one, with what that costs" {
+  tab = open_tab("/")
+  store_plan(tab, [at(8, 0)])
+  store_busy(tab, rush_hours)
+  tab.focus("Hand count 1")
+  expect text(tab, "#suggestion p")
+    == "Move the 08:00 count to 10:00: from 20 drivers misled to 29 over the day."
+}
+
+test "with no time free, no count can be added or moved, and the advice says so" {
+  tab = open_tab("/")
+  store_busy(tab, count_times[..30])
+  expect text(tab, "#suggestion")
+    == "One more count at a free time wouldn’t lower the number of drivers misled."
+  tab.click("Busy at 21:30")
+  expect tab.count(css(".gain, .counts > button")) == 0
+  expect text(tab, "#suggestion") == "No time is free for another count."
+  for key in ["left", "right", "enter"] { tab.press_in("Hand count 1", key) }
+  expect text(tab, "#suggestion") == "No time is free to move the 15:00 count to."
+}
+
+fn point_at_time(tab: BrowserTab, minute: Int) {
+  tab.point_at(css("#pins"), tab.bounding_box(css("#pins")).width * F64(minute) / 960.0, 13.0)
+}
+
+fn drag_to_ten(tab: BrowserTab) {
+  point_at_time(tab, at(15, 0))
+  tab.pointer_down()
+  point_at_time(tab, at(10, 0))
+  expect your_plan(tab) == "FULL at 200, hand count at 10:00"
+}
+
+test "a pin can be dragged off a busy time, and stays at the last free time that it crossed" {
+  tab = open_tab("/")
+  store_busy(tab, rush_hours + [at(15, 0)])
+  drag_to_ten(tab)
+  point_at_time(tab, each(at(8, 0), at(15, 0)))
+  tab.pointer_up()
+  expect your_plan(tab) == "FULL at 200, hand count at 10:00"
+}
+
+test "a drag ends if another tab marks the time that the pin is over" {
+  tab = open_tab("/")
+  drag_to_ten(tab)
+  store_busy(tab, [at(10, 0)])
+  expect tab.is_visible("Add this count")
+  tab.pointer_up()
+  expect your_plan(tab) == "FULL at 200, hand count at 15:00"
 }

@@ -86,8 +86,8 @@ view Pin(place: Int, time: CountTime, row: Int) {
       settings.set_keyboard_pin(none)
     }
     on.keydown.enter={if settings.keyboard_count == time { move_to(gains.best?.time) }}
-    on.keydown.left.prevent={move_to(settings.plan.free_time_before(time))}
-    on.keydown.right.prevent={move_to(settings.plan.free_time_after(time))}
+    on.keydown.left.prevent={move_to(settings.plan.free_time_before(time, settings.busy))}
+    on.keydown.right.prevent={move_to(settings.plan.free_time_after(time, settings.busy))}
     on.keydown.escape={settings.cancel_drag()}
   >
     <Icon name={icons.chevrons_left_right}/>

@@ -9,8 +9,11 @@ import ../state/settings
 // A gain of a driver or two shouldn't fill the track.
 const least_scale = 20
 
-live gains = advice.gains(settings.day, settings.rest_of_plan)
+live gains = advice.gains(settings.day, settings.rest_of_plan, settings.busy)
 pub live best = advice.best(@gains)
+
+// A count might still help at a time that's busy.
+live at_a_free_time: Text = if settings.busy.times.is_empty() { "" } else { " at a free time" }
 
 pub view GainBars() {
   live lowest = min(0, @gains.map(gain => gain.spared).min() else 0)
@@ -68,8 +71,10 @@ view SuggestedCount() {
       "{advice.spared_text(best.spared)} over the day."
     </p>
     <OfferButton time={best.time} class="small">"Add this count"</OfferButton>
+  } else if not @gains.is_empty() {
+    <p>"One more count{@at_a_free_time} wouldn’t lower the number of drivers misled."</p>
   } else if settings.plan.has_room() {
-    <p>"One more count wouldn’t lower the number of drivers misled."</p>
+    <p>"No time is free for another count."</p>
   } else {
     <p>
       "The attendant has time for {max_hand_counts} counts. Drag one, or tab to it with the "
@@ -99,8 +104,10 @@ view SuggestedMove(from: CountTime) {
         if settings.keyboard_count is not none { " (Enter)" }
       </OfferButton>
     }
+  } else if @gains.is_empty() {
+    <p>"No time is free to move the {time_text(from)} count to."</p>
   } else {
-    <p>"The {time_text(from)} count spares no drivers, wherever it’s moved."</p>
+    <p>"The {time_text(from)} count spares no drivers{@at_a_free_time}, wherever it’s moved."</p>
   }
 }
 
