@@ -109,6 +109,24 @@ pub fn Replay.at_closing(self) -> Figures {
   @moments[last_minute]
 }
 
+// Replays part of a day, so that plans which begin alike can share that work.
+pub fn run_on(take garage: Garage, day: Day, plan: Plan, from: Int, until: Int) -> Garage {
+  proved require 0 <= from <= until <= last_minute + 1 and has_run(garage, day, plan, from)
+  claim has_run(result, day, plan, until)
+
+  for minute in from..until {
+    garage = run_minute(garage, day, minute, plan.closes_at, plan.counts_at(minute))
+  }
+
+  garage
+}
+
+pub spec fn has_run(garage: Garage, day: Day, plan: Plan, minutes: Int) -> Bool {
+  identical(garage, garage_after(day, plan, minutes))
+    and garage.is_replaying(day)
+    and garage.is_ready_for(day, minutes)
+}
+
 // A hand count comes last in its minute, so the figures for that minute show no drift.
 fn run_minute(
   take garage: Garage,
