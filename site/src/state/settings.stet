@@ -5,6 +5,7 @@ import storage
 import ../rules/busy_times { Busy, all_free }
 import ../rules/plan { CountTime, Plan, Threshold, current_practice }
 import ../rules/replay { Replay }
+import ../rules/rotas { Terms }
 import ../rules/scenarios { Scenario }
 import ../rules/week { Refusal, invented_days, misled_by_day, usual_week }
 
@@ -44,6 +45,7 @@ live days = invented_days()
 pub live her_week = @saved_week.value
 pub live misled = misled_by_day(@days, @plan)
 pub live baseline_misled = misled_by_day(@days, @baseline)
+pub live terms = Terms { closes_at: @plan.closes_at, week: @her_week, busy: @busy }
 
 pub live is_plan_unreadable = @saved_plan.is_unreadable
 pub live is_baseline_unreadable = @saved_baseline.is_unreadable
@@ -73,6 +75,13 @@ pub fn choose_day(chosen: Scenario) { @scenario = chosen }
 pub fn newest_baseline() -> Plan {
   @saved_baseline.read_again()
   @baseline
+}
+
+pub fn newest_terms() -> Terms {
+  @saved_plan.read_again()
+  @saved_week.read_again()
+  @saved_busy.read_again()
+  @terms
 }
 
 pub fn set_baseline(chosen: Plan) {

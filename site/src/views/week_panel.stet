@@ -4,6 +4,7 @@ import ../rules/scenarios { Scenario }
 import ../rules/week { Week, most_days }
 import ../state/settings
 import ./busy_picker { BusyPicker }
+import ./rota_finder { RotaFinder }
 import ./week_figures { Misled }
 
 pub view WeekPanel() {
@@ -13,6 +14,7 @@ pub view WeekPanel() {
       <div class="stack"><DayCounts/><WeekTotals/></div>
       <BusyPicker/>
     </div>
+    <RotaFinder/>
   </section>
 }
 

@@ -1,0 +1,3 @@
+.finder { display: grid; grid-template-columns: minmax(0, 1fr); gap: 8px; padding-top: 12px; border-top: 1px solid var(--border); outline: none; }
+#search-status { flex: 1 1 20rem; font-size: 13px; }
+.no-rota { white-space: normal; }

@@ -1,0 +1,148 @@
+import test_tabs { BrowserTab, css, open_tab, wait }
+import ../helpers { enter, rush_hours, store_busy, text }
+import ../rules/clock { at }
+import ../rules/plan { CountTime, count_times }
+
+with test_tabs
+
+fn search(tab: BrowserTab) {
+  tab.click("Find the best rotas")
+  wait(1s)
+}
+
+fn rows(tab: BrowserTab) -> List<Text> {
+  List.filled_by(tab.count(css("#rotas tbody tr")), i => {
+    text(tab, "#rotas tbody tr:nth-child({i + 1}) td").replace(" than the baseline", "")
+  })
+}
+
+fn leave_free(tab: BrowserTab, free: [CountTime]) {
+  store_busy(tab, count_times.filter(time => not free.has(time)))
+}
+
+// A search is quick with so few free times, and still finds the usual week's best rotas.
+fn open_with_few_times() -> BrowserTab {
+  tab = open_tab("/")
+  leave_free(tab, [at(8, 0), at(8, 30), at(11, 30), at(15, 0), at(17, 0), at(18, 30), at(19, 30)])
+  tab
+}
+
+const usual_rows: List<Text> = [
+  "1 count: 08:00 | 20 | 68 worse | 114 | 262",
+  "2 counts: 08:30, 18:30 | 11 | 0 | 67 | 111",
+  "3 counts: 08:30, 17:00, 19:30 | 0 | 0 | 54 | 54",
+  "4 counts: 08:00, 11:30, 17:00, 19:30 | 0 | 0 | 22 | 22",
+]
+
+fn no_better(counts: Int, misled: Int) -> Text {
+  "{counts} counts: No rota, as it’s no better than fewer counts ({misled} misled in the week)."
+}
+
+fn too_few(counts: Int) -> Text {
+  "{counts.with_noun("count", "counts")}: No rota, as there are too few free times."
+}
+
+test "a first search gives four rotas, and one with FULL at 210 gives three others" {
+  set_time_limit(120s)
+  tab = open_tab("/")
+  search(tab)
+  expect rows(tab) == usual_rows
+  tab.type("Sign says FULL at", "210")
+  expect rows(tab).is_empty()
+  search(tab)
+  expect rows(tab) == [
+    "1 count: 10:30 | 30 | 62 worse | 104 | 286",
+    "2 counts: 10:30, 17:00 | 30 | 0 | 47 | 167",
+    "3 counts: 10:30, 17:00, 19:30 | 28 | 0 | 47 | 159",
+    no_better(4, 159),
+  ]
+}
+
+test "the search goes by her week, and marks a worse day that has no part in it" {
+  set_time_limit(120s)
+  tab = open_tab("/")
+  for field in ["Tuesdays", "Saturdays"] { enter(tab, field, "0") }
+  search(tab)
+  expect rows(tab) == [
+    "1 count: 17:00 | 132 worse | 0 | 155 | 0",
+    no_better(2, 0),
+    no_better(3, 0),
+    no_better(4, 0),
+  ]
+}
+
+test "the search goes by the busy times, and a row without a rota says why" {
+  set_time_limit(120s)
+  tab = open_tab("/")
+  store_busy(tab, rush_hours)
+  search(tab)
+  expect rows(tab)[3] == "4 counts: 10:00, 15:30, 19:00, 19:30 | 0 | 0 | 54 | 54"
+  leave_free(tab, [at(8, 30), at(21, 30)])
+  search(tab)
+  expect rows(tab)
+    == ["1 count: 08:30 | 29 | 70 worse | 120 | 306", no_better(2, 306), too_few(3), too_few(4)]
+  tab.click("Busy at 08:30")
+  search(tab)
+  expect rows(tab) == [
+    "1 count: No rota, as it’s no better than no count at all (881 misled in the week).",
+    too_few(2),
+    too_few(3),
+    too_few(4),
+  ]
+  tab.click("Busy at 21:30")
+  search(tab)
+  expect rows(tab) == [1, 2, 3, 4].map(too_few)
+}
+
+type Term = sign | week | busy
+
+fn Term.change(self, tab: BrowserTab, is_back: Bool = false) {
+  match self {
+    :sign => tab.type("Sign says FULL at", if is_back { "200" } else { "201" })
+    :week => enter(tab, "Fridays", if is_back { "1" } else { "2" })
+    :busy => tab.press_in("Busy at 15:00", "space")
+  }
+}
+
+test "a change of terms in any tab ends the search and clears the rows, even if it's undone" {
+  set_time_limit(120s)
+  tab = open_with_few_times()
+  changer = if each(true, false) { tab } else { open_tab("/") }
+  term = each(Term.all)
+  for has_finished in [false, true] {
+    tab.click("Find the best rotas")
+    if has_finished { wait(1s) }
+    expect (text(tab, "#search-status") == "Searching…") == not has_finished
+    term.change(changer)
+    expect rows(tab).is_empty() and text(tab, "#search-status").starts_with("Tries every rota")
+    term.change(changer, is_back: true)
+    wait(1s)
+    expect rows(tab).is_empty() and text(tab, "#search-status").starts_with("Tries every rota")
+  }
+}
+
+test "she can play, scrub and edit during a search, and no other change clears its rows" {
+  set_time_limit(120s)
+  tab = open_with_few_times()
+  tab.click("Find the best rotas")
+  tab.click("Market Saturday")
+  tab.type("Time of day", "100")
+  tab.click("Add at 08:00")
+  tab.click("Play")
+  expect text(tab, "#search-status") == "Searching…"
+  wait(200ms)
+  tab.click("Pause")
+  enter(tab, "Fridays", "7")
+  open_tab("/").click("Remove the 15:00 count")
+  expect rows(tab) == usual_rows
+  tab.click("Make your plan the baseline")
+  tab.click("Replace it")
+  expect rows(tab)[0] == "1 count: 08:00 | 20 | 68 | 114 | 262"
+}
+
+test "a search uses terms that another tab has changed unnoticed" {
+  tab = open_with_few_times()
+  tab.store(:local, "week", `{"tuesdays":1,"fridays":1,"saturdays":1}`, is_heard: false)
+  search(tab)
+  expect rows(tab)[1] == "2 counts: 11:30, 18:30 | 30 | 0 | 32 | 62"
+}
