@@ -92,6 +92,17 @@ pub fn Plan.move_count(edit self, from: CountTime, to: CountTime, busy: Busy) {
   if @counts.find(from) is some(index) { @counts[index] = to }
 }
 
+// Replaces all the counts with a rota's, unless that's for another sign setting or has a busy time.
+pub fn Plan.use_rota(edit self, rota: Plan, busy: Busy) -> Bool {
+  claim result == (rota.closes_at == old @closes_at and every time in rota.counts { not busy.has(time) })
+  claim @closes_at == old @closes_at and identical(self, if result { rota } else { old self })
+  claim @spares_busy_times(old self, busy)
+
+  if rota.closes_at != @closes_at or rota.counts.any(time => busy.has(time)) { return false }
+  @counts = rota.counts
+  true
+}
+
 // Each count's time and its place in the list, earliest first.
 pub fn Plan.counts_by_time(self) -> List<(CountTime, Int)> {
   claim result.size == @counts.size

@@ -124,6 +124,13 @@ pub fn move_count(from: CountTime, to: CountTime) {
   change_plan((it, marked) => it.move_count(from, to, marked))
 }
 
+// Returns false, and leaves the plan alone, if the terms that the rota was found for have changed.
+pub fn use_rota(rota: Plan, searched: Terms) -> Bool {
+  if newest_terms() != searched { return false }
+  cancel_drag()
+  @saved_plan.change(it => it.use_rota(rota, searched.busy))
+}
+
 pub fn pick_up_count(time: CountTime) { @drag = Drag { from: time, to: time } }
 
 pub fn drag_count_to(time: CountTime) {

@@ -1,4 +1,5 @@
 import fields
+import icons { Icon }
 import extra/data_table
 import ../rules/clock { time_text }
 import ../rules/rotas { Finding, Rota }
@@ -33,6 +34,10 @@ view Status() {
     :found(
       _
     ) => "The best rotas for your week, with FULL at {settings.plan.closes_at}, and the drivers misled."
+    :outdated => <b class="danger">
+      "Your plan was left alone, because another tab has changed the sign setting, the week or "
+      "the busy times. Search again."
+    </b>
     :failed => <b class="danger">
       "The search couldn’t be loaded. Reload the page, and try again."
     </b>
@@ -46,6 +51,7 @@ view Findings(findings: [Finding]) {
   live rows = List.filled_by(findings.size, i => Row { counts: i + 1 })
   live columns = [data_table.column("rota", "Rota", cell_class: "wrap", has_data: false)]
     + week_figures.columns()
+    + [data_table.actions_column("Use", width: 140)]
   live table = data_table.table(@rows, row => "{row.counts}", @columns)
 
   <data_table.Table id="rotas" table={@table} label="Best rotas">
@@ -56,6 +62,7 @@ view Findings(findings: [Finding]) {
           view cell(_, field) {
             match field {
               "rota" => <span><b>"{title}: "</b>{times_text(rota)}</span>
+              "actions" => <UseButton rota={rota}/>
               else => <Misled misled={rota.misled} field={field}/>
             }
           }
@@ -73,6 +80,20 @@ view Findings(findings: [Finding]) {
       }
     }
   </data_table.Table>
+}
+
+view UseButton(rota: Rota) {
+  // This takes the focus when the button goes.
+  <span class="use" tabindex="-1">
+    if settings.plan.is_same_as(rota.plan) {
+      <b class="success"><Icon name={icons.check}/>"In use"</b>
+    } else {
+      // A new plan can shift the rows, so the second half of a double click could take another.
+      <button class="small" on.click={if event.click_count < 2 { rota_search.use(rota) }}>
+        "Use this rota" <span class="sr-only">" of {rota.plan.counts.size}"</span>
+      </button>
+    }
+  </span>
 }
 
 view NoRota(title: Str, reason: Str, columns: Int) {

@@ -1,5 +1,7 @@
 import test_tabs { BrowserTab, css, open_tab, wait }
-import ../helpers { enter, rush_hours, store_busy, text }
+import ../helpers {
+  baseline_week, enter, rush_hours, scrub_to, store_busy, store_plan, text, your_week,
+}
 import ../rules/clock { at }
 import ../rules/plan { CountTime, count_times }
 
@@ -12,7 +14,8 @@ fn search(tab: BrowserTab) {
 
 fn rows(tab: BrowserTab) -> List<Text> {
   List.filled_by(tab.count(css("#rotas tbody tr")), i => {
-    text(tab, "#rotas tbody tr:nth-child({i + 1}) td").replace(" than the baseline", "")
+    text(tab, "#rotas tbody tr:nth-child({i + 1}) td:not(:has(.use))")
+      .replace(" than the baseline", "")
   })
 }
 
@@ -145,4 +148,83 @@ test "a search uses terms that another tab has changed unnoticed" {
   tab.store(:local, "week", `{"tuesdays":1,"fridays":1,"saturdays":1}`, is_heard: false)
   search(tab)
   expect rows(tab)[1] == "2 counts: 11:30, 18:30 | 30 | 0 | 32 | 62"
+}
+
+fn in_use(tab: BrowserTab) -> List<Bool> { tab.texts(css(".use")).map(cell => cell == "In use") }
+
+test "using a rota changes her counts, and nothing else" {
+  set_time_limit(120s)
+  tab = open_tab("/")
+  tab.click("Market Saturday")
+  scrub_to(tab, 12, 0)
+  search(tab)
+  tab.press_in("Use this rota of 2", "enter")
+  expect text(tab, "[role=tab][aria-selected=true], #clock") == "Market Saturday | 12:00"
+  plans = "FULL at 200, hand count at 15:00 | FULL at 200, hand counts at 08:30, 18:30"
+  expect text(tab, ".plans dd") == plans
+  expect text(tab, ".comparison td").contains("Drivers misled in all | 186 | 67 |")
+  expect baseline_week(tab).ends_with(" 750") and your_week(tab).ends_with(" 111")
+  expect rows(tab) == usual_rows and in_use(tab) == [false, true, false, false]
+  expect tab.is_focused(css(".use", text: "In use"))
+  tab.reload()
+  expect text(tab, ".plans dd") == plans
+}
+
+test "each rota gives the figures that its row showed" {
+  set_time_limit(120s)
+  tab = open_with_few_times()
+  tab.type("Sign says FULL at", each("170", "200"))
+  enter(tab, "Saturdays", "2")
+  search(tab)
+  expect in_use(tab).size == 4
+  for i, row in rows(tab) {
+    tab.press_in("Use this rota of {i + 1}", "enter")
+    expect row.ends_with(" | " + your_week(tab).replace(" than the baseline", ""))
+    expect in_use(tab) == List.filled_by(4, other => other == i)
+  }
+}
+
+test "a row is in use whenever her counts match it, in any order" {
+  tab = open_with_few_times()
+  search(tab)
+  store_plan(tab, [at(18, 30), at(8, 30)])
+  expect in_use(tab) == [false, true, false, false]
+  tab.click("Remove the 18:30 count")
+  expect in_use(tab) == [false, false, false, false]
+}
+
+test "a rota isn't used if another tab has changed its terms unnoticed" {
+  set_time_limit(120s)
+  tab = open_with_few_times()
+  search(tab)
+  (key, saved) = each(
+    ("plan", `{"closes_at":190,"counts":[60]}`),
+    ("week", `{"tuesdays":1,"fridays":1,"saturdays":1}`),
+    ("busy", `{"times":[930]}`),
+    ("busy", `{"times":[]}`),
+  )
+  tab.store(:local, key, saved, is_heard: false)
+  before = tab.stored(:local, "plan")
+  tab.click("Use this rota of 2")
+  wait(1s)
+  expect tab.stored(:local, "plan") == before and rows(tab).is_empty()
+  expect text(tab, "#search-status").starts_with("Your plan was left alone, because another tab")
+}
+
+test "a rota replaces counts that another tab has changed unnoticed" {
+  tab = open_with_few_times()
+  search(tab)
+  tab.store(:local, "plan", `{"closes_at":200,"counts":[30,60,90,120]}`, is_heard: false)
+  tab.click("Use this rota of 2")
+  expect tab.stored(:local, "plan") == `{"closes_at":200,"counts":[150,750]}`
+}
+
+test "a rota can be found and used while storage is too full to save its terms" {
+  tab = open_with_few_times()
+  tab.set_storage_full(true)
+  tab.type("Sign says FULL at", "199")
+  enter(tab, "Tuesdays", "1")
+  search(tab)
+  tab.click("Use this rota of 1")
+  expect in_use(tab)[0] and tab.value("Tuesdays") == "1" and tab.value("Sign says FULL at") == "199"
 }
