@@ -3,8 +3,8 @@ import widgets/dialog
 import widgets/shortcuts
 import widgets/tabs
 import widgets/tooltips
+import ./rules/busy_times { all_free }
 import ./rules/scenarios { Scenario }
-import ./rules/week { usual_week }
 import ./state/playback
 import ./state/settings
 import ./views/building { Building }
@@ -63,8 +63,17 @@ fn unreadable_notices() -> List<Text> {
   if settings.is_plan_unreadable { plans.push("plan") }
   if settings.is_baseline_unreadable { plans.push("baseline") }
   if not plans.is_empty() { notices.push(notice(plans.join(" and "), "current practice is shown")) }
-  if settings.is_week_unreadable { notices.push(notice("week", "{usual_week.summary()} are shown")) }
-  if settings.is_busy_unreadable { notices.push(notice("busy times", "every time is shown as free")) }
+
+  // A tab that was already open keeps the last value that it could read.
+  if settings.is_week_unreadable {
+    notices.push(notice("week", "{settings.her_week.summary()} are shown"))
+  }
+
+  if settings.is_busy_unreadable {
+    stand_in = if settings.busy == all_free { "every time is shown as free" } else { "the last good ones are shown" }
+    notices.push(notice("busy times", stand_in))
+  }
+
   notices
 }
 

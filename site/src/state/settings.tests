@@ -211,3 +211,14 @@ test "Start over resets a week that's changed or damaged, and says that it will"
   expect your_week(tab) == "126 | 60 | 186 | 750"
   expect text(tab, "#unreadable") == "" and tab.is_disabled("Start over")
 }
+
+test "the notice says what an open tab kept, when its week and busy times are damaged" {
+  tab = open_tab("/")
+  enter(tab, "Tuesdays", "2")
+  tab.click("Busy at 09:00")
+  for key in ["week", "busy"] { tab.store(:local, key, "?") }
+  expect tab.value("Tuesdays") == "2" and tab.is_checked("Busy at 09:00")
+  expect text(tab, "#unreadable")
+    == "Your saved week couldn’t be read, so 2 Tuesdays, 1 Friday and 1 Saturday are shown instead. "
+      + "Your saved busy times couldn’t be read, so the last good ones are shown instead."
+}
