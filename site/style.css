@@ -14,7 +14,6 @@
   --low-text: light-dark(#862f85, #e2aae4);
   --low-soft: light-dark(#f7e6f7, #38223a);
   --gain: light-dark(#17795e, #55c7a2);
-  --busy: repeating-linear-gradient(135deg, light-dark(#aeb7c4, #566070) 0 2px, light-dark(#dde2ea, #2a303a) 2px 5px);
   --margin: max(16px, 50% - 720px);
 }
 

@@ -62,7 +62,9 @@ fn unreadable_notices() -> List<Text> {
   var plans = List<Text>(), notices = List<Text>()
   if settings.is_plan_unreadable { plans.push("plan") }
   if settings.is_baseline_unreadable { plans.push("baseline") }
-  if not plans.is_empty() { notices.push(notice(plans.join(" and "), "current practice is shown")) }
+  if not plans.is_empty() {
+    notices.push(notice(plans.join(" and "), "current practice is shown"))
+  }
 
   // A tab that was already open keeps the last value that it could read.
   if settings.is_week_unreadable {
@@ -70,7 +72,12 @@ fn unreadable_notices() -> List<Text> {
   }
 
   if settings.is_busy_unreadable {
-    stand_in = if settings.busy == all_free { "every time is shown as free" } else { "the last good ones are shown" }
+    stand_in = if settings.busy == all_free {
+      "every time is shown as free"
+    } else {
+      "the last good ones are shown"
+    }
+
     notices.push(notice("busy times", stand_in))
   }
 

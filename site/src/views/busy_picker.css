@@ -15,5 +15,5 @@ label {
   user-select: none;
 }
 
-label:has(:checked) { background: var(--busy); font-weight: 700; }
+label:has(:checked) { border-color: var(--primary); background: var(--secondary); font-weight: 700; }
 input { margin: 0; }

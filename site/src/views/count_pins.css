@@ -9,7 +9,14 @@
   user-select: none;
 }
 
-.busy { position: absolute; inset-block: 0; width: 3.125%; background: var(--busy); translate: -50%; }
+.busy {
+  position: absolute;
+  inset-block: 0;
+  width: 3.125%;
+  background: repeating-linear-gradient(135deg, light-dark(#8a96a8, #697588) 0 2px, transparent 2px 5px);
+  translate: -50%;
+}
+
 #pins small { position: relative; background: var(--secondary); }
 
 .pin {

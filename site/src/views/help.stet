@@ -37,6 +37,21 @@ pub view Help(on.close) {
         " sets the counter right from that moment on. It helps most after a fault "
         "and before the garage fills. Every plan faces the same arrivals, and all of them are invented."
       </p>
+      <p>
+        <b>"Your week"</b>
+        " is so many days like each of the three, from 1 to 7 in all. Its figure is each day’s "
+        "drivers misled times that number, added up. "
+        <b>"Busy times"</b>
+        " apply to every day. No count can be added at one or moved to one, though a count that’s "
+        "already there is still made."
+      </p>
+      <p>
+        <b>"The best rotas"</b>
+        " of one to four counts mislead the fewest drivers in your week, at the free times and your "
+        "sign setting. A tie goes to the earliest, and a rota is offered only if it beats fewer "
+        "counts. Using one replaces all your counts. Changing the sign setting, the week or the busy "
+        "times clears the rotas."
+      </p>
       <shortcuts.Sheet commands={commands}/>
       <button on.click={on.close()}>"Close"</button>
     </div>

@@ -20,3 +20,4 @@ dt { font-size: 12px; }
 dd { margin: 0; font-size: 26px; font-weight: 700; line-height: 1.1; }
 
 #busy-warning { padding: 6px 10px; font-size: 12px; }
+.to-week { align-self: start; margin-top: -6px; font-size: 13px; }

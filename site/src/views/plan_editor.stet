@@ -31,8 +31,16 @@ pub view PlanEditor() {
     </div>
     <BusyWarning/>
     <small class="muted">"The attendant has time for {max_hand_counts} a day."</small>
+    <button class="link to-week" on.click={go_to_week()}>
+      "Plan the rota for your week " <Icon name={icons.arrow_down}/>
+    </button>
     <Outcome/>
   </section>
+}
+
+fn go_to_week() {
+  Window.focus("week")
+  Window.scroll_to("week")
 }
 
 action start_over() {

@@ -31,9 +31,7 @@ view Status() {
     :searching => {
       <span class="spinner" aria-hidden="true"></span>" Searching…"
     }
-    :found(
-      _
-    ) => "The best rotas for your week, with FULL at {settings.plan.closes_at}, and the drivers misled."
+    :found(_) => "Drivers misled under the best rotas, with FULL at {settings.plan.closes_at}."
     :outdated => <b class="danger">
       "Your plan was left alone, because another tab has changed the sign setting, the week or "
       "the busy times. Search again."
@@ -54,7 +52,7 @@ view Findings(findings: [Finding]) {
     + [data_table.actions_column("Use", width: 140)]
   live table = data_table.table(@rows, row => "{row.counts}", @columns)
 
-  <data_table.Table id="rotas" table={@table} label="Best rotas">
+  <data_table.Table id="rotas" table={@table} label="Best rotas" cards={false} class="rotas">
     view row(index, row) {
       title = row.record.counts.with_noun("count", "counts")
       match findings[index] {

@@ -228,3 +228,30 @@ test "a rota can be found and used while storage is too full to save its terms" 
   tab.click("Use this rota of 1")
   expect in_use(tab)[0] and tab.value("Tuesdays") == "1" and tab.value("Sign says FULL at") == "199"
 }
+
+test "every figure is in view under its day, from a phone's width up, even if all are worse" {
+  set_time_limit(120s)
+  tab = open_with_few_times()
+  tab.store(:local, "baseline", `{"closes_at":200,"counts":[120,330,660,810]}`)
+  tab.type("Sign says FULL at", "170")
+  search(tab)
+  for width in [375, 390, 699, 700, 860, 1080, 1366] {
+    tab.resize(width, 900)
+    for box in ["html", "#week", "#week-totals", "#rotas"] {
+      expect not tab.overflows_horizontally(css(box))
+    }
+
+    for column in 2..=5 {
+      heading = tab.bounding_box(css("#rotas th:nth-child({column})"))
+      cells = tab.bounding_boxes(css("#rotas td:nth-child({column})"))
+      expect cells.size == 4 and cells.all(cell => (cell.x - heading.x).abs() < 1.0)
+    }
+
+    times = tab.bounding_box(css("#rotas tr:last-child td:first-child > span"))
+    expect not times.overlaps(tab.bounding_box("Use this rota of 4"))
+  }
+
+  tab.resize(390, 900)
+  tab.double_click("Use this rota of 4")
+  expect in_use(tab) == [false, false, false, true]
+}

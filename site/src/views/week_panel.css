@@ -6,6 +6,11 @@
 /* A press elsewhere can enter a number, so the refusal mustn't move what's under that press. */
 #week-refusal { min-height: 2lh; color: var(--destructive); font-size: 12px; }
 
-@media (width < 860px) {
+@media (width < 1080px) {
   .halves { grid-template-columns: minmax(0, 1fr); }
+}
+
+/* There's always room for "worse" under a figure, so that the row keeps its height. */
+@media (width < 700px) {
+  .week :global(#week-totals td) { height: 42px; vertical-align: middle; }
 }

@@ -1,4 +1,4 @@
-import test_tabs { BrowserTab, css, open_tab }
+import test_tabs { BrowserTab, css, open_tab, wait }
 import ../helpers { baseline_week, enter, text, your_week }
 
 with test_tabs
@@ -88,4 +88,14 @@ test "an entry is judged by the newest saved week, and changes only its own day"
   enter(tab, "Fridays", "1")
   expect day_counts(tab) == "7 0 0"
   expect text(tab, "#week-refusal").ends_with("at 7 Tuesdays, 0 Fridays and 0 Saturdays.")
+}
+
+test "Your plan leads to the week's panel, and takes the keyboard there" {
+  tab = open_tab("/")
+  tab.resize(each(390, 1366), 700)
+  tab.click("Plan the rota for your week")
+  wait(1s)
+  expect -1.0 <= tab.bounding_box(css("#week")).y < 100.0
+  tab.press("tab")
+  expect tab.is_focused("Tuesdays")
 }
