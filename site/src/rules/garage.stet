@@ -80,6 +80,7 @@ pub fn Garage.run_step(edit self, day: Day, minute: Minute, step: Size, closes_a
   claim @is_at_step(day, minute, step + 1)
   claim audit.continues(@log, old @log, minute)
   claim @figures.opening == old @figures.opening
+  claim @misled() >= old @misled()
   claim if old @obeys_sign(closes_at) { @obeys_sign(closes_at) }
   claim every time: Minute {
     audit.hand_counts_at(@log, time) == audit.hand_counts_at(old @log, time)
@@ -201,6 +202,8 @@ fn logged(minute: Minute, event: Event, figures: Figures) -> Entry {
 }
 
 // The rest is only for proofs.
+
+pub spec fn Garage.misled(self) -> Int { @figures.wrong_refusals + @figures.wrong_admissions }
 
 pub spec fn Garage.obeys_sign(self, closes_at: Threshold) -> Bool {
   audit.obeys_sign(@figures.opening, @log, closes_at)

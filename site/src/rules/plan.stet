@@ -31,6 +31,8 @@ pub Plan is Json
 pub const current_practice = Plan { closes_at: capacity, counts: [at(15, 0)] }
 
 pub fn Plan.new(closes_at: Threshold, counts: [CountTime]) -> Plan {
+  claim result.closes_at == closes_at and result.counts.size <= counts.size
+
   var plan = Plan { closes_at, counts: [] }
   for time in counts { plan.add_count(time, all_free) }
   plan
@@ -94,7 +96,8 @@ pub fn Plan.move_count(edit self, from: CountTime, to: CountTime, busy: Busy) {
 
 // Replaces all the counts with a rota's, unless that's for another sign setting or has a busy time.
 pub fn Plan.use_rota(edit self, rota: Plan, busy: Busy) -> Bool {
-  claim result == (rota.closes_at == old @closes_at and every time in rota.counts { not busy.has(time) })
+  claim result
+    == (rota.closes_at == old @closes_at and every time in rota.counts { not busy.has(time) })
   claim @closes_at == old @closes_at and identical(self, if result { rota } else { old self })
   claim @spares_busy_times(old self, busy)
 

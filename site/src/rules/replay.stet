@@ -59,6 +59,10 @@ pub fn Replay.new(day: Day, plan: Plan) -> Replay {
     audit.up_to(result.log, minute) == garage_after(day, plan, minute + 1).log
   }
 
+  claim every minutes in 1..=last_minute + 1 {
+    garage_after(day, plan, minutes).misled() <= misled_in_all(day, plan)
+  }
+
   claim result.moments[0].opening == day.visits.count(visit => visit.arrives is none)
 
   // Nothing is logged that wasn't due, and no driver is forgotten, repeated or left inside.
@@ -79,6 +83,7 @@ pub fn Replay.new(day: Day, plan: Plan) -> Replay {
       audit.up_to(garage.log, past) == garage_after(day, plan, past + 1).log
     }
 
+    invariant every past in 1..=minute { garage_after(day, plan, past).misled() <= garage.misled() }
     invariant garage.obeys_sign(plan.closes_at)
     invariant every time: Minute {
       audit.hand_counts_at(garage.log, time) == Int(time < minute and plan.counts_at(time))
@@ -142,6 +147,7 @@ fn run_minute(
   // What's in the log already is never rewritten.
   claim audit.continues(result.log, old garage.log, minute)
   claim result.figures.opening == old garage.figures.opening
+  claim result.misled() >= old garage.misled()
   claim if has_count { is_corrected(result.figures) }
   claim if old garage.obeys_sign(closes_at) { result.obeys_sign(closes_at) }
   claim every time: Minute {
@@ -170,7 +176,7 @@ spec fn garage_after(day: Day, plan: Plan, minutes: Int) -> Garage {
   run_minute(garage, day, minute, plan.closes_at, plan.counts_at(minute))
 }
 
-spec fn agree_before(a: Plan, b: Plan, end: Int) -> Bool {
+pub spec fn agree_before(a: Plan, b: Plan, end: Int) -> Bool {
   a.closes_at == b.closes_at
     and every minute in 0..end { a.counts_at(minute) == b.counts_at(minute) }
 }
@@ -190,4 +196,30 @@ proof fn garages_agree(day: Day, a: Plan, b: Plan, minutes: Int) {
   claim identical(garage_after(day, a, minutes), garage_after(day, b, minutes))
 
   if minutes > 0 { garages_agree(day, a, b, minutes - 1) }
+}
+
+pub spec fn misled_in_all(day: Day, plan: Plan) -> Int {
+  garage_after(day, plan, last_minute + 1).misled()
+}
+
+// Only running out of memory could make this false.
+pub spec fn can_replay(day: Day, plan: Plan) -> Bool { Replay(day, plan) returns _ }
+
+// Part of one plan's day is also part of the day of any plan that begins alike, which can't end
+// with fewer drivers misled.
+pub proof fn a_shared_start(garage: Garage, day: Day, plan: Plan, other: Plan, minutes: Int) {
+  require 0 < minutes <= last_minute + 1
+  require has_run(garage, day, plan, minutes) and agree_before(plan, other, minutes)
+  claim has_run(garage, day, other, minutes)
+  claim if can_replay(day, other) { garage.misled() <= misled_in_all(day, other) }
+
+  garages_agree(day, plan, other, minutes)
+  if can_replay(day, other) { misled_only_rises(day, other, minutes) }
+}
+
+proof fn misled_only_rises(day: Day, plan: Plan, minutes: Int) {
+  require 0 < minutes <= last_minute + 1 and can_replay(day, plan)
+  claim garage_after(day, plan, minutes).misled() <= misled_in_all(day, plan)
+
+  prove Replay(day, plan).moments[minutes - 1] == garage_after(day, plan, minutes).figures
 }

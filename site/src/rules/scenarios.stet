@@ -5,9 +5,9 @@ import ./traffic { Crowd, about }
 
 // A day opens at the moment that drivers complained about.
 pub table Scenario | title: Str         | weekday: Str | complaint: Minute {
-  tuesday          | "Ordinary Tuesday" | "Tuesday" | at(13, 20)
-  friday           | "Concert Friday"   | "Friday" | at(19, 45)
-  saturday         | "Market Saturday"  | "Saturday" | at(11, 50)
+  tuesday          | "Ordinary Tuesday" | "Tuesday"    | at(13, 20)
+  friday           | "Concert Friday"   | "Friday"     | at(19, 45)
+  saturday         | "Market Saturday"  | "Saturday"   | at(11, 50)
 }
 
 pub fn Scenario.story(self) -> Text {

@@ -2,7 +2,7 @@
 import json { Json }
 import ./day { Day }
 import ./plan { Plan }
-import ./replay { Replay }
+import ./replay { Replay, can_replay, misled_in_all }
 import ./scenarios { Scenario }
 
 pub const most_days = 7
@@ -43,9 +43,9 @@ pub fn Week.days_like(self, scenario: Scenario) -> DayCount {
 }
 
 pub table Refusal | reason: Str {
-  not_a_count | "Enter a whole number from 0 to 7."
-  no_days | "A week needs at least one day."
-  too_many_days | "A week can’t have more than 7 days."
+  not_a_count     | "Enter a whole number from 0 to 7."
+  no_days         | "A week needs at least one day."
+  too_many_days   | "A week can’t have more than 7 days."
 }
 
 pub fn Week.set(edit self, scenario: Scenario, days: Int) {
@@ -72,13 +72,29 @@ pub fn Week.summary(self) -> Text {
 }
 
 pub fn Week.total(self, figure: ByDay<Int>) -> Int {
+  claim result == Scenario.all.sum(scenario => @days_like(scenario) * figure.on(scenario))
+
   @tuesdays * figure.tuesday + @fridays * figure.friday + @saturdays * figure.saturday
 }
 
 pub fn misled_by_day(days: ByDay<Day>, plan: Plan) -> ByDay<Int> {
+  claim are_figures_of(result, days, plan) and can_replay_all(days, plan)
+
   ByDay {
     tuesday: Replay(days.tuesday, plan).at_closing().misled(),
     friday: Replay(days.friday, plan).at_closing().misled(),
     saturday: Replay(days.saturday, plan).at_closing().misled(),
   }
+}
+
+pub spec fn are_figures_of(misled: ByDay<Int>, days: ByDay<Day>, plan: Plan) -> Bool {
+  misled.tuesday == misled_in_all(days.tuesday, plan)
+    and misled.friday == misled_in_all(days.friday, plan)
+    and misled.saturday == misled_in_all(days.saturday, plan)
+}
+
+pub spec fn can_replay_all(days: ByDay<Day>, plan: Plan) -> Bool {
+  can_replay(days.tuesday, plan)
+    and can_replay(days.friday, plan)
+    and can_replay(days.saturday, plan)
 }

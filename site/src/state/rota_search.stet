@@ -22,7 +22,10 @@ pub action find() {
   terms = settings.newest_terms()
   @latest = Search { terms, stage: :searching }
   answer = await worker.run(() => rotas.search(invented_days(), terms))
-  @latest = Search { terms, stage: if answer is some(findings) { :found(findings) } else { :failed } }
+  @latest = Search {
+    terms,
+    stage: if answer is some(findings) { :found(findings) } else { :failed },
+  }
 }
 
 pub fn use(rota: Rota) {

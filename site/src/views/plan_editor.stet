@@ -23,7 +23,8 @@ pub view PlanEditor() {
       for (time, i) in settings.plan.counts_by_time() key i {
         <CountField number={i + 1} time={time}/>
       }
-      if settings.plan.has_room() and settings.plan.free_time_near(playback.minute, settings.busy) is some(time) {
+      if settings.plan.has_room()
+          and settings.plan.free_time_near(playback.minute, settings.busy) is some(time) {
         <button on.click={settings.add_count(time)}>
           <Icon name={icons.plus}/>"Add at {time_text(time)}"
         </button>
@@ -119,7 +120,10 @@ view CountField(number: Int, time: CountTime) {
       on.change={settings.move_count(time, value)}
     >
       for choice in count_times {
-        <option value={choice} disabled={choice != time and not settings.plan.is_free_at(choice, settings.busy)}>
+        <option
+          value={choice}
+          disabled={choice != time and not settings.plan.is_free_at(choice, settings.busy)}
+        >
           {time_text(choice)}
         </option>
       }
