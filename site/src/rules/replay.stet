@@ -213,6 +213,7 @@ pub proof fn a_shared_start(garage: Garage, day: Day, plan: Plan, other: Plan, m
   claim has_run(garage, day, other, minutes)
   claim if can_replay(day, other) { garage.misled() <= misled_in_all(day, other) }
 
+  // Up to here, the two plans have one and the same garage.
   garages_agree(day, plan, other, minutes)
   if can_replay(day, other) { misled_only_rises(day, other, minutes) }
 }

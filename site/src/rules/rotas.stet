@@ -94,6 +94,8 @@ fn explore(
     }
 
     now += count_step
+
+    // These garages stand for every rota that begins as `plan` does.
     prove every rival: Plan {
       if agree_before(plan, rival, now) {
         have_run(garages, days, rival, now)
@@ -105,6 +107,7 @@ fn explore(
       shared_starts(garages, days, terms, plan, rival, now)
     }
 
+    // One of those that has a count now is longer than `plan`.
     prove every rival: Plan {
       if agree_before(plan, rival, now) and rival.counts_at(now) {
         plan.counts.size < rival.counts.size
@@ -122,6 +125,7 @@ fn explore(
     }
   }
 
+  // Past the last count time, the only rota left is `plan`, with its counts in any order.
   prove every rival: Plan {
     if agree_before(plan, rival, now + 1) {
       agree_before(plan, rival, last_minute + 1) and plan.counts.size == rival.counts.size
