@@ -2,7 +2,7 @@
 // the day, the plan and the minute alone.
 import random { Rng }
 import test_tabs { BrowserTab, css, open_tab, wait }
-import ./helpers { text }
+import ./helpers { baseline_week, text, your_week }
 import ./rules/clock { Minute, time_text }
 import ./rules/figures { Figures }
 import ./rules/model
@@ -103,6 +103,11 @@ fn Session.expect_shown(self, tab: BrowserTab) {
   compared = tab.texts(css(".comparison td"))
   expect compared.chunks(4).map(row => row[1]).list() == measures(baseline, @baseline)
   expect compared.chunks(4).map(row => row[2]).list() == measures(yours, @yours)
+
+  (before, after) = (baseline.now.misled(), yours.now.misled())
+  expect baseline_week(tab).split_text(" | ").list()[Int(@scenario)] == "{before}"
+  expect your_week(tab).split_text(" | ").list()[Int(@scenario)]
+    == if after > before { "{after} worse than the baseline" } else { "{after}" }
 }
 
 fn expect_totals(tab: BrowserTab, now: Figures) {
