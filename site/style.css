@@ -62,6 +62,9 @@ main > [role=tabpanel] { margin: 0; padding: 0; }
 .week { grid-area: week; }
 .details { grid-area: details; display: grid; grid-template-columns: minmax(0, 3fr) minmax(0, 2fr); gap: 12px; }
 
+/* A warning or a rota can make the panels above taller. Scrolling then keeps the week's in place. */
+.dashboard:has(.week:focus-within) > :not(.week) { overflow-anchor: none; }
+
 .panel { display: flex; flex-direction: column; gap: 10px; min-width: 0; padding: 14px; }
 .panel > header { display: flex; flex-wrap: wrap; align-items: center; justify-content: space-between; gap: 8px 16px; margin: 0; }
 .panel h2 { font-size: 15px; }

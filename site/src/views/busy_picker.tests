@@ -1,4 +1,4 @@
-import test_tabs { BrowserTab, css, open_tab }
+import test_tabs { BrowserTab, css, open_tab, wait }
 import ../helpers { minutes_spanned, rush_hours, store_busy, store_plan, text, your_week }
 import ../rules/clock { at, time_text }
 import ../rules/plan { count_times }
@@ -44,6 +44,17 @@ test "a count at a busy time is still made, with a warning until it's moved, rem
   }
 
   expect text(tab, "#busy-warning") == ""
+}
+
+test "the warning doesn't move the times from under her pointer" {
+  set_time_limit(120s)
+  tab = open_tab("/")
+  tab.resize(each(390, 1366, 1900), 900)
+  tab.focus("Busy at 15:00")
+  before = tab.bounding_box("Busy at 15:00").y
+  tab.click("Busy at 15:00")
+  wait(100ms)
+  expect (tab.bounding_box("Busy at 15:00").y - before).abs() < 1.0
 }
 
 test "the warning names each count that's at a busy time, and no other" {
