@@ -2,7 +2,7 @@
 // made in these terms. None of this runs, and it calls no code that does, so a slip there can't
 // change it too.
 import ./clock { Minute }
-import ./day { Day, is_at, is_covered, is_due }
+import ./day { Day, Raised, RaisedBarrier, is_at, raised_by }
 import ./figures { Figures }
 import ./log { Entry }
 import ./plan { capacity }
@@ -106,25 +106,38 @@ pub spec fn hand_counts_at(log: [Entry], minute: Int) -> Int {
   log.count(entry => entry.minute == minute and entry.event is :hand_count(_))
 }
 
-// The event happened when the day said that it would. A raised barrier misses every car, and any
-// other miss has a true reason.
+// A car came or went when the day said that it would. Any miss that's not put down to a barrier has
+// a true reason.
 pub spec fn belongs_to(day: Day, entry: Entry) -> Bool {
   minute = entry.minute
   match entry.event {
     :entered(car, miss, _) => day.visits.get(car) is some(visit)
       and is_at(visit.arrives, minute)
-      and (miss is some(:barrier_raised)) == is_covered(day.barriers, :entry, minute)
       and (miss is not some(:tailgated) or visit.tailgates_in)
       and miss is not some(:counter_at_zero)
     :left(car, miss, gave_up) => day.visits.get(car) is some(visit)
       and (is_at(visit.leaves, minute) or (gave_up and is_at(visit.arrives, minute - 10)))
       and minute <= (visit.leaves else minute)
-      and (miss is some(:barrier_raised)) == is_covered(day.barriers, :exit, minute)
       and (miss is not some(:tailgated) or visit.tailgates_out)
       and (miss is not some(:counter_at_zero) or entry.counter == 0)
     :turned_away(car, _) => day.visits.get(car) is some(visit) and is_at(visit.arrives, minute)
-    :barrier(gate, is_raised) => is_due(day.visits, day.barriers, :barrier(gate, is_raised), minute)
-    :hand_count(_) => true
+    :barrier(_, _) | :hand_count(_) => true
+  }
+}
+
+// The event's minute had the barriers that these spells give it.
+pub spec fn follows_spells(barriers: [RaisedBarrier], entry: Entry) -> Bool {
+  fits_barriers(entry, raised_by(barriers, entry.minute - 1), raised_by(barriers, entry.minute))
+}
+
+// A raised barrier misses every car, and a lowered one none. A move that's logged really was one.
+pub spec fn fits_barriers(entry: Entry, before: Raised, now: Raised) -> Bool {
+  match entry.event {
+    :entered(_, miss, _) => (miss is some(:barrier_raised)) == now.entry
+    :left(_, miss, _) => (miss is some(:barrier_raised)) == now.exit
+    :barrier(:entry, is_raised) => is_raised == now.entry and is_raised != before.entry
+    :barrier(:exit, is_raised) => is_raised == now.exit and is_raised != before.exit
+    :turned_away(_, _) | :hand_count(_) => true
   }
 }
 

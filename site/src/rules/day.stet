@@ -31,42 +31,44 @@ pub type Visits = List<Visit> where it.count(visit => visit.arrives is none) <= 
 // The barrier is up from the start of one minute until the start of another.
 pub data RaisedBarrier { gate: Gate, from: Minute, until: Minute } where from < until
 
+// Which barriers are up in one minute.
+pub data Raised { entry: Bool, exit: Bool }
+
+pub fn Raised.has(self, gate: Gate) -> Bool {
+  match gate {
+    :entry => @entry
+    :exit => @exit
+  }
+}
+
 pub type Happening =
-  | barrier(gate: Gate, is_raised: Bool)
   | arrives(car: Car, tailgates: Bool)
   | loses_patience(car: Car)
   | leaves(car: Car, tailgates: Bool)
 
 // The order of things within a minute. A brief visit is one that ends in the minute that it began.
-pub type Turn = barriers | exits | giving_up | arrivals | brief_exits
+pub type Turn = exits | giving_up | arrivals | brief_exits
 
 pub type Day {
   pub readonly visits: Visits,
   pub readonly barriers: List<RaisedBarrier>,
-  // For each minute, this has what happens in it, in order.
+  // For each minute, this has what the drivers do in it, in order.
   pub readonly schedule: List<List<Happening>>,
 }
   claim @schedule.size == last_minute + 1
   // The schedule has all that's due, and nothing else.
   claim every minute, happenings in @schedule {
-    every happening in happenings { is_due(@visits, @barriers, happening, minute) }
+    every happening in happenings { is_due(@visits, happening, minute) }
   }
   claim every minute, happenings in @schedule {
     every happening: Happening {
-      if is_due(@visits, @barriers, happening, minute) { happenings.has(happening) }
+      if is_due(@visits, happening, minute) { happenings.has(happening) }
     }
   }
   claim every happenings in @schedule { is_in_turn(@visits, happenings) }
 
-pub spec fn is_due(
-  visits: [Visit],
-  barriers: [RaisedBarrier],
-  happening: Happening,
-  minute: Int,
-) -> Bool {
+pub spec fn is_due(visits: [Visit], happening: Happening, minute: Int) -> Bool {
   match happening {
-    :barrier(gate, is_raised) => is_raised == is_covered(barriers, gate, minute)
-      and is_raised != is_covered(barriers, gate, minute - 1)
     :arrives(car, tailgates) => visits.get(car) is some(visit)
       and is_at(visit.arrives, minute)
       and tailgates == visit.tailgates_in
@@ -85,9 +87,12 @@ pub spec fn is_covered(barriers: [RaisedBarrier], gate: Gate, minute: Int) -> Bo
   any spell in barriers { spell.gate == gate and spell.from <= minute < spell.until }
 }
 
+pub spec fn raised_by(barriers: [RaisedBarrier], minute: Int) -> Raised {
+  Raised { entry: is_covered(barriers, :entry, minute), exit: is_covered(barriers, :exit, minute) }
+}
+
 pub spec fn turn_of(visits: [Visit], happening: Happening) -> Turn {
   match happening {
-    :barrier(_, _) => :barriers
     :leaves(car, _) if visits.get(car) is some(visit) and visit.arrives != visit.leaves => :exits
     :loses_patience(_) => :giving_up
     :arrives(_, _) => :arrivals
@@ -107,12 +112,12 @@ pub fn Day.new(take visits: Visits, take barriers: List<RaisedBarrier> = []) -> 
   claim never panics
   claim result.visits == old visits and result.barriers == old barriers
 
-  var schedule = List.filled_by(last_minute + 1, minute => barrier_moves(barriers, minute))
+  var schedule = List.filled(last_minute + 1, List<Happening>())
   for round, turn in Turn.all {
-    invariant is_filled_to(schedule, visits, barriers, round, 0)
+    invariant is_filled_to(schedule, visits, round, 0)
 
     for car, visit in visits {
-      invariant is_filled_to(schedule, visits, barriers, round, car)
+      invariant is_filled_to(schedule, visits, round, car)
 
       if visit.happening(car, turn) is some((minute, happening)) {
         schedule[minute].push(happening)
@@ -136,21 +141,14 @@ fn Visit.happening(self, car: Car, turn: Turn) -> (Minute, Happening)? {
 }
 
 // Day.new has added the turns before `round`, and in that one, the first `cars` cars.
-spec fn is_filled_to(
-  schedule: [List<Happening>],
-  visits: [Visit],
-  barriers: [RaisedBarrier],
-  round: Int,
-  cars: Int,
-) -> Bool {
+spec fn is_filled_to(schedule: [List<Happening>], visits: [Visit], round: Int, cars: Int) -> Bool {
   schedule.size == last_minute + 1 and every minute, happenings in schedule {
     is_in_turn(visits, happenings)
       and (every happening in happenings {
-        is_due(visits, barriers, happening, minute) and is_before(visits, happening, round, cars)
+        is_due(visits, happening, minute) and is_before(visits, happening, round, cars)
       })
       and every happening: Happening {
-        if is_due(visits, barriers, happening, minute)
-            and is_before(visits, happening, round, cars) {
+        if is_due(visits, happening, minute) and is_before(visits, happening, round, cars) {
           happenings.has(happening)
         }
       }
@@ -160,37 +158,18 @@ spec fn is_filled_to(
 spec fn is_before(visits: [Visit], happening: Happening, round: Int, cars: Int) -> Bool {
   turn = Int(turn_of(visits, happening))
   match happening {
-    :barrier(_, _) => true
     :arrives(car, _) | :loses_patience(car) | :leaves(car, _) =>
       turn < round or (turn == round and car < cars)
   }
 }
 
-pub fn Day.is_raised(self, gate: Gate, minute: Minute) -> Bool {
-  claim result == is_covered(@barriers, gate, minute)
+// Spells at one gate may overlap or touch, so the end of one doesn't always lower the barrier.
+pub fn raised_at(barriers: [RaisedBarrier], minute: Minute) -> Raised {
+  claim result == raised_by(barriers, minute)
 
-  is_up(@barriers, gate, minute)
+  Raised { entry: is_up(barriers, :entry, minute), exit: is_up(barriers, :exit, minute) }
 }
 
 fn is_up(barriers: [RaisedBarrier], gate: Gate, minute: Int) -> Bool {
   barriers.any(barrier => barrier.gate == gate and barrier.from <= minute < barrier.until)
-}
-
-// Spells at one gate may overlap or touch, so the end of one doesn't always lower the barrier.
-fn barrier_moves(barriers: [RaisedBarrier], minute: Minute) -> List<Happening> {
-  claim every move in result {
-    move is :barrier(_, _) and is_due([], barriers, move, minute)
-  }
-
-  claim every move: Happening {
-    if is_due([], barriers, move, minute) { result.has(move) }
-  }
-
-  var moves = List<Happening>()
-  for gate in Gate.all {
-    is_raised = is_up(barriers, gate, minute)
-    if is_raised != is_up(barriers, gate, minute - 1) { moves.push(:barrier(gate, is_raised)) }
-  }
-
-  moves
 }

@@ -1,7 +1,7 @@
 // The garage as it goes through a day: where each car really is, and what the counter believes.
 import ./audit
 import ./clock { Minute }
-import ./day { Car, Day, Gate, Happening, Visit, is_covered, is_due }
+import ./day { Car, Day, Gate, Happening, Raised, Visit, is_due }
 import ./figures { Figures }
 import ./log { Entry, Event, Miss }
 import ./plan { Threshold, capacity }
@@ -61,7 +61,7 @@ pub type Garage {
 // The counter starts the day right.
 pub fn Garage.new(visits: [Visit]) -> Garage {
   claim result.figures.opening == visits.count(visit => visit.arrives is none)
-  claim result.log.is_empty()
+  claim result.log.is_empty() and result.raised() == Raised { entry: false, exit: false }
   claim every day: Day {
     if day.visits == visits { result.is_replaying(day) and result.is_ready_for(day, 0) }
   }
@@ -69,6 +69,12 @@ pub fn Garage.new(visits: [Visit]) -> Garage {
   places = visits.map(visit => if visit.arrives is none { Place.inside } else { Place.expected })
   opening = places.count(place => place == :inside)
   Garage { figures: Figures { opening, inside: opening, counter: opening }, places }
+}
+
+// Moves and logs any barrier that isn't yet as it should be.
+pub fn Garage.set_barriers(edit self, minute: Minute, raised: Raised) {
+  if raised.entry != @entry.is_raised { @move_barrier(minute, :entry, raised.entry) }
+  if raised.exit != @exit.is_raised { @move_barrier(minute, :exit, raised.exit) }
 }
 
 // Runs one of this minute's happenings.
@@ -79,6 +85,8 @@ pub fn Garage.run_step(edit self, day: Day, minute: Minute, step: Size, closes_a
   claim @is_replaying(day)
   claim @is_at_step(day, minute, step + 1)
   claim audit.continues(@log, old @log, minute)
+  claim @raised() == old @raised()
+  claim every i in old @log.size..@log.size { audit.fits_barriers(@log[i], @raised(), @raised()) }
   claim @figures.opening == old @figures.opening
   claim @misled() >= old @misled()
   claim if old @obeys_sign(closes_at) { @obeys_sign(closes_at) }
@@ -87,13 +95,7 @@ pub fn Garage.run_step(edit self, day: Day, minute: Minute, step: Size, closes_a
   }
 
   happening = day.schedule[minute][step]
-  prove is_due(day.visits, day.barriers, happening, minute)
-
-  // The barriers have had their turn before any car moves.
-  prove if happening is not :barrier(_, _) {
-    @entry.is_raised == is_covered(day.barriers, :entry, minute)
-      and @exit.is_raised == is_covered(day.barriers, :exit, minute)
-  }
+  prove is_due(day.visits, happening, minute)
 
   // A brief visit's exit comes after its arrival.
   prove if happening is :arrives(car, _) and day.visits[car].leaves == minute {
@@ -106,7 +108,6 @@ pub fn Garage.run_step(edit self, day: Day, minute: Minute, step: Size, closes_a
 
 fn Garage.apply(edit self, minute: Minute, happening: Happening, closes_at: Threshold) {
   match happening {
-    :barrier(gate, is_raised) => @move_barrier(minute, gate, is_raised)
     :arrives(car, tailgates) => @arrive(minute, car, tailgates, closes_at)
     :loses_patience(car) => if @circling.has(car) { @let_out(minute, car, false) }
     :leaves(car, tailgates) => @let_out(minute, car, tailgates)
@@ -209,7 +210,11 @@ pub spec fn Garage.obeys_sign(self, closes_at: Threshold) -> Bool {
   audit.obeys_sign(@figures.opening, @log, closes_at)
 }
 
-// The log so far is of this day's cars and barriers.
+pub spec fn Garage.raised(self) -> Raised {
+  Raised { entry: @entry.is_raised, exit: @exit.is_raised }
+}
+
+// The log so far is of this day's cars.
 pub spec fn Garage.is_replaying(self, day: Day) -> Bool {
   @places.size == day.visits.size
     and (every entry in @log { audit.belongs_to(day, entry) })
@@ -220,36 +225,27 @@ pub spec fn Garage.is_replaying(self, day: Day) -> Bool {
 
 // All that was due before this minute has happened.
 pub spec fn Garage.is_ready_for(self, day: Day, minute: Int) -> Bool {
-  @entry.is_raised == is_covered(day.barriers, :entry, minute - 1)
-    and @exit.is_raised == is_covered(day.barriers, :exit, minute - 1)
-    and every car, visit in day.visits {
-      match @places.get(car) {
-        some(:expected) => visit.arrives is some(time) and time >= minute
-        some(:inside) => if visit.leaves is some(time) { time >= minute }
-        else => true
-      }
+  every car, visit in day.visits {
+    match @places.get(car) {
+      some(:expected) => visit.arrives is some(time) and time >= minute
+      some(:inside) => if visit.leaves is some(time) { time >= minute }
+      else => true
     }
+  }
 }
 
 // Whatever is due by now has happened, or is still to come in this minute.
 pub spec fn Garage.is_at_step(self, day: Day, minute: Minute, step: Int) -> Bool {
-  is_set(@entry, :entry, day, minute, step)
-    and is_set(@exit, :exit, day, minute, step)
-    and every car, visit in day.visits {
-      match @places.get(car) {
-        some(:expected) => visit.arrives is some(time)
-          and (time > minute or is_to_come(day, minute, step, :arrives(car, visit.tailgates_in)))
-        some(:inside) => if visit.leaves is some(time) {
-          time > minute or is_to_come(day, minute, step, :leaves(car, visit.tailgates_out))
-        }
-        else => true
+  every car, visit in day.visits {
+    match @places.get(car) {
+      some(:expected) => visit.arrives is some(time)
+        and (time > minute or is_to_come(day, minute, step, :arrives(car, visit.tailgates_in)))
+      some(:inside) => if visit.leaves is some(time) {
+        time > minute or is_to_come(day, minute, step, :leaves(car, visit.tailgates_out))
       }
+      else => true
     }
-}
-
-spec fn is_set(lane: Lane, gate: Gate, day: Day, minute: Minute, step: Int) -> Bool {
-  is_raised = is_covered(day.barriers, gate, minute)
-  lane.is_raised == is_raised or is_to_come(day, minute, step, :barrier(gate, is_raised))
+  }
 }
 
 spec fn is_to_come(day: Day, minute: Minute, step: Int, happening: Happening) -> Bool {

@@ -22,11 +22,11 @@ test "a tailgater is missed only behind a car at the same gate, in the same minu
 
 test "a raised barrier misses every car at its own gate until it's lowered" {
   var garage = garage_with(5)
-  garage.apply(1, :barrier(:exit, true), 200)
+  garage.set_barriers(1, Raised { entry: false, exit: true })
   garage.apply(2, :leaves(10, false), 200)
   garage.apply(2, :arrives(0, false), 200)
   expect counter_and_inside(garage) == (6, 5)
-  garage.apply(3, :barrier(:exit, false), 200)
+  garage.set_barriers(3, Raised { entry: false, exit: false })
   garage.apply(3, :leaves(11, false), 200)
   expect counter_and_inside(garage) == (5, 4)
   garage.count_by_hand(3)
@@ -66,7 +66,7 @@ test "a freed space goes to the driver who has circled longest, and the other gi
 
 test "the counter stops at zero" {
   var garage = garage_with(0)
-  garage.apply(1, :barrier(:entry, true), 200)
+  garage.set_barriers(1, Raised { entry: true, exit: false })
   garage.apply(1, :arrives(0, false), 200)
   garage.apply(9, :leaves(0, false), 200)
   expect events(garage)[2] == :left(0, :counter_at_zero, false)

@@ -2,7 +2,7 @@
 // the same whether it's reached by playing, scrubbing or jumping.
 import ./audit
 import ./clock { Minute, last_minute }
-import ./day { Day }
+import ./day { Day, Raised, raised_at, raised_by }
 import ./figures { Figures }
 import ./garage { Garage }
 import ./log { Entry }
@@ -67,6 +67,7 @@ pub fn Replay.new(day: Day, plan: Plan) -> Replay {
 
   // Nothing is logged that wasn't due, and no driver is forgotten, repeated or left inside.
   claim every entry in result.log { audit.belongs_to(day, entry) }
+  claim every entry in result.log { audit.follows_spells(day.barriers, entry) }
   claim every car, visit in day.visits {
     audit.arrivals(result.log, car) == Int(visit.arrives is not none)
       and Int(visit.leaves is not none) <= audit.departures(result.log, car) <= 1
@@ -79,6 +80,8 @@ pub fn Replay.new(day: Day, plan: Plan) -> Replay {
     invariant every entry in garage.log { entry.minute < minute }
     invariant audit.is_in_order(garage.log)
     invariant garage.is_replaying(day) and garage.is_ready_for(day, minute)
+    invariant garage.raised() == raised_by(day.barriers, minute - 1)
+    invariant every entry in garage.log { audit.follows_spells(day.barriers, entry) }
     invariant every past in 0..minute {
       audit.up_to(garage.log, past) == garage_after(day, plan, past + 1).log
     }
@@ -92,7 +95,8 @@ pub fn Replay.new(day: Day, plan: Plan) -> Replay {
     invariant every past, moment in moments { audit.adds_up(moment, audit.up_to(garage.log, past)) }
 
     spec earlier = garage.log
-    garage = run_minute(garage, day, minute, plan.closes_at, plan.counts_at(minute))
+    raised = raised_at(day.barriers, minute)
+    garage = run_minute(garage, day, minute, raised, plan.closes_at, plan.counts_at(minute))
     proof audit.a_minute_leaves_the_past_alone(garage.log, earlier, minute)
     prove audit.up_to(garage.log, minute) == garage.log
     moments.push(garage.figures)
@@ -120,7 +124,8 @@ pub fn run_on(take garage: Garage, day: Day, plan: Plan, from: Int, until: Int) 
   claim has_run(result, day, plan, until)
 
   for minute in from..until {
-    garage = run_minute(garage, day, minute, plan.closes_at, plan.counts_at(minute))
+    raised = raised_at(day.barriers, minute)
+    garage = run_minute(garage, day, minute, raised, plan.closes_at, plan.counts_at(minute))
   }
 
   garage
@@ -132,11 +137,12 @@ pub spec fn has_run(garage: Garage, day: Day, plan: Plan, minutes: Int) -> Bool 
     and garage.is_ready_for(day, minutes)
 }
 
-// A hand count comes last in its minute, so the figures for that minute show no drift.
+// The barriers move first. A hand count comes last, so the figures for its minute show no drift.
 fn run_minute(
   take garage: Garage,
   day: Day,
   minute: Minute,
+  raised: Raised,
   closes_at: Threshold,
   has_count: Bool,
 ) -> Garage {
@@ -146,6 +152,11 @@ fn run_minute(
 
   // What's in the log already is never rewritten.
   claim audit.continues(result.log, old garage.log, minute)
+  claim result.raised() == raised
+  claim every i in old garage.log.size..result.log.size {
+    audit.fits_barriers(result.log[i], old garage.raised(), raised)
+  }
+
   claim result.figures.opening == old garage.figures.opening
   claim result.misled() >= old garage.misled()
   claim if has_count { is_corrected(result.figures) }
@@ -155,6 +166,7 @@ fn run_minute(
       == audit.hand_counts_at(old garage.log, time) + Int(has_count and time == minute)
   }
 
+  garage.set_barriers(minute, raised)
   for step in 0..day.schedule[minute].size {
     invariant garage.is_replaying(day) and garage.is_at_step(day, minute, step)
 
@@ -173,7 +185,8 @@ spec fn garage_after(day: Day, plan: Plan, minutes: Int) -> Garage {
 
   // Replay.new shows that this never returns early.
   if not (garage.is_replaying(day) and garage.is_ready_for(day, minute)) { return garage }
-  run_minute(garage, day, minute, plan.closes_at, plan.counts_at(minute))
+  raised = raised_by(day.barriers, minute)
+  run_minute(garage, day, minute, raised, plan.closes_at, plan.counts_at(minute))
 }
 
 pub spec fn agree_before(a: Plan, b: Plan, end: Int) -> Bool {

@@ -1,5 +1,5 @@
 // A cross-section of the garage, which shows what the counter can't see.
-import ../rules/day { Gate }
+import ../rules/day { Gate, raised_at }
 import ../rules/decks { Level, deck_names, spaces_per_deck }
 import ../state/playback
 import ../state/settings
@@ -48,7 +48,7 @@ fn vacancy(free: Int) -> Text {
 }
 
 view Barrier(gate: Gate) {
-  live is_raised = settings.day.is_raised(gate, playback.minute)
+  live is_raised = raised_at(settings.day.barriers, playback.minute).has(gate)
 
   <li class.raised={@is_raised}>
     <svg viewBox="0 0 26 20" width="26" aria-hidden="true">
