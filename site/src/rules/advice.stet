@@ -45,7 +45,9 @@ fn misled_with_count(day: Day, take plan: Plan, time: CountTime, busy: Busy) -> 
 }
 
 spec fn adds_count(changed: Plan, plan: Plan, time: CountTime) -> Bool {
-  changed.closes_at == plan.closes_at and changed.counts == plan.counts + [time]
+  changed.closes_at == plan.closes_at
+    and changed.has_timers == plan.has_timers
+    and changed.counts == plan.counts + [time]
 }
 
 spec fn misled_under(day: Day, plan: Plan) -> Int {

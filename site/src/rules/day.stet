@@ -1,7 +1,8 @@
 // A day is what the drivers and the barriers mean to do. No plan changes it, so every plan is
 // replayed against the same arrivals.
 import ./clock { Minute, last_minute }
-import ./plan { capacity }
+import ./plan { Plan, capacity }
+import ./timers { are_timed, cut_short }
 
 // A driver who has found no space after this many minutes gives up and drives out.
 pub const patience = 10
@@ -52,9 +53,12 @@ pub type Turn = exits | giving_up | arrivals | brief_exits
 pub type Day {
   pub readonly visits: Visits,
   pub readonly barriers: List<RaisedBarrier>,
+  // What timers would leave of those spells.
+  pub readonly timed_barriers: List<RaisedBarrier>,
   // For each minute, this has what the drivers do in it, in order.
   pub readonly schedule: List<List<Happening>>,
 }
+  claim are_timed(@timed_barriers, @barriers)
   claim @schedule.size == last_minute + 1
   // The schedule has all that's due, and nothing else.
   claim every minute, happenings in @schedule {
@@ -125,7 +129,8 @@ pub fn Day.new(take visits: Visits, take barriers: List<RaisedBarrier> = []) -> 
     }
   }
 
-  Day { visits, barriers, schedule }
+  timed_barriers = cut_short(barriers)
+  Day { visits, barriers, timed_barriers, schedule }
 }
 
 // What this visit adds to the schedule in one of the turns, and when.
@@ -163,6 +168,12 @@ spec fn is_before(visits: [Visit], happening: Happening, round: Int, cars: Int) 
   }
 }
 
+pub fn Day.barriers_under(self, plan: Plan) -> [RaisedBarrier] {
+  claim if plan.has_timers { are_timed(result, @barriers) } else { result == @barriers }
+
+  if plan.has_timers { @timed_barriers } else { @barriers }
+}
+
 // Spells at one gate may overlap or touch, so the end of one doesn't always lower the barrier.
 pub fn raised_at(barriers: [RaisedBarrier], minute: Minute) -> Raised {
   claim result == raised_by(barriers, minute)
@@ -170,6 +181,6 @@ pub fn raised_at(barriers: [RaisedBarrier], minute: Minute) -> Raised {
   Raised { entry: is_up(barriers, :entry, minute), exit: is_up(barriers, :exit, minute) }
 }
 
-fn is_up(barriers: [RaisedBarrier], gate: Gate, minute: Int) -> Bool {
+pub fn is_up(barriers: [RaisedBarrier], gate: Gate, minute: Int) -> Bool {
   barriers.any(barrier => barrier.gate == gate and barrier.from <= minute < barrier.until)
 }

@@ -13,6 +13,9 @@ pub data Model {
   moments: List<Figures> = [],
   log: List<Entry> = [],
   used_this_minute: List<Gate> = [],
+  raised: List<Gate> = [],
+  // How long each gate's spell has lasted, counting this minute.
+  spell_minutes: [Int; 2] = [0, 0],
 }
 
 fn is_up(day: Day, gate: Gate, minute: Int) -> Bool {
@@ -24,16 +27,16 @@ fn Model.note(edit self, minute: Minute, event: Event) {
   @log.push(Entry { minute, event, counter: @now.counter, inside: @cars.size })
 }
 
-fn Model.pass(edit self, day: Day, minute: Minute, gate: Gate, tailgates: Bool) -> Miss? {
+fn Model.pass(edit self, gate: Gate, tailgates: Bool) -> Miss? {
   slips_through = tailgates and @used_this_minute.has(gate)
   @used_this_minute.push(gate)
-  if is_up(day, gate, minute) { :barrier_raised } else if slips_through { :tailgated } else { none }
+  if @raised.has(gate) { :barrier_raised } else if slips_through { :tailgated } else { none }
 }
 
-fn Model.leave(edit self, day: Day, minute: Minute, car: Car, tailgates: Bool) {
+fn Model.leave(edit self, minute: Minute, car: Car, tailgates: Bool) {
   position = @cars.find(car) else return
   _ = @cars.remove(position)
-  var miss = @pass(day, minute, :exit, tailgates)
+  var miss = @pass(:exit, tailgates)
   if miss is none and @now.counter == 0 { miss = :counter_at_zero }
   if miss is none { @now.counter -= 1 } else { @now.missed_exits += 1 }
   @now.exits += 1
@@ -50,7 +53,7 @@ fn Model.arrive(edit self, day: Day, minute: Minute, car: Car, closes_at: Int) {
 
   @cars.push(car)
   if free == 0 { @now.wrong_admissions += 1 }
-  miss = @pass(day, minute, :entry, day.visits[car].tailgates_in)
+  miss = @pass(:entry, day.visits[car].tailgates_in)
   if miss is none { @now.counter += 1 } else { @now.missed_entries += 1 }
   @now.entries += 1
   @note(minute, :entered(car, miss, free > 0))
@@ -58,20 +61,23 @@ fn Model.arrive(edit self, day: Day, minute: Minute, car: Car, closes_at: Int) {
 
 fn Model.run_exits(edit self, day: Day, minute: Minute) {
   for car, visit in day.visits {
-    if visit.leaves == minute { @leave(day, minute, car, visit.tailgates_out) }
+    if visit.leaves == minute { @leave(minute, car, visit.tailgates_out) }
   }
 }
 
 fn Model.run_minute(edit self, day: Day, plan: Plan, minute: Minute) {
   @used_this_minute = []
-  for gate in [Gate.entry, :exit] {
-    is_raised = is_up(day, gate, minute)
-    if is_raised != is_up(day, gate, minute - 1) { @note(minute, :barrier(gate, is_raised)) }
+  were_raised = replace(edit @raised, [])
+  for i, gate in [Gate.entry, :exit] {
+    @spell_minutes[i] = if is_up(day, gate, minute) { @spell_minutes[i] + 1 } else { 0 }
+    is_raised = @spell_minutes[i] > 0 and not (plan.has_timers and @spell_minutes[i] > 10)
+    if is_raised { @raised.push(gate) }
+    if is_raised != were_raised.has(gate) { @note(minute, :barrier(gate, is_raised)) }
   }
 
   @run_exits(day, minute)
   while @cars.size > 200 and (day.visits[@cars[200]].arrives else 0) + 10 == minute {
-    @leave(day, minute, @cars[200], false)
+    @leave(minute, @cars[200], false)
   }
 
   for car, visit in day.visits {
@@ -175,5 +181,7 @@ fn Rush.day(self) -> Day? {
 test "a generated rush matches the plain model" (rush: Rush, leeway: Few) {
   set_time_limit(120s)
   day = rush.day() else return
-  expect_same_as_model(day, Plan([197, 200, 201, 204, 240][leeway], [60]))
+  for has_timers in [false, true] {
+    expect_same_as_model(day, Plan([197, 200, 201, 204, 240][leeway], [60], has_timers: has_timers))
+  }
 }

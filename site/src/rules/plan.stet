@@ -1,4 +1,5 @@
-// What the supervisor may change: when the sign closes, and when the attendant counts by hand.
+// What the supervisor may change: when the sign closes, when the attendant counts by hand, and
+// whether the barriers have timers.
 import json { Json }
 import ./busy_times { Busy, all_free }
 import ./clock { at, last_minute, time_text }
@@ -18,7 +19,11 @@ pub type CountTime = Int where 0 < it < last_minute and it % count_step == 0
 pub const count_times: List<CountTime> =
   List.filled_by(last_minute / count_step - 1, i => (i + 1) * count_step)
 
-pub type Plan { pub readonly closes_at: Threshold, pub readonly counts: List<CountTime> }
+pub type Plan {
+  pub readonly closes_at: Threshold,
+  pub readonly counts: List<CountTime>,
+  pub readonly has_timers: Bool = false,
+}
   claim @counts.size <= max_hand_counts
   // allow(slow-guard): The claim above leaves at most four counts to compare.
   claim every later in 0..@counts.size {
@@ -28,20 +33,27 @@ pub type Plan { pub readonly closes_at: Threshold, pub readonly counts: List<Cou
 pub Plan is Json
 
 // Today the attendant counts once, at the change of shift.
-pub const current_practice = Plan { closes_at: capacity, counts: [at(15, 0)] }
+pub const current_practice = Plan { closes_at: capacity, counts: [at(15, 0)], has_timers: false }
 
-pub fn Plan.new(closes_at: Threshold, counts: [CountTime]) -> Plan {
+pub fn Plan.new(closes_at: Threshold, counts: [CountTime], has_timers: Bool = false) -> Plan {
   claim result.closes_at == closes_at and result.counts.size <= counts.size
+  claim result.has_timers == has_timers
 
-  var plan = Plan { closes_at, counts: [] }
+  var plan = Plan { closes_at, counts: [], has_timers }
   for time in counts { plan.add_count(time, all_free) }
   plan
 }
 
 pub fn Plan.close_at(edit self, cars: Threshold) {
-  claim @closes_at == cars and @counts == old @counts
+  claim @closes_at == cars and @counts == old @counts and @has_timers == old @has_timers
 
   @closes_at = cars
+}
+
+pub fn Plan.set_timers(edit self, is_on: Bool) {
+  claim @has_timers == is_on and @closes_at == old @closes_at and @counts == old @counts
+
+  @has_timers = is_on
 }
 
 pub fn Plan.counts_at(self, minute: Int) -> Bool {
@@ -63,7 +75,7 @@ pub spec fn Plan.spares_busy_times(self, before: Plan, busy: Busy) -> Bool {
 
 pub fn Plan.add_count(edit self, time: CountTime, busy: Busy) {
   spec is_allowed = old (@has_room() and not @counts.has(time)) and not busy.has(time)
-  claim @closes_at == old @closes_at
+  claim @closes_at == old @closes_at and @has_timers == old @has_timers
   claim @counts == if is_allowed { old @counts + [time] } else { old @counts }
   claim @spares_busy_times(old self, busy)
 
@@ -71,7 +83,7 @@ pub fn Plan.add_count(edit self, time: CountTime, busy: Busy) {
 }
 
 pub fn Plan.remove_count(edit self, time: CountTime) {
-  claim @closes_at == old @closes_at
+  claim @closes_at == old @closes_at and @has_timers == old @has_timers
   claim every other: CountTime {
     @counts.has(other) == (other != time and old @counts.has(other))
   }
@@ -83,7 +95,8 @@ pub fn Plan.remove_count(edit self, time: CountTime) {
 // It won't move onto another count, or a busy time.
 pub fn Plan.move_count(edit self, from: CountTime, to: CountTime, busy: Busy) {
   spec is_allowed = not old @counts.has(to) and not busy.has(to)
-  claim @closes_at == old @closes_at and @counts.size == old @counts.size
+  claim @closes_at == old @closes_at and @has_timers == old @has_timers
+  claim @counts.size == old @counts.size
   claim every i, time in old @counts {
     @counts[i] == if time == from and is_allowed { to } else { time }
   }
@@ -140,14 +153,23 @@ pub fn Plan.free_time_after(self, minute: Int, busy: Busy) -> CountTime? {
 
 // The order of the counts makes no difference to a replay.
 pub fn Plan.is_same_as(self, other: Plan) -> Bool {
-  @closes_at == other.closes_at and @counts.sorted() == other.counts.sorted()
+  @closes_at == other.closes_at
+    and @has_timers == other.has_timers
+    and @counts.sorted() == other.counts.sorted()
 }
 
 pub fn Plan.summary(self) -> Text {
   times = @counts.sorted().map(time => time_text(time)).join(", ")
-  match @counts.size {
-    0 => "FULL at {@closes_at}, no hand counts"
-    1 => "FULL at {@closes_at}, hand count at {times}"
-    else => "FULL at {@closes_at}, hand counts at {times}"
+  counts = match @counts.size {
+    0 => "no hand counts"
+    1 => "hand count at {times}"
+    else => "hand counts at {times}"
   }
+
+  "FULL at {@closes_at}, {counts}{@timers_ending()}"
+}
+
+// Any description of a plan ends with this.
+pub fn Plan.timers_ending(self) -> Text {
+  if @has_timers { ", barrier timers" } else { "" }
 }

@@ -27,3 +27,9 @@ expect Plan(200, [60]).free_time_near(65, all_free) == 90
 
 expect Plan(200, [30, 60]).is_same_as(Plan(200, [60, 30]))
 expect Plan(190, []).summary() == "FULL at 190, no hand counts"
+expect Plan(190, [], has_timers: true).summary() == "FULL at 190, no hand counts, barrier timers"
+
+expect Plan(190, [90, 30], has_timers: true).summary()
+  == "FULL at 190, hand counts at 06:30, 07:30, barrier timers"
+
+expect not Plan(200, [30]).is_same_as(Plan(200, [30], has_timers: true))

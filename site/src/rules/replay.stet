@@ -67,7 +67,7 @@ pub fn Replay.new(day: Day, plan: Plan) -> Replay {
 
   // Nothing is logged that wasn't due, and no driver is forgotten, repeated or left inside.
   claim every entry in result.log { audit.belongs_to(day, entry) }
-  claim every entry in result.log { audit.follows_spells(day.barriers, entry) }
+  claim every entry in result.log { audit.follows_spells(day.barriers_under(plan), entry) }
   claim every car, visit in day.visits {
     audit.arrivals(result.log, car) == Int(visit.arrives is not none)
       and Int(visit.leaves is not none) <= audit.departures(result.log, car) <= 1
@@ -80,8 +80,8 @@ pub fn Replay.new(day: Day, plan: Plan) -> Replay {
     invariant every entry in garage.log { entry.minute < minute }
     invariant audit.is_in_order(garage.log)
     invariant garage.is_replaying(day) and garage.is_ready_for(day, minute)
-    invariant garage.raised() == raised_by(day.barriers, minute - 1)
-    invariant every entry in garage.log { audit.follows_spells(day.barriers, entry) }
+    invariant garage.raised() == raised_by(day.barriers_under(plan), minute - 1)
+    invariant every entry in garage.log { audit.follows_spells(day.barriers_under(plan), entry) }
     invariant every past in 0..minute {
       audit.up_to(garage.log, past) == garage_after(day, plan, past + 1).log
     }
@@ -95,7 +95,7 @@ pub fn Replay.new(day: Day, plan: Plan) -> Replay {
     invariant every past, moment in moments { audit.adds_up(moment, audit.up_to(garage.log, past)) }
 
     spec earlier = garage.log
-    raised = raised_at(day.barriers, minute)
+    raised = raised_at(day.barriers_under(plan), minute)
     garage = run_minute(garage, day, minute, raised, plan.closes_at, plan.counts_at(minute))
     proof audit.a_minute_leaves_the_past_alone(garage.log, earlier, minute)
     prove audit.up_to(garage.log, minute) == garage.log
@@ -124,7 +124,7 @@ pub fn run_on(take garage: Garage, day: Day, plan: Plan, from: Int, until: Int) 
   claim has_run(result, day, plan, until)
 
   for minute in from..until {
-    raised = raised_at(day.barriers, minute)
+    raised = raised_at(day.barriers_under(plan), minute)
     garage = run_minute(garage, day, minute, raised, plan.closes_at, plan.counts_at(minute))
   }
 
@@ -185,12 +185,13 @@ spec fn garage_after(day: Day, plan: Plan, minutes: Int) -> Garage {
 
   // Replay.new shows that this never returns early.
   if not (garage.is_replaying(day) and garage.is_ready_for(day, minute)) { return garage }
-  raised = raised_by(day.barriers, minute)
+  raised = raised_by(day.barriers_under(plan), minute)
   run_minute(garage, day, minute, raised, plan.closes_at, plan.counts_at(minute))
 }
 
 pub spec fn agree_before(a: Plan, b: Plan, end: Int) -> Bool {
   a.closes_at == b.closes_at
+    and a.has_timers == b.has_timers
     and every minute in 0..end { a.counts_at(minute) == b.counts_at(minute) }
 }
 

@@ -101,7 +101,7 @@ test "a pin goes as far as the pointer that took it, within the day, and no othe
     other = [4, 12, 20, 28].first_where(place => (place - from).abs() > 3 and place != to)
       else panic("At most three places are ruled out.")
     off_center = F64(rng.between(-11, 11))
-    tab.store(:local, "plan", `{"closes_at":200,"counts":` + "[{from * 30},{other * 30}]}")
+    store_plan(tab, [from * 30, other * 30])
 
     tab.point_at(track, F64(from) * half_hour + off_center, 13.0)
     tab.pointer_down()
@@ -114,7 +114,9 @@ test "a pin goes as far as the pointer that took it, within the day, and no othe
     tab.point_at(track, F64(to) * half_hour + off_center, 14.0)
     tab.pointer_up()
     expect tab.stored(:local, "plan")
-      == `{"closes_at":200,"counts":` + "[{to.clamp(1, 31) * 30},{other * 30}]}"
+      == `{"closes_at":200,"counts":`
+        + "[{to.clamp(1, 31) * 30},{other * 30}]"
+        + `,"has_timers":false}`
   }
 }
 

@@ -216,7 +216,7 @@ test "a rota replaces counts that another tab has changed unnoticed" {
   search(tab)
   tab.store(:local, "plan", `{"closes_at":200,"counts":[30,60,90,120]}`, is_heard: false)
   tab.click("Use this rota of 2")
-  expect tab.stored(:local, "plan") == `{"closes_at":200,"counts":[150,750]}`
+  expect tab.stored(:local, "plan") == `{"closes_at":200,"counts":[150,750],"has_timers":false}`
 }
 
 test "a rota can be found and used while storage is too full to save its terms" {
