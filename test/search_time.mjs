@@ -49,10 +49,10 @@ function send(method, params, sessionId) {
 }
 
 // This runs in the page.
-async function timeSearch(closes_at) {
+async function timeSearch(closes_at, has_timers) {
   const press = (label) =>
     [...document.querySelectorAll("button")].find((it) => it.textContent === label).click();
-  localStorage.plan = JSON.stringify({ closes_at, counts: [540] });
+  localStorage.plan = JSON.stringify({ closes_at, counts: [540], has_timers });
   press("Replay");
   const start = performance.now();
   press("Find the best rotas");
@@ -66,7 +66,7 @@ async function timeSearch(closes_at) {
   } while (status.textContent.includes("Searching"));
 
   const isFound = document.querySelectorAll("#rotas tbody tr").length === 4
-    && status.textContent.includes(`FULL at ${closes_at}`);
+    && status.textContent.includes(`FULL at ${closes_at}${has_timers ? ", barrier timers" : ""}.`);
   return { isFound, searchMs: Math.round(last - start), frameMs: Math.round(frameMs) };
 }
 
@@ -80,12 +80,12 @@ try {
   };
 
   while (!await evaluate(`!!document.querySelector("#search-status")`)) await sleep(100);
-  for (const closesAt of [160, 240]) {
-    const timed = await evaluate(`(${timeSearch})(${closesAt})`);
+  for (const [closesAt, hasTimers] of [[160, false], [240, false], [160, true], [240, true]]) {
+    const timed = await evaluate(`(${timeSearch})(${closesAt}, ${hasTimers})`);
 
     // A search that held up the page would be one long frame.
     const isOk = timed.isFound && timed.searchMs <= mostSearchMs && timed.frameMs < timed.searchMs / 2;
-    console.log(isOk ? "ok" : "FAILED", `FULL at ${closesAt}:`, timed);
+    console.log(isOk ? "ok" : "FAILED", `FULL at ${closesAt}, timers ${hasTimers ? "on" : "off"}:`, timed);
     if (!isOk) process.exitCode = 1;
   }
 } finally {

@@ -11,8 +11,13 @@ pub fn scrub_to(tab: BrowserTab, hour: Int, minute: Int) {
 }
 
 // Saves a plan, as another tab would.
-pub fn store_plan(tab: BrowserTab, counts: [CountTime], closes_at: Threshold = 200) {
-  tab.store(:local, "plan", json.encode(Plan(closes_at, counts)))
+pub fn store_plan(
+  tab: BrowserTab,
+  counts: [CountTime],
+  closes_at: Threshold = 200,
+  has_timers: Bool = false,
+) {
+  tab.store(:local, "plan", json.encode(Plan(closes_at, counts, has_timers: has_timers)))
 }
 
 pub fn store_busy(tab: BrowserTab, times: [CountTime], is_heard: Bool = true) {

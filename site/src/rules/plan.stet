@@ -107,14 +107,17 @@ pub fn Plan.move_count(edit self, from: CountTime, to: CountTime, busy: Busy) {
   if @counts.find(from) is some(index) { @counts[index] = to }
 }
 
-// Replaces all the counts with a rota's, unless that's for another sign setting or has a busy time.
+// Replaces all the counts with a rota's, unless that has a busy time, or is for another sign
+// setting or the other choice of timers.
 pub fn Plan.use_rota(edit self, rota: Plan, busy: Busy) -> Bool {
-  claim result
-    == (rota.closes_at == old @closes_at and every time in rota.counts { not busy.has(time) })
-  claim @closes_at == old @closes_at and identical(self, if result { rota } else { old self })
+  spec is_for_this_plan = rota.closes_at == old @closes_at and rota.has_timers == old @has_timers
+  claim result == (is_for_this_plan and every time in rota.counts { not busy.has(time) })
+  claim @closes_at == old @closes_at and @has_timers == old @has_timers
+  claim identical(self, if result { rota } else { old self })
   claim @spares_busy_times(old self, busy)
 
-  if rota.closes_at != @closes_at or rota.counts.any(time => busy.has(time)) { return false }
+  if rota.closes_at != @closes_at or rota.has_timers != @has_timers { return false }
+  if rota.counts.any(time => busy.has(time)) { return false }
   @counts = rota.counts
   true
 }

@@ -22,6 +22,12 @@ test "a count that has been removed can't be moved, or removed again" {
   expect plan.counts == [60]
 }
 
+test "a rota that was found for the other choice of timers isn't used" (has_timers: Bool) {
+  var plan = Plan(200, [30], has_timers: has_timers)
+  expect not plan.use_rota(Plan(200, [60], has_timers: not has_timers), all_free)
+  expect plan == Plan(200, [30], has_timers: has_timers)
+}
+
 expect Plan(200, [60]).free_time_near(65, all_free) == 90
   and Plan(200, []).free_time_near(960, all_free) == 930
 

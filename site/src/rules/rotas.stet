@@ -8,7 +8,7 @@ import ./replay { agree_before, has_run, misled_in_all, run_on }
 import ./week { ByDay, Week, are_figures_of, can_replay_all, misled_by_day }
 
 // All that a search depends on.
-pub data Terms { closes_at: Threshold, week: Week, busy: Busy }
+pub data Terms { closes_at: Threshold, has_timers: Bool, week: Week, busy: Busy }
 
 pub data Rota { plan: Plan, misled: ByDay<Int> }
 
@@ -19,7 +19,7 @@ pub fn search(days: ByDay<Day>, terms: Terms) -> List<Finding> {
   claim result.size == 4
   claim every i, finding in result { finding.is_right(days, terms, i + 1) }
 
-  no_counts = Plan(terms.closes_at, [])
+  no_counts = Plan(terms.closes_at, [], has_timers: terms.has_timers)
   free_times = count_times.count(time => not terms.busy.has(time))
   var leader = Rota { plan: no_counts, misled: misled_by_day(days, no_counts) }
   var findings = List<Finding>()
@@ -197,7 +197,8 @@ pub proof fn a_rota_keeps_its_promise(
   hers: Plan,
   rival: Plan,
 ) {
-  require search(days, terms).has(:best(rota)) and hers.closes_at == terms.closes_at
+  require search(days, terms).has(:best(rota))
+  require hers.closes_at == terms.closes_at and hers.has_timers == terms.has_timers
   require terms.allow(rival) and rival.counts.size <= rota.plan.counts.size
   claim misled_by_day(days, with_rota(hers, rota, terms.busy)) == rota.misled
   claim terms.week.total(rota.misled) <= terms.week.total(misled_by_day(days, rival))
@@ -233,7 +234,9 @@ spec fn Finding.is_right(self, days: ByDay<Day>, terms: Terms, size: Int) -> Boo
 }
 
 spec fn Terms.allow(self, plan: Plan) -> Bool {
-  plan.closes_at == @closes_at and every time in plan.counts { not @busy.times.has(time) }
+  plan.closes_at == @closes_at
+    and plan.has_timers == @has_timers
+    and every time in plan.counts { not @busy.times.has(time) }
 }
 
 spec fn Rota.is_sound(self, days: ByDay<Day>, terms: Terms) -> Bool {

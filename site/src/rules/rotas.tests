@@ -5,15 +5,21 @@ import ./plan { CountTime, count_times }
 import ./replay { Replay }
 import ./week { invented_days, usual_week }
 
-fn found(closes_at: Threshold = 200, week: Week = usual_week, busy: Busy = all_free) -> List<Text> {
-  search(invented_days(), Terms { closes_at, week, busy }).map(finding => match finding {
-    :best(rota) => {
-      ByDay { tuesday, friday, saturday } = rota.misled
-      describe(rota.plan.counts, [tuesday, friday, saturday], week.total(rota.misled))
-    }
-    :too_few_times => "too few"
-    :no_better(fewer) => "no better than {week.total(fewer.misled)}"
-  })
+fn found(
+  closes_at: Threshold = 200,
+  has_timers: Bool = false,
+  week: Week = usual_week,
+  busy: Busy = all_free,
+) -> List<Text> {
+  search(invented_days(), Terms { closes_at, has_timers, week, busy })
+    .map(finding => match finding {
+      :best(rota) => {
+        ByDay { tuesday, friday, saturday } = rota.misled
+        describe(rota.plan.counts, [tuesday, friday, saturday], week.total(rota.misled))
+      }
+      :too_few_times => "too few"
+      :no_better(fewer) => "no better than {week.total(fewer.misled)}"
+    })
 }
 
 fn describe(times: [CountTime], by_day: [Int], total: Int) -> Text {
@@ -80,7 +86,12 @@ test "too few free times is the reason, even where fewer counts do as well" {
 }
 
 // Replays every rota whole, and sorts them as the ticket says.
-fn plainly_found(closes_at: Threshold, week: Week, free: [CountTime]) -> List<Text> {
+fn plainly_found(
+  closes_at: Threshold,
+  has_timers: Bool,
+  week: Week,
+  free: [CountTime],
+) -> List<Text> {
   days = invented_days()
   var rotas: List<List<CountTime>> = [[]]
   for time in free.sorted() {
@@ -90,7 +101,7 @@ fn plainly_found(closes_at: Threshold, week: Week, free: [CountTime]) -> List<Te
   ranked = rotas
     .map(times => {
       by_day = [days.tuesday, days.friday, days.saturday].map(
-        day => Replay(day, Plan(closes_at, times)).at_closing().misled()
+        day => Replay(day, Plan(closes_at, times, has_timers: has_timers)).at_closing().misled()
       )
       total = by_day[0] * week.tuesdays + by_day[1] * week.fridays + by_day[2] * week.saturdays
       (total, times, by_day)
@@ -109,6 +120,8 @@ test "the search agrees with replaying every rota" (closes_at: Threshold, week: 
   var rng = random.new(seed), times = copy count_times
   rng.shuffle(edit times)
   free = times[..rng.between(3, 6)]
-  expect found(closes_at: closes_at, week: week, busy: only_free(free))
-    == plainly_found(closes_at, week, free)
+  for has_timers in [false, true] {
+    expect found(closes_at: closes_at, has_timers: has_timers, week: week, busy: only_free(free))
+      == plainly_found(closes_at, has_timers, week, free)
+  }
 }

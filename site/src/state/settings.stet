@@ -45,7 +45,13 @@ live days = invented_days()
 pub live her_week = @saved_week.value
 pub live misled = misled_by_day(@days, @plan)
 pub live baseline_misled = misled_by_day(@days, @baseline)
-pub live terms = Terms { closes_at: @plan.closes_at, week: @her_week, busy: @busy }
+
+pub live terms = Terms {
+  closes_at: @plan.closes_at,
+  has_timers: @plan.has_timers,
+  week: @her_week,
+  busy: @busy,
+}
 
 pub live is_plan_unreadable = @saved_plan.is_unreadable
 pub live is_baseline_unreadable = @saved_baseline.is_unreadable

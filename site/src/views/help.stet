@@ -47,10 +47,10 @@ pub view Help(on.close) {
       </p>
       <p>
         <b>"The best rotas"</b>
-        " of one to four counts mislead the fewest drivers in your week, at the free times and your "
-        "sign setting. A tie goes to the earliest, and a rota is offered only if it beats fewer "
-        "counts. Using one replaces all your counts. Changing the sign setting, the week or the busy "
-        "times clears the rotas."
+        " of one to four counts mislead the fewest drivers in your week, at the free times, with "
+        "your sign setting and timers. A tie goes to the earliest, and a rota is offered only if it "
+        "beats fewer counts. Using one replaces all your counts. Changing the sign setting, the "
+        "timers, the week or the busy times clears the rotas."
       </p>
       <shortcuts.Sheet commands={commands}/>
       <button on.click={on.close()}>"Close"</button>

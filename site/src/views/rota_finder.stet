@@ -27,14 +27,17 @@ pub view RotaFinder() {
 
 view Status() {
   match rota_search.stage {
-    :idle => "Tries every rota at the free times, for your week and your sign setting."
+    :idle => "Tries every rota at the free times, for your week, sign setting and timers."
     :searching => {
       <span class="spinner" aria-hidden="true"></span>" Searching…"
     }
-    :found(_) => "Drivers misled under the best rotas, with FULL at {settings.plan.closes_at}."
+    :found(_) => {
+      "Drivers misled under the best rotas, with FULL at {settings.plan.closes_at}"
+      "{settings.plan.timers_ending()}."
+    }
     :outdated => <b class="danger">
-      "Your plan was left alone, because another tab has changed the sign setting, the week or "
-      "the busy times. Search again."
+      "Your plan was left alone, because another tab has changed the sign setting, the timers, "
+      "the week or the busy times. Search again."
     </b>
     :failed => <b class="danger">
       "The search couldn’t be loaded. Reload the page, and try again."

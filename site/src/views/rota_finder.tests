@@ -184,6 +184,26 @@ test "each rota gives the figures that its row showed" {
   }
 }
 
+test "rotas that are found with timers say so, keep them on, and give their rows' figures" {
+  set_time_limit(120s)
+  tab = open_with_few_times()
+  store_plan(tab, [at(15, 0)], has_timers: true)
+  search(tab)
+  expect text(tab, "#search-status")
+    == "Drivers misled under the best rotas, with FULL at 200, barrier timers."
+  expect rows(tab) == [
+    "1 count: 19:30 | 0 | 8 | 80 | 88",
+    "2 counts: 15:00, 19:30 | 0 | 0 | 50 | 50",
+    "3 counts: 11:30, 15:00, 19:30 | 0 | 0 | 22 | 22",
+    no_better(4, 22),
+  ]
+  for i in 0..3 {
+    tab.press_in("Use this rota of {i + 1}", "enter")
+    expect rows(tab)[i].ends_with(" | " + your_week(tab)) and in_use(tab)[i]
+    expect text(tab, ".plans dd:last-child").ends_with(", barrier timers")
+  }
+}
+
 test "a row is in use whenever her counts match it, in any order" {
   tab = open_with_few_times()
   search(tab)
@@ -199,6 +219,7 @@ test "a rota isn't used if another tab has changed its terms unnoticed" {
   search(tab)
   (key, saved) = each(
     ("plan", `{"closes_at":190,"counts":[60]}`),
+    ("plan", `{"closes_at":200,"counts":[540],"has_timers":true}`),
     ("week", `{"tuesdays":1,"fridays":1,"saturdays":1}`),
     ("busy", `{"times":[930]}`),
     ("busy", `{"times":[]}`),
