@@ -53,7 +53,7 @@ test "the keys step through the day, but not while a plate is being typed" {
 test "the help opens by its button or its key, and closes again" {
   tab = open_tab("/")
   tab.click("How it works")
-  expect text(tab, "dialog b").ends_with("Your week | Busy times | The best rotas")
+  expect text(tab, "dialog b").ends_with("Barrier timers | Your week | Busy times | The best rotas")
   tab.click("Close")
   expect not tab.is_visible("How the count drifts")
   tab.press("?")

@@ -38,6 +38,7 @@ pub live keyboard_count = if @drag is none and @keyboard_pin is some(place) {
 pub live count_in_hand = if @drag is some(held) { some(held.to) } else { @keyboard_count }
 pub live rest_of_plan = without_count(@plan, @count_in_hand)
 pub live day = @scenario.day()
+pub live barriers = @day.barriers_under(@plan)
 pub live replay = Replay(@day, @plan)
 pub live baseline_replay = Replay(@day, @baseline)
 
@@ -121,6 +122,8 @@ pub fn start_over() {
 fn overwrite<T: Json>(key: Str, chosen: T) { _ = Storage.set(:local, key, json.encode(chosen)) }
 
 pub fn close_sign_at(cars: Threshold) { change_plan((it, _) => it.close_at(cars)) }
+
+pub fn set_timers(is_on: Bool) { change_plan((it, _) => it.set_timers(is_on)) }
 
 pub fn add_count(time: CountTime) { change_plan((it, marked) => it.add_count(time, marked)) }
 

@@ -48,7 +48,7 @@ fn vacancy(free: Int) -> Text {
 }
 
 view Barrier(gate: Gate) {
-  live is_raised = raised_at(settings.day.barriers, playback.minute).has(gate)
+  live is_raised = raised_at(settings.barriers, playback.minute).has(gate)
 
   <li class.raised={@is_raised}>
     <svg viewBox="0 0 26 20" width="26" aria-hidden="true">

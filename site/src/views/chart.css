@@ -29,9 +29,12 @@ polyline { stroke-width: 2; stroke-linejoin: round; }
 
 .raised {
   inset-block: 32px 0;
-  background: repeating-linear-gradient(135deg, var(--accent) 0 2px, transparent 2px 6px);
+  background: repeating-linear-gradient(135deg, var(--hatch, var(--accent)) 0 2px, transparent 2px 6px);
   border-top: 2px solid var(--muted-foreground);
 }
+
+/* Ten minutes are three pixels on a phone, which is too few for so pale a hatch. */
+.timed { --hatch: color-mix(in srgb, var(--muted-foreground) 45%, transparent); }
 
 .fault { top: 0; translate: -50%; text-align: center; white-space: nowrap; }
 .fault b { display: block; color: var(--foreground); font-weight: 600; }

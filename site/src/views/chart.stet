@@ -62,9 +62,10 @@ view Backdrop() {
   for cars in [0, 50, 100, 150, 200] {
     <div class="gridline" style.bottom="{percent_up(cars)}%"><span>"{cars}"</span></div>
   }
-  for i, barrier in settings.day.barriers key i {
+  for i, barrier in settings.barriers key i {
     <div
       class="raised"
+      class.timed={settings.plan.has_timers}
       style.left="{percent_across(barrier.from)}%"
       style.width="{percent_across(barrier.until - barrier.from)}%"
     ></div>
@@ -98,7 +99,7 @@ view Labels() {
       <span class="count-label"><span class="sr-only">"Hand count "</span>{time_text(time)}</span>
     </span>
   }
-  for i, barrier in settings.day.barriers key i {
+  for i, barrier in settings.barriers key i {
     <span class="fault" style.left="{percent_across((barrier.from + barrier.until) / 2)}%">
       <b>"{barrier.gate.title} barrier up "</b>
       "{time_text(barrier.from)}–{time_text(barrier.until)}"

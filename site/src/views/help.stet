@@ -38,6 +38,11 @@ pub view Help(on.close) {
         "and before the garage fills. Every plan faces the same arrivals, and all of them are invented."
       </p>
       <p>
+        <b>"Barrier timers"</b>
+        " lower a raised barrier after ten minutes, at both gates and on every day, though "
+        "tailgaters are still missed. Your plan and the baseline each have their own switch."
+      </p>
+      <p>
         <b>"Your week"</b>
         " is so many days like each of the three, from 1 to 7 in all. Its figure is each day’s "
         "drivers misled times that number, added up. "

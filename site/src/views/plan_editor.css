@@ -1,4 +1,4 @@
-.threshold { display: grid; }
+.threshold, .timers { display: grid; }
 .threshold input { width: 100%; }
 .counts { display: grid; grid-template-columns: 1fr 1fr; gap: 6px 8px; margin-top: -4px; }
 .count { display: flex; gap: 2px; }

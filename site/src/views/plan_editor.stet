@@ -18,6 +18,7 @@ pub view PlanEditor() {
       </button>
     </header>
     <SignSetting/>
+    <TimerSwitch/>
     <h3>"Hand counts"</h3>
     <div class="counts">
       for (time, i) in settings.plan.counts_by_time() key i {
@@ -110,6 +111,22 @@ fn margin_text(held_back: Int) -> Text {
 
   if held_back < 0 { return "That’s {-held_back} more than the garage holds." }
   "That’s one car for every space."
+}
+
+view TimerSwitch() {
+  <div class="timers">
+    <label>
+      <input
+        type="checkbox"
+        role="switch"
+        aria-describedby="timers-hint"
+        checked={settings.plan.has_timers}
+        on.change={settings.set_timers(checked)}
+      />
+      "Barrier timers"
+    </label>
+    <small id="timers-hint" class="muted">"A raised barrier comes down after ten minutes."</small>
+  </div>
 }
 
 view CountField(number: Int, time: CountTime) {
