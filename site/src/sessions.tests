@@ -16,13 +16,20 @@ type Step =
   | scrub(Minute)
   | play
   | close_at(Threshold)
+  | switch_timers
   | add_count(CountTime)
   | move_first_count(CountTime)
   | remove_first_count
   | keep_as_baseline
   | reload
 
-data Settings { closes_at: Threshold = 200, counts: List<CountTime> = [540] }
+data Settings {
+  closes_at: Threshold = 200,
+  counts: List<CountTime> = [540],
+  has_timers: Bool = false,
+}
+
+fn Settings.plan(self) -> Plan { Plan(@closes_at, @counts, has_timers: @has_timers) }
 
 // What she has asked for, kept apart from what the page believes.
 data Session {
@@ -52,6 +59,10 @@ fn Session.take_step(edit self, tab: BrowserTab, step: Step) {
     :close_at(cars) => {
       tab.type("Sign says FULL at", "{cars}")
       @yours.closes_at = cars
+    }
+    :switch_timers => {
+      tab.click("Barrier timers")
+      @yours.has_timers = not @yours.has_timers
     }
     :add_count(time) => if @yours.counts.size < 4 and not @yours.counts.has(time) {
       tab.click(css("[aria-label^='Add a count at {time_text(time)}']"))
@@ -83,8 +94,8 @@ fn Session.take_step(edit self, tab: BrowserTab, step: Step) {
 
 fn Session.expect_shown(self, tab: BrowserTab) {
   day = @scenario.day()
-  yours = model.run(day, Plan(@yours.closes_at, @yours.counts))
-  baseline = model.run(day, Plan(@baseline.closes_at, @baseline.counts))
+  yours = model.run(day, @yours.plan())
+  baseline = model.run(day, @baseline.plan())
   now = yours.moments[@minute]
   expect text(tab, "#clock") == time_text(@minute)
   expect_totals(tab, now)
@@ -161,7 +172,7 @@ test "the page matches the plain model through a session with every kind of step
   expect_page_follows([
     :add_count(150), :close_at(215), :keep_as_baseline, :move_first_count(780), :scrub(778), :play,
     :choose(:saturday), :close_at(170), :remove_first_count, :reload, :scrub(960), :play,
-    :choose(:friday), :scrub(0),
+    :choose(:friday), :scrub(0), :switch_timers, :scrub(700), :keep_as_baseline, :switch_timers,
   ])
 }
 
@@ -175,6 +186,7 @@ fn random_step(edit rng: Rng) -> Step {
     6 => :remove_first_count
     7 => :keep_as_baseline
     8 => :reload
+    9 => :switch_timers
     else => :scrub(rng.below(961))
   }
 }

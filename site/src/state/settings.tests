@@ -19,6 +19,7 @@ type Control =
   | pin_drag
   | pin_enter
   | move_bar
+  | timer_switch
 
 // Uses a control of a page that shows current practice, and does to `expected` what was meant.
 fn Control.use(self, tab: BrowserTab, edit expected: Plan) {
@@ -64,6 +65,10 @@ fn Control.use(self, tab: BrowserTab, edit expected: Plan) {
       tab.click(css("[aria-label^='Move the 15:00 count to 07:00']"))
       expected.move_count(540, 60, all_free)
     }
+    :timer_switch => {
+      tab.click("Barrier timers")
+      expected.set_timers(true)
+    }
   }
 }
 
@@ -73,7 +78,7 @@ fn random_plan(edit rng: Rng) -> Plan {
   if rng.below(4) > 0 { counts.push(540) }
   for _ in 0..rng.below(4) { counts.push(count_times[rng.below(count_times.size)]) }
   rng.shuffle(edit counts)
-  Plan(160 + rng.below(81), counts)
+  Plan(160 + rng.below(81), counts, has_timers: rng.below(2) == 0)
 }
 
 test "each control changes the newest saved plan, and shows the result" {
@@ -93,7 +98,7 @@ test "each control changes the newest saved plan, and shows the result" {
 
 test "no control puts a count at a time that another tab has marked busy unnoticed" {
   set_time_limit(120s)
-  control = each(Control.all.filter(it => it is not :sign_slider | :remove))
+  control = each(Control.all.filter(it => it is not :sign_slider | :remove | :timer_switch))
   tab = open_tab("/")
   store_busy(tab, count_times, is_heard: false)
   var meant = current_practice
@@ -138,7 +143,13 @@ fn notice_of(which: Str) -> Text {
 test "a first visit has no notice" { expect text(open_tab("/"), "#unreadable") == "" }
 
 test "a damaged plan has a notice of its own, until the plan is saved again" {
-  damaged = each("", "null", `{"closes_at":2`, `{"closes_at":200,"counts":[60,60]}`)
+  damaged = each(
+    "",
+    "null",
+    `{"closes_at":2`,
+    `{"closes_at":200,"counts":[60,60]}`,
+    `{"closes_at":200,"counts":[60],"has_timers":"yes"}`,
+  )
   tab = open_with(damaged, count_at_eight)
   expect text(tab, ".plans dd")
     == "FULL at 200, hand count at 08:00 | FULL at 200, hand count at 15:00"

@@ -97,11 +97,12 @@ test "the search goes by the busy times, and a row without a rota says why" {
   expect rows(tab) == [1, 2, 3, 4].map(too_few)
 }
 
-type Term = sign | week | busy
+type Term = sign | timers | week | busy
 
 fn Term.change(self, tab: BrowserTab, is_back: Bool = false) {
   match self {
     :sign => tab.type("Sign says FULL at", if is_back { "200" } else { "201" })
+    :timers => tab.press_in("Barrier timers", "space")
     :week => enter(tab, "Fridays", if is_back { "1" } else { "2" })
     :busy => tab.press_in("Busy at 15:00", "space")
   }
