@@ -178,7 +178,14 @@ pub fn Day.barriers_under(self, plan: Plan) -> [RaisedBarrier] {
 pub fn raised_at(barriers: [RaisedBarrier], minute: Minute) -> Raised {
   claim result == raised_by(barriers, minute)
 
-  Raised { entry: is_up(barriers, :entry, minute), exit: is_up(barriers, :exit, minute) }
+  // The search for rotas calls this millions of times, so it reads the spells just once.
+  var entry = false, exit = false
+  for spell in barriers {
+    if not (spell.from <= minute < spell.until) { continue }
+    if spell.gate == :entry { entry = true } else { exit = true }
+  }
+
+  Raised { entry, exit }
 }
 
 pub fn is_up(barriers: [RaisedBarrier], gate: Gate, minute: Int) -> Bool {

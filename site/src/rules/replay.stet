@@ -123,8 +123,9 @@ pub fn run_on(take garage: Garage, day: Day, plan: Plan, from: Int, until: Int) 
   proved require 0 <= from <= until <= last_minute + 1 and has_run(garage, day, plan, from)
   claim has_run(result, day, plan, until)
 
+  barriers = day.barriers_under(plan)
   for minute in from..until {
-    raised = raised_at(day.barriers_under(plan), minute)
+    raised = raised_at(barriers, minute)
     garage = run_minute(garage, day, minute, raised, plan.closes_at, plan.counts_at(minute))
   }
 
