@@ -171,6 +171,15 @@ spec fn is_before(visits: [Visit], happening: Happening, round: Int, cars: Int) 
 pub fn Day.barriers_under(self, plan: Plan) -> [RaisedBarrier] {
   claim if plan.has_timers { are_timed(result, @barriers) } else { result == @barriers }
 
+  // With timers, no barrier is up for eleven minutes running.
+  claim every gate: Gate {
+    every from: Int {
+      if plan.has_timers {
+        any minute in from..from + 11 { not is_covered(result, gate, minute) }
+      }
+    }
+  }
+
   if plan.has_timers { @timed_barriers } else { @barriers }
 }
 

@@ -2,11 +2,12 @@
 // the same whether it's reached by playing, scrubbing or jumping.
 import ./audit
 import ./clock { Minute, last_minute }
-import ./day { Day, Raised, raised_at, raised_by }
+import ./day { Day, Gate, Raised, raised_at, raised_by }
 import ./figures { Figures }
 import ./garage { Garage }
 import ./log { Entry }
 import ./plan { Plan, Threshold }
+import ./timers { is_overdue }
 
 pub type Replay {
   // The figures at the end of each minute.
@@ -167,9 +168,13 @@ fn run_minute(
       == audit.hand_counts_at(old garage.log, time) + Int(has_count and time == minute)
   }
 
+  spec earlier = garage.log
   garage.set_barriers(minute, raised)
   for step in 0..day.schedule[minute].size {
     invariant garage.is_replaying(day) and garage.is_at_step(day, minute, step)
+    invariant every time: Minute {
+      audit.hand_counts_at(garage.log, time) == audit.hand_counts_at(earlier, time)
+    }
 
     garage.run_step(day, minute, step, closes_at)
   }
@@ -206,8 +211,26 @@ pub proof fn hand_counts_leave_earlier_history_alone(day: Day, a: Plan, b: Plan,
   garages_agree(day, a, b, minute + 1)
 }
 
+// Timers change nothing before the first minute in which one lowers a barrier.
+pub proof fn timers_leave_earlier_history_alone(day: Day, a: Plan, b: Plan, minute: Minute) {
+  require a.closes_at == b.closes_at and a.counts == b.counts
+  require every gate: Gate {
+    every past in 0..=minute { not is_overdue(day.barriers, gate, past) }
+  }
+
+  claim Replay(day, a).at(minute) == Replay(day, b).at(minute)
+  claim audit.up_to(Replay(day, a).log, minute) == audit.up_to(Replay(day, b).log, minute)
+
+  garages_agree(day, a, b, minute + 1)
+}
+
 proof fn garages_agree(day: Day, a: Plan, b: Plan, minutes: Int) {
-  require agree_before(a, b, minutes)
+  require a.closes_at == b.closes_at
+  require every minute in 0..minutes {
+    a.counts_at(minute) == b.counts_at(minute)
+      and raised_by(day.barriers_under(a), minute) == raised_by(day.barriers_under(b), minute)
+  }
+
   claim identical(garage_after(day, a, minutes), garage_after(day, b, minutes))
 
   if minutes > 0 { garages_agree(day, a, b, minutes - 1) }
