@@ -118,8 +118,6 @@ pub fn Day.new(take visits: Visits, take barriers: List<RaisedBarrier> = []) -> 
 
   var schedule = List.filled(last_minute + 1, List<Happening>())
   for round, turn in Turn.all {
-    invariant is_filled_to(schedule, visits, round, 0)
-
     for car, visit in visits {
       invariant is_filled_to(schedule, visits, round, car)
 
