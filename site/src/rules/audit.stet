@@ -2,7 +2,7 @@
 // made in these terms. None of this runs, and it calls no code that does, so a slip there can't
 // change it too.
 import ./clock { Minute }
-import ./day { Day, Raised, RaisedBarrier, is_at, raised_by }
+import ./day { Day, Gate, Raised, RaisedBarrier, is_at, raised_by }
 import ./figures { Figures }
 import ./log { Entry }
 import ./plan { capacity }
@@ -138,6 +138,25 @@ pub spec fn fits_barriers(entry: Entry, before: Raised, now: Raised) -> Bool {
     :barrier(:entry, is_raised) => is_raised == now.entry and is_raised != before.entry
     :barrier(:exit, is_raised) => is_raised == now.exit and is_raised != before.exit
     :turned_away(_, _) | :hand_count(_) => true
+  }
+}
+
+// Each barrier that moved in this minute has a line in the log.
+pub spec fn has_moves(log: [Entry], minute: Int, before: Raised, now: Raised) -> Bool {
+  (now.entry == before.entry or has_move(log, minute, :entry, now.entry))
+    and (now.exit == before.exit or has_move(log, minute, :exit, now.exit))
+}
+
+spec fn has_move(log: [Entry], minute: Int, gate: Gate, is_raised: Bool) -> Bool {
+  any entry in log {
+    entry.minute == minute and entry.event == :barrier(gate, is_raised)
+  }
+}
+
+// Every move that these spells make before `end` has a line in the log.
+pub spec fn has_all_moves(log: [Entry], barriers: [RaisedBarrier], end: Int) -> Bool {
+  every minute in 0..end {
+    has_moves(log, minute, raised_by(barriers, minute - 1), raised_by(barriers, minute))
   }
 }
 

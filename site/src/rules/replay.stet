@@ -69,6 +69,7 @@ pub fn Replay.new(day: Day, plan: Plan) -> Replay {
   // Nothing is logged that wasn't due, and no driver is forgotten, repeated or left inside.
   claim every entry in result.log { audit.belongs_to(day, entry) }
   claim every entry in result.log { audit.follows_spells(day.barriers_under(plan), entry) }
+  claim audit.has_all_moves(result.log, day.barriers_under(plan), last_minute + 1)
   claim every car, visit in day.visits {
     audit.arrivals(result.log, car) == Int(visit.arrives is not none)
       and Int(visit.leaves is not none) <= audit.departures(result.log, car) <= 1
@@ -83,6 +84,7 @@ pub fn Replay.new(day: Day, plan: Plan) -> Replay {
     invariant garage.is_replaying(day) and garage.is_ready_for(day, minute)
     invariant garage.raised() == raised_by(day.barriers_under(plan), minute - 1)
     invariant every entry in garage.log { audit.follows_spells(day.barriers_under(plan), entry) }
+    invariant audit.has_all_moves(garage.log, day.barriers_under(plan), minute)
     invariant every past in 0..minute {
       audit.up_to(garage.log, past) == garage_after(day, plan, past + 1).log
     }
@@ -155,6 +157,7 @@ fn run_minute(
   // What's in the log already is never rewritten.
   claim audit.continues(result.log, old garage.log, minute)
   claim result.raised() == raised
+  claim audit.has_moves(result.log, minute, old garage.raised(), raised)
   claim every i in old garage.log.size..result.log.size {
     audit.fits_barriers(result.log[i], old garage.raised(), raised)
   }
