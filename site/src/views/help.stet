@@ -40,7 +40,8 @@ pub view Help(on.close) {
       <p>
         <b>"Barrier timers"</b>
         " lower a raised barrier after ten minutes, at both gates and on every day, though "
-        "tailgaters are still missed. Your plan and the baseline each have their own switch."
+        "tailgaters are still missed. They’re part of your plan, and go with it when you make it "
+        "the baseline."
       </p>
       <p>
         <b>"Your week"</b>
