@@ -17,7 +17,7 @@ All of it was on the built page, in Chromium, with real mouse, touch and key eve
 
 **1. A double click or double tap on Start over's question changes the sign setting, and saves it.**
 
-- Input: in a window 390 by 800, set FULL at 190, counts at 08:00 and 15:00, and timers on. Scroll until the "Sign says FULL at" slider is 485 pixels from the top, which is level with the question's buttons. Press Start over, and then double-click Cancel, with 150 ms between the clicks.
+- Input: in a window 390 by 800, set FULL at 190, counts at 08:00 and 15:00, and timers on. Scroll until the "Sign says FULL at" slider is level with where the question's buttons will be: its middle 466 pixels from the top, or 485 on a touch screen. Press Start over, and then double-click Cancel, with 150 ms between the clicks.
 - Right answer: her plan is unchanged, and misleads 50 on Tuesday, as it does after one click. After Reset all, it's current practice, as the question says. The chart and the bars already ignore such a second click.
 - What it did: her plan became FULL at 207, which misleads 23, with no notice, and a reload kept it. Reset all gave "FULL at 229, hand count at 15:00", so her plan misled 50 beside the baseline's 126. A double tap gave 204 and 227, and a mouse in a window 683 by 700 gave 210 and 221.
 - The time slider takes the second click too. At 1920 by 1080, unscrolled, turn the timers on, press Start over and double-click Reset all. The clock goes from 13:20 to 12:52.
