@@ -1,5 +1,5 @@
 import json
-import test_tabs { BrowserTab, css }
+import test_tabs { BrowserTab, css, open_blank_tab }
 import ./rules/busy_times { Busy }
 import ./rules/clock { at }
 import ./rules/plan { CountTime, Plan, Threshold }
@@ -53,3 +53,26 @@ pub fn enter(tab: BrowserTab, field: Str, typed: Str) {
 
 // These are 07:30 to 09:30, and 16:30 to 18:30.
 pub const rush_hours: List<CountTime> = [90, 120, 150, 180, 210, 630, 660, 690, 720, 750]
+
+// The window is as given from the start, and so is the touch screen, which makes controls larger.
+pub fn open_sized(width: Int, height: Int, is_touch: Bool = false) -> BrowserTab {
+  tab = open_blank_tab()
+  if is_touch { tab.add_touch_screen() }
+  tab.resize(width, height)
+  tab.visit("/")
+  tab
+}
+
+pub const own_plan = "FULL at 190, hand counts at 08:00, 15:00, barrier timers"
+
+pub fn store_own_plan(tab: BrowserTab) {
+  store_plan(tab, [at(8, 0), at(15, 0)], closes_at: 190, has_timers: true)
+}
+
+pub fn scrolled(tab: BrowserTab) -> F64 { -tab.bounding_box(css(".masthead")).y }
+
+// Scrolls until the target's middle is `y` pixels from the window's top, or as near as it goes.
+pub fn scroll_until(tab: BrowserTab, target: Str, y: F64) {
+  box = tab.bounding_box(target)
+  tab.scroll_by(css("html"), 0.0, box.y + box.height / 2.0 - y)
+}
