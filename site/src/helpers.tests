@@ -76,3 +76,11 @@ pub fn scroll_until(tab: BrowserTab, target: Str, y: F64) {
   box = tab.bounding_box(target)
   tab.scroll_by(css("html"), 0.0, box.y + box.height / 2.0 - y)
 }
+
+// All that she has chosen: what's saved, the day, the clock, whether it runs, and where the
+// sliders' thumbs are.
+pub fn choices(tab: BrowserTab) -> List<Text> {
+  ["plan", "baseline", "week", "busy"].map(key => tab.stored(:local, key) else "")
+    + tab.texts(css("#clock, .transport .primary, [aria-selected=true], [aria-pressed=true]"))
+    + [tab.value("Time of day"), tab.value("Sign says FULL at")]
+}

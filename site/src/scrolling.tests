@@ -1,6 +1,9 @@
 // Scrolling never changes her plan, the baseline, her week, the busy times or the clock.
-import test_tabs { BrowserTab, css, wait }
-import ./helpers { open_sized, own_plan, scroll_until, scrolled, store_own_plan, text, your_week }
+import random { Rng }
+import test_tabs { BoundingBox, BrowserTab, css, wait }
+import ./helpers {
+  choices, open_sized, own_plan, scroll_until, scrolled, store_own_plan, text, your_week,
+}
 
 with test_tabs
 
@@ -59,4 +62,71 @@ test "a swipe up from the time slider neither moves nor pauses the clock, and a 
   before = scrolled(tab)
   touch(tab, [(300.0, 500.0), (201.0, 505.0)])
   expect text(tab, "#clock") == "14:00" and tab.is_visible("Play") and scrolled(tab) == before
+}
+
+// A pin is left out, since a finger on it drags it and never scrolls.
+const controls = "main :is(input, select, button, #chart, [role=slider]:not(.pin))"
+
+// The number of one control from each run of those that have the same size, such as the busy times.
+fn kinds_of_control(tab: BrowserTab) -> List<Int> {
+  boxes = tab.bounding_boxes(css(controls))
+  List.filled_by(boxes.size, i => i).filter(i => {
+    i == 0 or (boxes[i].width, boxes[i].height) != (boxes[i - 1].width, boxes[i - 1].height)
+  })
+}
+
+type Scroll = straight | hooked | two_fingers
+
+// Scrolls from a point of a control. `down` is 1.0 or -1.0, for the way that a finger goes.
+fn Scroll.make(self, tab: BrowserTab, box: BoundingBox, down: F64, edit rng: Rng) {
+  (x, y) = (box.x + box.width * (0.1 + 0.8 * rng.float()), box.y + box.height / 2.0)
+  html = css("html")
+  match self {
+    :straight => touch(tab, [(x, y), (x + F64(rng.between(-30, 30)), y + down * 60.0)])
+    :hooked => {
+      aside = x + F64(rng.between(9, 10) * [-1, 1][rng.below(2)])
+      touch(tab, [(x, y), (aside, y), (aside, y + down * 20.0), (aside, y + down * 60.0)])
+    }
+    :two_fingers => {
+      // The second finger lands on the control once the first is scrolling, from the margin.
+      before = scrolled(tab)
+      tab.finger_down(html, 8.0, y + before)
+      tab.finger_move(html, 8.0, y + down * 60.0 + before)
+      tab.finger_down(html, x, y + before, finger: 2)
+      tab.finger_up(finger: 2)
+      tab.finger_up()
+    }
+  }
+}
+
+test "no scroll by touch, from any kind of control, changes anything that she has chosen" {
+  set_time_limit(5m)
+  scroll = each(Scroll.all)
+  var rng = random.new(Int(scroll))
+  tab = open_sized(390, 800, is_touch: true)
+  store_own_plan(tab)
+  chosen = choices(tab)
+  for i in kinds_of_control(tab) {
+    tab.scroll_by(css("html"), 0.0, tab.bounding_boxes(css(controls))[i].y - 400.0)
+    before = scrolled(tab)
+    box = tab.bounding_boxes(css(controls))[i]
+    scroll.make(tab, box, if before < 200.0 { -1.0 } else { 1.0 }, edit rng)
+    expect (scrolled(tab) - before).abs() > 20.0
+    expect choices(tab) == chosen
+  }
+}
+
+test "the wheel only scrolls, even over a field that has the focus" {
+  set_time_limit(120s)
+  tab = open_sized(1366, 700)
+  chosen = choices(tab)
+  for field in [sign, time, "Tuesdays", "Time of hand count 1", "Hand count 1"] {
+    tab.focus(field)
+    scroll_until(tab, field, 350.0)
+    before = scrolled(tab)
+    tab.scroll_by(field, 0.0, 100.0)
+    expect scrolled(tab) > before
+    tab.focus("Find a plate")
+    expect choices(tab) == chosen
+  }
 }
