@@ -31,7 +31,11 @@ fn run(shortcut: Shortcut) {
 view Page() {
   var listener = shortcuts.Listener()
 
-  <div on.keydown={if @listener.press(event, help.commands) is some(shortcut) { run(shortcut) }}>
+  // Without the empty on.touchstart, a tap that's just off a slider would be taken for a scroll.
+  <div
+    on.keydown={if @listener.press(event, help.commands) is some(shortcut) { run(shortcut) }}
+    on.touchstart={}
+  >
     <header class="masthead">
       <hgroup>
         <p>"City of Harwick · Parking Services · Alder Street Garage"</p>

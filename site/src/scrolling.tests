@@ -64,6 +64,31 @@ test "a swipe up from the time slider neither moves nor pauses the clock, and a 
   expect text(tab, "#clock") == "14:00" and tab.is_visible("Play") and scrolled(tab) == before
 }
 
+test "a slider is still set by a tap on it or just off it, a drag, the mouse and the keys" {
+  set_time_limit(120s)
+  tab = open_sized(390, 800, is_touch: true)
+  for (slider, left, right, next) in [(sign, "176", "227", "228"), (time, "161", "793", "794")] {
+    swipe_up_from(tab, slider)
+    scroll_until(tab, slider, 500.0)
+    box = tab.bounding_box(slider)
+    touch(tab, [(300.0, box.y + box.height + 4.0)])
+    expect tab.value(slider) == right
+    touch(tab, [(300.0, 500.0), (200.0, 510.0), (100.0, 400.0)])
+    expect tab.value(slider) == left
+
+    tab.point_at(slider, 200.0 - box.x, 8.0)
+    tab.pointer_down()
+    tab.point_at(slider, 300.0 - box.x, 200.0)
+    expect tab.value(slider) == right
+    tab.pointer_up()
+    swipe_up_from(tab, slider)
+    tab.press_in(slider, "right")
+    expect tab.value(slider) == next
+  }
+
+  expect text(tab, "#clock, .threshold b") == "19:14 | 228"
+}
+
 // A pin is left out, since a finger on it drags it and never scrolls.
 const controls = "main :is(input, select, button, #chart, [role=slider]:not(.pin))"
 

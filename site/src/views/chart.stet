@@ -5,12 +5,7 @@ import ../rules/plot { most_cars, percent_across, percent_up }
 import ../rules/stagger
 import ../state/playback
 import ../state/settings
-
-// A press may not be meant for the chart. A finger may be starting to scroll the page, and a double
-// click may have begun on a dialog that has since closed.
-type Press = lifted | undecided(x: F64, y: F64) | scrubbing
-
-const least_swipe_pixels = 8.0
+import ./press { Press, is_mid_scroll }
 
 // On a phone, a count's label needs this many minutes, since it's pushed inward at the chart's
 // ends.
@@ -27,21 +22,20 @@ pub view Chart() {
     on.mousedown={
       // A pointerdown doesn't know how many clicks there have been.
       if @press == :lifted or event.click_count > 1 { return }
-      @press = :scrubbing
+      @press = :sliding
       scrub(event)
     }
     on.pointermove={
-      if @press is :undecided(x, y) and is_sideways(event.x - x, event.y - y) {
-        @press = :scrubbing
-      }
-      if @press == :scrubbing { scrub(event) }
+      @press.move_to(event.x, event.y)
+      if @press == :sliding { scrub(event) }
     }
     on.pointerup={
       is_tap = event.touch and @press is :undecided(_, _)
-      if is_tap or @press == :scrubbing { scrub(event) }
+      if is_tap or @press == :sliding { scrub(event) }
       @press = :lifted
     }
     on.pointercancel={@press = :lifted}
+    on.touchstart={if is_mid_scroll(event.handle) { @press = :lifted }}
   >
     <Backdrop/>
     <Lines/>
@@ -50,10 +44,6 @@ pub view Chart() {
     <Dot cars={playback.figures.inside}/>
     <Dot cars={playback.figures.counter} class="counted"/>
   </div>
-}
-
-fn is_sideways(across: F64, down: F64) -> Bool {
-  across.abs() > max(down.abs(), least_swipe_pixels)
 }
 
 fn scrub(pointer: PointerEvent) { playback.go_to(plot.minute_under(pointer.x, pointer.width)) }

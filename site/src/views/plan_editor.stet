@@ -8,6 +8,7 @@ import ../rules/plan {
 import ../rules/week { usual_week }
 import ../state/playback
 import ../state/settings
+import ./slider { Slider }
 
 pub view PlanEditor() {
   <section class="card panel plan" aria-labelledby="plan-title" tabindex="-1">
@@ -92,13 +93,13 @@ view SignSetting() {
 
   <div class="threshold">
     <p>"Sign says FULL at " <b>"{@closes_at}"</b> " cars counted"</p>
-    <input
-      type="range"
+    <Slider
+      class="sign-slider"
       aria-label="Sign says FULL at"
       min={lowest_threshold}
       max={highest_threshold}
-      value={@closes_at}
-      on.input={settings.close_sign_at(value)}
+      shown={@closes_at}
+      on.choose={settings.close_sign_at(value)}
     />
     <small class="muted">{margin_text(capacity - @closes_at)}</small>
   </div>

@@ -7,6 +7,7 @@ import ./chart { Chart, Legend }
 import ./count_pins { CountPins }
 import ./gains { GainBars, Suggestion }
 import ./sign_ribbon { RibbonLegend, SignRibbon }
+import ./slider { Slider }
 import ./transport { Transport }
 
 pub view Timeline() {
@@ -47,15 +48,14 @@ view Track(label: Str, hint: Str = "", children: view(), ...div) {
 }
 
 view Scrubber() {
-  <input
-    type="range"
+  <Slider
     class="scrubber"
     aria-label="Time of day"
     aria-valuetext={time_text(playback.minute)}
     min="0"
     max={last_minute}
-    value={playback.minute}
-    on.input={playback.go_to(value)}
+    shown={playback.minute}
+    on.choose={playback.go_to(value)}
   />
 }
 
