@@ -73,8 +73,7 @@ pub fn scrolled(tab: BrowserTab) -> F64 { -tab.bounding_box(css(".masthead")).y 
 
 // Scrolls until the target's middle is `y` pixels from the window's top, or as near as it goes.
 pub fn scroll_until(tab: BrowserTab, target: Str, y: F64) {
-  box = tab.bounding_box(target)
-  tab.scroll_by(css("html"), 0.0, box.y + box.height / 2.0 - y)
+  tab.scroll_by(css("html"), 0.0, middle(tab, target).1 - y)
 }
 
 // All that she has chosen: what's saved, the day, the clock, whether it runs, and where the
@@ -83,4 +82,22 @@ pub fn choices(tab: BrowserTab) -> List<Text> {
   ["plan", "baseline", "week", "busy"].map(key => tab.stored(:local, key) else "")
     + tab.texts(css("#clock, .transport .primary, [aria-selected=true], [aria-pressed=true]"))
     + [tab.value("Time of day"), tab.value("Sign says FULL at")]
+}
+
+pub fn middle(tab: BrowserTab, target: Str) -> (F64, F64) {
+  box = tab.bounding_box(target)
+  (box.x + box.width / 2.0, box.y + box.height / 2.0)
+}
+
+// Clicks or taps whatever is at a point of the window, without scrolling to it.
+pub fn press_at(tab: BrowserTab, point: (F64, F64), is_touch: Bool = false) {
+  (x, y) = (point.0, point.1 + scrolled(tab))
+  if is_touch {
+    tab.finger_down(css("html"), x, y)
+    tab.finger_up()
+  } else {
+    tab.point_at(css("html"), x, y)
+    tab.pointer_down()
+    tab.pointer_up()
+  }
 }

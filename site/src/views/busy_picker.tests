@@ -1,5 +1,8 @@
 import test_tabs { BrowserTab, css, open_tab, wait }
-import ../helpers { minutes_spanned, rush_hours, store_busy, store_plan, text, your_week }
+import ../helpers {
+  middle, minutes_spanned, open_sized, press_at, rush_hours, store_busy, store_plan, text,
+  your_week,
+}
 import ../rules/clock { at, time_text }
 import ../rules/plan { count_times }
 
@@ -55,6 +58,22 @@ test "the warning doesn't move the times from under her pointer" {
   tab.click("Busy at 15:00")
   wait(100ms)
   expect (tab.bounding_box("Busy at 15:00").y - before).abs() < 1.0
+}
+
+test "near the top of a tall window, a click where 15:30 was still marks 15:30" {
+  set_time_limit(120s)
+  tab = open_sized(1920, 1080)
+  tab.scroll_by(css("html"), 0.0, each(0.0, 100.0, 130.0))
+  (three, half_past) = (middle(tab, "Busy at 15:00"), middle(tab, "Busy at 15:30"))
+  press_at(tab, three)
+  wait(500ms)
+  press_at(tab, half_past)
+  expect text(tab, ".times label:has(:checked)") == "15:00 | 15:30"
+  expect text(tab, "#busy-warning").starts_with("The attendant is busy at 15:00.")
+  expect your_week(tab).ends_with(" 750")
+  press_at(tab, three)
+  expect text(tab, "#busy-warning") == ""
+  expect (middle(tab, "Busy at 15:00").1 - three.1).abs() < 1.0
 }
 
 test "the warning names each count that's at a busy time, and no other" {
