@@ -1,6 +1,6 @@
 import test_tabs { BrowserTab, css, open_tab, wait }
 import ../helpers {
-  middle, minutes_spanned, open_sized, press_at, rush_hours, store_busy, store_plan, text,
+  middle, minutes_spanned, open_sized, press_at, rush_hours, scroll_until, store_busy, store_plan, text,
   your_week,
 }
 import ../rules/clock { at, time_text }
@@ -74,6 +74,54 @@ test "near the top of a tall window, a click where 15:30 was still marks 15:30" 
   press_at(tab, three)
   expect text(tab, "#busy-warning") == ""
   expect (middle(tab, "Busy at 15:00").1 - three.1).abs() < 1.0
+}
+
+// What a press on 15:00 changes elsewhere on the page.
+type Effect = warning_comes | warning_goes | no_time_left | notice_goes | rotas_go
+
+fn Effect.prepare(self, tab: BrowserTab) {
+  store_plan(tab, if self is :no_time_left | :notice_goes { [] } else { [at(15, 0), at(8, 0)] })
+  match self {
+    :warning_comes => store_busy(tab, [])
+    :warning_goes => store_busy(tab, [at(15, 0)])
+    :no_time_left => store_busy(tab, count_times.filter(time => time != at(15, 0)))
+    :notice_goes => tab.store(:local, "busy", "?")
+    :rotas_go => store_busy(tab, count_times[5..].filter(time => time != at(15, 0)))
+  }
+
+  tab.reload()
+  if self == :rotas_go {
+    tab.click("Find the best rotas")
+    wait(1s)
+  }
+}
+
+test "marking and freeing a time move no time, whatever else changes and wherever the page is" {
+  set_time_limit(5m)
+  effect = each(Effect.all)
+  tab = open_tab("/")
+  time = "Busy at 15:00"
+  for (width, height) in [(390, 800), (768, 1900), (1920, 1080), (1366, 2400)] {
+    tab.resize(width, height)
+
+    // At the window's top, or at its foot with only the edge of its box in sight. In a tall window
+    // those are the page's ends.
+    for level in [20, height + 12] {
+      effect.prepare(tab)
+      scroll_until(tab, time, F64(level))
+      before = tab.bounding_boxes(css(".times input"))
+      (x, y) = middle(tab, time)
+      for _ in 0..2 {
+        was_busy = tab.is_checked(time)
+        press_at(tab, (x, min(y, F64(height - 2))))
+        wait(500ms)
+        expect tab.is_checked(time) != was_busy
+        for i, box in tab.bounding_boxes(css(".times input")) {
+          expect max((box.x - before[i].x).abs(), (box.y - before[i].y).abs()) <= 1.0
+        }
+      }
+    }
+  }
 }
 
 test "the warning names each count that's at a busy time, and no other" {
