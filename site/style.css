@@ -20,6 +20,9 @@
 body { font-variant-numeric: tabular-nums; }
 html, body { background: light-dark(#eef1f5, #0e1116); }
 
+/* A scroll bar that came and went would move everything sideways. */
+html { overflow-y: scroll; }
+
 .masthead {
   display: flex;
   align-items: center;
@@ -59,7 +62,7 @@ main > [role=tabpanel] { margin: 0; padding: 0; }
 .plan { grid-area: plan; }
 .totals { grid-area: totals; }
 .timeline { grid-area: timeline; }
-.week { grid-area: week; }
+.week { grid-area: week; margin-top: var(--room-above); }
 .details { grid-area: details; display: grid; grid-template-columns: minmax(0, 3fr) minmax(0, 2fr); gap: 12px; }
 
 /* A warning or a rota can make the panels above taller. Scrolling then keeps the week's in place. */

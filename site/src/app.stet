@@ -7,6 +7,7 @@ import ./rules/busy_times { all_free }
 import ./rules/scenarios { Scenario }
 import ./state/playback
 import ./state/settings
+import ./state/steady
 import ./views/building { Building }
 import ./views/comparison { Comparison }
 import ./views/event_log { EventLog, LatestEvent }
@@ -114,7 +115,11 @@ view DayPicker() {
 }
 
 view Dashboard() {
-  <div class="dashboard">
+  <div
+    class="dashboard"
+    style.--room-above="{steady.room_above}px"
+    style.padding-bottom="{steady.room_below}px"
+  >
     <section class="card panel street" aria-label="The sign and the garage">
       <StreetSign/>
       <Building/>

@@ -2,6 +2,7 @@
 .times { display: grid; grid-template-columns: repeat(auto-fill, minmax(72px, 1fr)); gap: 4px; }
 
 label {
+  position: relative;
   display: flex;
   align-items: center;
   justify-content: center;
@@ -17,3 +18,6 @@ label {
 
 label:has(:checked) { border-color: var(--primary); background: var(--secondary); font-weight: 700; }
 input { margin: 0; }
+
+/* The checkbox takes every press on its label, which would scroll the page to give it the focus. */
+input::after { content: ""; position: absolute; inset: -1px; }

@@ -1,6 +1,7 @@
 import ../rules/clock { time_text }
 import ../rules/plan { count_times }
 import ../state/settings
+import ../state/steady
 
 pub view BusyPicker() {
   <div role="group" class="stack" aria-labelledby="busy-title">
@@ -12,7 +13,10 @@ pub view BusyPicker() {
             type="checkbox"
             aria-label="Busy at {time_text(time)}"
             checked={settings.busy.has(time)}
-            on.change={settings.mark_time(time, checked)}
+            on.change={
+              steady.hold(".times")
+              settings.mark_time(time, checked)
+            }
           />
           {time_text(time)}
         </label>

@@ -1,7 +1,7 @@
 import test_tabs { BrowserTab, css, open_tab, wait }
 import ../helpers {
-  middle, minutes_spanned, open_sized, press_at, rush_hours, scroll_until, store_busy, store_plan, text,
-  your_week,
+  middle, minutes_spanned, open_sized, press_at, rush_hours, scroll_until, store_busy, store_plan,
+  text, your_week,
 }
 import ../rules/clock { at, time_text }
 import ../rules/plan { count_times }
