@@ -91,12 +91,14 @@ pub fn middle(tab: BrowserTab, target: Str) -> (F64, F64) {
 
 // Clicks or taps whatever is at a point of the window, without scrolling to it.
 pub fn press_at(tab: BrowserTab, point: (F64, F64), is_touch: Bool = false) {
-  (x, y) = (point.0, point.1 + scrolled(tab))
+  surface = css(if tab.count(css("dialog")) > 0 { "dialog" } else { "html" })
+  box = tab.bounding_box(surface)
+  (x, y) = (point.0 - box.x, point.1 - box.y)
   if is_touch {
-    tab.finger_down(css("html"), x, y)
+    tab.finger_down(surface, x, y)
     tab.finger_up()
   } else {
-    tab.point_at(css("html"), x, y)
+    tab.point_at(surface, x, y)
     tab.pointer_down()
     tab.pointer_up()
   }

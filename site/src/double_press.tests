@@ -1,0 +1,94 @@
+// The second half of a double click or double tap never acts on a control that the first half
+// uncovered or moved there.
+import test_tabs { BrowserTab, css, wait }
+import ./helpers {
+  baseline_week, middle, open_sized, own_plan, press_at, scroll_until, store_own_plan, text,
+  your_week,
+}
+
+with test_tabs
+
+const sign = "Sign says FULL at"
+const link = "Plan the rota for your week"
+
+fn press_twice(tab: BrowserTab, point: (F64, F64), is_touch: Bool = false) {
+  press_at(tab, point, is_touch: is_touch)
+  wait(150ms)
+  press_at(tab, point, is_touch: is_touch)
+  wait(1s)
+}
+
+fn ask(tab: BrowserTab, button: Str) {
+  tab.click(button)
+  wait(1s)
+}
+
+// Returns where the answer is.
+fn ask_over_the_sign(tab: BrowserTab, answer: Str) -> (F64, F64) {
+  ask(tab, "Start over")
+  point = middle(tab, answer)
+  tab.press("escape")
+  scroll_until(tab, sign, point.1)
+  ask(tab, "Start over")
+  expect tab.bounding_box(answer).overlaps(tab.bounding_box(sign))
+  point
+}
+
+test "a double press on Start over's answers leaves the sign's slider behind them alone" {
+  set_time_limit(120s)
+  is_touch = each(false, true)
+  tab = open_sized(390, 800, is_touch: is_touch)
+  store_own_plan(tab)
+  press_twice(tab, ask_over_the_sign(tab, "Cancel"), is_touch: is_touch)
+  expect text(tab, ".plans dd:last-child") == own_plan and your_week(tab).ends_with(" 309")
+
+  point = ask_over_the_sign(tab, "Reset all")
+  press_twice(tab, point, is_touch: is_touch)
+  for _ in 0..2 {
+    expect text(tab, ".plans dd")
+      == "FULL at 200, hand count at 15:00 | FULL at 200, hand count at 15:00"
+    expect baseline_week(tab).ends_with(" 750") and your_week(tab).ends_with(" 750")
+    tab.reload()
+  }
+}
+
+test "a press on the slider a second after a double press on an answer sets it" {
+  set_time_limit(120s)
+  is_touch = each(false, true)
+  tab = open_sized(390, 800, is_touch: is_touch)
+  store_own_plan(tab)
+  point = ask_over_the_sign(tab, "Cancel")
+  press_twice(tab, point, is_touch: is_touch)
+  press_at(tab, point, is_touch: is_touch)
+  track = tab.bounding_box(sign)
+
+  // The thumb is 16 pixels wide.
+  cars = 160.0 + 80.0 * (point.0 - track.x - 8.0) / (track.width - 16.0)
+  expect text(tab, ".threshold b") == cars.to_fixed(0)
+}
+
+test "a double click on Reset all leaves the time slider behind it alone" {
+  set_time_limit(120s)
+  tab = open_sized(1920, 1080)
+  tab.click("Barrier timers")
+  ask(tab, "Start over")
+  expect tab.bounding_box("Reset all").overlaps(tab.bounding_box("Time of day"))
+  press_twice(tab, middle(tab, "Reset all"))
+  expect not tab.is_checked("Barrier timers") and text(tab, "#clock") == "13:20"
+}
+
+test "a double click on the link to her week only goes there, and quick clicks on an arrow count" {
+  set_time_limit(120s)
+  tab = open_sized(1920, 1080)
+  for level in [250.0, 260.0] {
+    scroll_until(tab, link, level)
+    point = middle(tab, link)
+    press_twice(tab, point)
+    expect tab.value("Tuesdays") == "4" and your_week(tab).ends_with(" 750")
+    expect tab.is_focused(css("#week")) and tab.bounding_box(css("#week")).y < 200.0
+  }
+
+  field = tab.bounding_box("Tuesdays")
+  press_twice(tab, (field.x + field.width - 18.0, field.y + field.height / 2.0 + 4.0))
+  expect tab.value("Tuesdays") == "2" and your_week(tab).ends_with(" 498")
+}
