@@ -2,8 +2,8 @@
 // uncovered or moved there.
 import test_tabs { BrowserTab, css, wait }
 import ./helpers {
-  baseline_week, middle, open_sized, own_plan, press_at, scroll_until, store_own_plan, text,
-  your_week,
+  baseline_week, choices, middle, open_sized, own_plan, press_at, scroll_until, scrolled,
+  store_own_plan, text, your_week,
 }
 
 with test_tabs
@@ -91,4 +91,74 @@ test "a double click on the link to her week only goes there, and quick clicks o
   field = tab.bounding_box("Tuesdays")
   press_twice(tab, (field.x + field.width - 18.0, field.y + field.height / 2.0 + 4.0))
   expect tab.value("Tuesdays") == "2" and your_week(tab).ends_with(" 498")
+}
+
+fn outcome(tab: BrowserTab) -> List<Text> {
+  focused = tab.count(css(":is(input, select, .pin):focus"))
+  choices(tab) + tab.texts(css("dialog")) + ["{focused} focused", "scrolled by {scrolled(tab)}"]
+}
+
+// The first half has to take its control from under the pointer. The second lands a little aside.
+fn expect_second_half_does_nothing(tab: BrowserTab, point: (F64, F64), is_touch: Bool) {
+  press_at(tab, point, is_touch: is_touch)
+  wait(150ms)
+  after_one = outcome(tab)
+  press_at(tab, (point.0 + 2.0, point.1 - 1.0), is_touch: is_touch)
+  wait(1s)
+  expect outcome(tab) == after_one
+}
+
+// Between them, these have each kind of control in line with the answers, on a phone.
+const behind = [
+  "#chart", ".scrubber", "#pins", ".gains", ".threshold input", ".counts", ".day-counts input",
+  ".times label", ".event-log input",
+]
+
+table Answer    | question: Str                 | label: Str {
+  keep_plan     | "Start over"                  | "Cancel"
+  reset         | "Start over"                  | "Reset all"
+  keep_baseline | "Make your plan the baseline" | "Cancel"
+  replace       | "Make your plan the baseline" | "Replace it"
+  close_help    | "How it works"                | "Close"
+}
+
+test "the second half of a press that closes a dialog does nothing, whatever is behind it" {
+  set_time_limit(5m)
+  (answer, is_touch) = (each(Answer.all), each(false, true))
+  tab = open_sized(390, 800, is_touch: is_touch)
+  store_own_plan(tab)
+  ask(tab, answer.question)
+  tab.focus(answer.label)
+  point = middle(tab, answer.label)
+  tab.press("escape")
+  for selector in behind {
+    tab.store(:local, "baseline", none)
+    store_own_plan(tab)
+    box = tab.bounding_boxes(css(selector))[0]
+    tab.scroll_by(css("html"), 0.0, box.y + box.height / 2.0 - point.1)
+
+    // A click would scroll to the button.
+    tab.fire_event(answer.question, "click")
+    wait(1s)
+    tab.focus(answer.label)
+    expect tab.bounding_boxes(css(selector))[0].y < point.1
+    expect tab.bounding_boxes(css(selector))[0].y + box.height > point.1
+    expect_second_half_does_nothing(tab, point, is_touch)
+  }
+}
+
+test "the second half of a press that moves the page does nothing, whatever comes under it" {
+  set_time_limit(5m)
+  (width, is_touch) = each((390, true), (1920, false))
+  tab = open_sized(width, 1080, is_touch: is_touch)
+  for level in 40..=460 by 30 {
+    scroll_until(tab, link, F64(level))
+    expect_second_half_does_nothing(tab, middle(tab, link), is_touch)
+  }
+
+  // Each of these puts a count's menu where it was.
+  for button in ["Add at 13:30", "Add at 13:00"] {
+    scroll_until(tab, button, 400.0)
+    expect_second_half_does_nothing(tab, middle(tab, button), is_touch)
+  }
 }
