@@ -5,6 +5,7 @@ import widgets/tabs
 import widgets/tooltips
 import ./rules/busy_times { all_free }
 import ./rules/scenarios { Scenario }
+import ./state/double_press
 import ./state/playback
 import ./state/settings
 import ./state/steady
@@ -36,6 +37,7 @@ view Page() {
   <div
     on.keydown={if @listener.press(event, help.commands) is some(shortcut) { run(shortcut) }}
     on.touchstart={}
+    on.mount={double_press.drop_stray_halves()}
   >
     <header class="masthead">
       <hgroup>

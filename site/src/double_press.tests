@@ -77,6 +77,19 @@ test "a double click on Reset all leaves the time slider behind it alone" {
   expect not tab.is_checked("Barrier timers") and text(tab, "#clock") == "13:20"
 }
 
+test "a double press on Replace it doesn't answer the question that it brings up" {
+  set_time_limit(120s)
+  is_touch = each(false, true)
+  tab = open_sized(390, 800, is_touch: is_touch)
+  store_own_plan(tab)
+  ask(tab, "Make your plan the baseline")
+  others = `{"closes_at":180,"counts":[540]}`
+  tab.store(:local, "baseline", others)
+  press_twice(tab, middle(tab, "Replace it"), is_touch: is_touch)
+  expect text(tab, "dialog").contains("will be lost: FULL at 180")
+  expect tab.stored(:local, "baseline") == others
+}
+
 test "a double click on the link to her week only goes there, and quick clicks on an arrow count" {
   set_time_limit(120s)
   tab = open_sized(1920, 1080)
@@ -161,4 +174,34 @@ test "the second half of a press that moves the page does nothing, whatever come
     scroll_until(tab, button, 400.0)
     expect_second_half_does_nothing(tab, middle(tab, button), is_touch)
   }
+}
+
+test "a quick press on a neighbor, or on what she has scrolled there, still counts" {
+  set_time_limit(120s)
+  tab = open_sized(390, 800)
+  scroll_until(tab, "Busy at 06:30", 400.0)
+  for time in ["06:30", "08:30"] {
+    press_at(tab, middle(tab, "Busy at {time}"))
+    wait(150ms)
+  }
+
+  scroll_until(tab, "Busy at 12:30", middle(tab, "Busy at 08:30").1)
+  press_at(tab, (middle(tab, "Busy at 12:30").0 + 9.0, middle(tab, "Busy at 12:30").1))
+  expect text(tab, ".times label:has(:checked)") == "06:30 | 08:30 | 12:30"
+}
+
+test "a swipe that follows a tap on an answer still scrolls, and a key still presses" {
+  set_time_limit(120s)
+  tab = open_sized(390, 800, is_touch: true)
+  store_own_plan(tab)
+  (x, y) = ask_over_the_sign(tab, "Cancel")
+  press_at(tab, (x, y), is_touch: true)
+  wait(150ms)
+  before = scrolled(tab)
+  tab.finger_down(css("html"), x, y + before)
+  tab.finger_move(css("html"), x, y + before - 100.0)
+  tab.finger_up()
+  expect scrolled(tab) > before + 50.0
+  tab.press_in("Barrier timers", "space")
+  expect text(tab, ".plans dd:last-child") == "FULL at 190, hand counts at 08:00, 15:00"
 }

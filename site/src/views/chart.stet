@@ -20,8 +20,8 @@ pub view Chart() {
     aria-label="Cars counted and cars really inside, from 06:00 to 22:00"
     on.pointerdown={if event.button == 0 { @press = :undecided(event.x, event.y) }}
     on.mousedown={
-      // A pointerdown doesn't know how many clicks there have been.
-      if @press == :lifted or event.click_count > 1 { return }
+      // A mouse scrubs at once. A finger's mousedown comes only after it has lifted.
+      if @press == :lifted { return }
       @press = :sliding
       scrub(event)
     }

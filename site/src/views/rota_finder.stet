@@ -89,8 +89,7 @@ view UseButton(rota: Rota) {
     if settings.plan.is_same_as(rota.plan) {
       <b class="success"><Icon name={icons.check}/>"In use"</b>
     } else {
-      // A new plan can shift the rows, so the second half of a double click could take another.
-      <button class="small" on.click={if event.click_count < 2 { rota_search.use(rota) }}>
+      <button class="small" on.click={rota_search.use(rota)}>
         "Use this rota" <span class="sr-only">" of {rota.plan.counts.size}"</span>
       </button>
     }
