@@ -3,7 +3,7 @@
 import json
 import random { Rng }
 import test_tabs { BrowserTab, css, open_blank_tab, open_tab }
-import ../helpers { enter, store_busy, text, your_week }
+import ../helpers { baseline_week, enter, store_busy, store_own_plan, text, your_week }
 import ../rules/plan { count_times }
 
 with test_tabs
@@ -232,4 +232,24 @@ test "the notice says what an open tab kept, when its week and busy times are da
   expect text(tab, "#unreadable")
     == "Your saved week couldn’t be read, so 2 Tuesdays, 1 Friday and 1 Saturday are shown instead. "
       + "Your saved busy times couldn’t be read, so the last good ones are shown instead."
+}
+
+test "an open tab keeps its plan and baseline when they're damaged, and says so" {
+  tab = open_tab("/")
+  store_own_plan(tab)
+  tab.store(:local, "baseline", `{"closes_at":180,"counts":[]}`)
+  for key in ["plan", "baseline"] { tab.store(:local, key, "\{") }
+  expect baseline_week(tab).ends_with(" 1279") and your_week(tab).ends_with(" 309")
+  expect text(tab, "#unreadable")
+    == "Your saved plan and baseline couldn’t be read, so the last good ones are shown instead."
+
+  later = open_tab("/")
+  expect baseline_week(later).ends_with(" 750") and your_week(later).ends_with(" 750")
+  expect text(later, "#unreadable") == notice_of("plan and baseline")
+
+  tab.click("Barrier timers")
+  expect tab.stored(:local, "plan") == json.encode(Plan(190, [120, 540]))
+  expect your_week(tab).ends_with(" 361")
+  expect text(tab, "#unreadable")
+    == "Your saved baseline couldn’t be read, so the last good one is shown instead."
 }
