@@ -3,11 +3,10 @@ import widgets/dialog
 import widgets/shortcuts
 import widgets/tabs
 import widgets/tooltips
-import ./rules/busy_times { all_free }
 import ./rules/scenarios { Scenario }
 import ./state/double_press
 import ./state/playback
-import ./state/settings
+import ./state/settings { StandIn }
 import ./state/steady
 import ./views/building { Building }
 import ./views/comparison { Comparison }
@@ -66,29 +65,35 @@ view UnreadableNotice() {
 }
 
 fn unreadable_notices() -> List<Text> {
-  var plans = List<Text>(), notices = List<Text>()
-  if settings.is_plan_unreadable { plans.push("plan") }
-  if settings.is_baseline_unreadable { plans.push("baseline") }
-  if not plans.is_empty() {
-    notices.push(notice(plans.join(" and "), "current practice is shown"))
+  var notices = List<Text>()
+  (plan, baseline) = (settings.plan_stand_in, settings.baseline_stand_in)
+  if plan is some(both) and plan == baseline {
+    notices.push(notice("plan and baseline", plans_shown(both, "ones are")))
+  } else {
+    if plan is some(kept) { notices.push(notice("plan", plans_shown(kept, "one is"))) }
+    if baseline is some(kept) { notices.push(notice("baseline", plans_shown(kept, "one is"))) }
   }
 
-  // A tab that was already open keeps the last value that it could read.
   if settings.is_week_unreadable {
     notices.push(notice("week", "{settings.her_week.summary()} are shown"))
   }
 
-  if settings.is_busy_unreadable {
-    stand_in = if settings.busy == all_free {
-      "every time is shown as free"
-    } else {
-      "the last good ones are shown"
-    }
-
-    notices.push(notice("busy times", stand_in))
-  }
-
+  if settings.busy_stand_in is some(kept) { notices.push(notice("busy times", times_shown(kept))) }
   notices
+}
+
+fn plans_shown(stand_in: StandIn, one_is: Str) -> Text {
+  match stand_in {
+    :starting => "current practice is shown"
+    :last_good => "the last good {one_is} shown"
+    :unsaved => "your unsaved {one_is} shown"
+  }
+}
+
+table times_shown(stand_in: StandIn) -> Str {
+  :starting => "every time is shown as free"
+  :last_good => "the last good ones are shown"
+  :unsaved => "your unsaved ones are shown"
 }
 
 fn notice(unreadable: Str, stand_in: Str) -> Text {

@@ -12,6 +12,9 @@ import ../rules/week { Refusal, invented_days, misled_by_day, usual_week }
 // A hand count that's being dragged. The page follows it, but it isn't kept until it's dropped.
 pub data Drag { from: CountTime, to: CountTime }
 
+// What's shown in place of saved text that can't be read. An open tab keeps the value that it had.
+pub type StandIn = starting | last_good | unsaved
+
 pub var scenario = Scenario.tuesday
 pub var drag: Drag? = none
 
@@ -54,10 +57,19 @@ pub live terms = Terms {
   busy: @busy,
 }
 
-pub live is_plan_unreadable = @saved_plan.is_unreadable
+live is_plan_unreadable = @saved_plan.is_unreadable
 pub live is_baseline_unreadable = @saved_baseline.is_unreadable
 pub live is_week_unreadable = @saved_week.is_unreadable
-pub live is_busy_unreadable = @saved_busy.is_unreadable
+live is_busy_unreadable = @saved_busy.is_unreadable
+
+// It waits for the drop, since a change in the notice's height would move the pins' track.
+pub live plan_stand_in =
+  stand_in(@is_plan_unreadable, @plan_before_drag == current_practice, @saved_plan.has_failed)
+
+pub live baseline_stand_in =
+  stand_in(@is_baseline_unreadable, @baseline == current_practice, @saved_baseline.has_failed)
+
+pub live busy_stand_in = stand_in(@is_busy_unreadable, @busy == all_free, @saved_busy.has_failed)
 
 pub live is_untouched = @plan == current_practice
   and @baseline == current_practice
@@ -65,6 +77,13 @@ pub live is_untouched = @plan == current_practice
   and @busy == all_free
   and not (@is_plan_unreadable or @is_baseline_unreadable)
   and not (@is_week_unreadable or @is_busy_unreadable)
+
+table stand_in(is_unreadable: Bool, is_starting: Bool, has_failed_to_save: Bool) -> StandIn? {
+  false | _     | _     => none
+  true  | true  | _     => :starting
+  true  | false | false => :last_good
+  true  | false | true  => :unsaved
+}
 
 fn with_drag(take kept: Plan, held: Drag?, marked: Busy) -> Plan {
   if held is some(count) { kept.move_count(count.from, count.to, marked) }

@@ -188,7 +188,8 @@ test "the notice stays if storage is too full to save the plan" {
   tab = open_with("?", count_at_eight)
   tab.set_storage_full(true)
   tab.click("Add at 13:30")
-  expect text(tab, "#unreadable") == notice_of("plan")
+  expect text(tab, "#unreadable")
+    == "Your saved plan couldn’t be read, so your unsaved one is shown instead."
   tab.set_storage_full(false)
   tab.click("Add at 13:00")
   expect text(tab, "#unreadable") == ""
