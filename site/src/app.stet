@@ -71,7 +71,9 @@ fn unreadable_notices() -> List<Text> {
     notices.push(notice("plan and baseline", plans_shown(both, "ones are")))
   } else {
     if plan is some(kept) { notices.push(notice("plan", plans_shown(kept, "one is"))) }
-    if baseline is some(kept) { notices.push(notice("baseline", plans_shown(kept, "one is"))) }
+    if baseline is some(kept) {
+      notices.push(notice("baseline", plans_shown(kept, "one is")))
+    }
   }
 
   if settings.is_week_unreadable {
@@ -91,9 +93,9 @@ fn plans_shown(stand_in: StandIn, one_is: Str) -> Text {
 }
 
 table times_shown(stand_in: StandIn) -> Str {
-  :starting => "every time is shown as free"
+  :starting  => "every time is shown as free"
   :last_good => "the last good ones are shown"
-  :unsaved => "your unsaved ones are shown"
+  :unsaved   => "your unsaved ones are shown"
 }
 
 fn notice(unreadable: Str, stand_in: Str) -> Text {

@@ -75,7 +75,8 @@ fn follows_closely(second: MouseEvent) -> Bool {
   if not expect_second_half.running or Clock.monotonic() == first.lifted_at { return false }
 
   // If she has scrolled since, she has aimed again.
-  if first.control.is_connected and (@scroll_after_first_half else window.scroll_y) != window.scroll_y {
+  if first.control.is_connected
+      and (@scroll_after_first_half else window.scroll_y) != window.scroll_y {
     return false
   }
 
