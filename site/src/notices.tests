@@ -1,6 +1,6 @@
 // A notice of something unreadable says what's really shown.
-import test_tabs { BrowserTab, open_blank_tab }
-import ./helpers { text }
+import test_tabs { BrowserTab, open_blank_tab, open_tab }
+import ./helpers { baseline_week, enter, store_own_plan, text, your_week }
 
 with test_tabs
 
@@ -66,4 +66,68 @@ test "each part's notice says what's shown for it, whatever has happened to it a
       expect said.contains("unsaved") == (shown != defaults[i] and shown != last_good[i])
     }
   }
+}
+
+const all_keys: List<Text> = ["plan", "baseline", "week", "busy"]
+
+fn damage(tab: BrowserTab, keys: [Text]) {
+  for key in keys { tab.store(:local, key, "\{") }
+}
+
+fn notice(tab: BrowserTab) -> Text { text(tab, "#unreadable") }
+
+test "a page that opens with all four settings damaged names them all, until Start over" {
+  tab = open_blank_tab()
+  damage(tab, all_keys)
+  tab.visit("/")
+  plans_and_week =
+    "Your saved plan and baseline couldn’t be read, so current practice is shown instead. "
+      + "Your saved week couldn’t be read, so 4 Tuesdays, 1 Friday and 1 Saturday are shown instead."
+  expect notice(tab)
+    == "{plans_and_week} "
+      + "Your saved busy times couldn’t be read, so every time is shown as free instead."
+  tab.click("Busy at 09:00")
+  expect notice(tab) == plans_and_week
+  tab.click("Start over")
+  tab.click("Reset all")
+  tab.reload()
+  expect notice(tab) == ""
+}
+
+test "an edit that brings back a starting value saves it, and takes away its own sentence" {
+  tab = open_tab("/")
+  tab.click("Barrier timers")
+  enter(tab, "Tuesdays", "3")
+  tab.click("Busy at 09:00")
+  damage(tab, all_keys)
+  expect baseline_week(tab).ends_with(" 624") and your_week(tab).ends_with(" 169")
+  plan = "Your saved plan couldn’t be read, so the last good one is shown instead."
+  baseline = "Your saved baseline couldn’t be read, so current practice is shown instead."
+  week =
+    "Your saved week couldn’t be read, so 3 Tuesdays, 1 Friday and 1 Saturday are shown instead."
+  busy = "Your saved busy times couldn’t be read, so the last good ones are shown instead."
+  expect notice(tab) == "{plan} {baseline} {week} {busy}"
+  tab.click("Barrier timers")
+  expect notice(tab) == "{baseline} {week} {busy}"
+  tab.click("Busy at 09:00")
+  expect notice(tab) == "{baseline} {week}"
+  enter(tab, "Tuesdays", "4")
+  expect notice(tab) == baseline
+  tab.reload()
+  expect baseline_week(tab).ends_with(" 750") and your_week(tab).ends_with(" 750")
+  expect notice(tab) == baseline
+}
+
+test "the last good plan can be made the baseline, which doesn't save it as her plan" {
+  tab = open_tab("/")
+  store_own_plan(tab)
+  damage(tab, ["plan"])
+  tab.click("Make your plan the baseline")
+  tab.click("Replace it")
+  expect baseline_week(tab).ends_with(" 309") and your_week(tab).ends_with(" 309")
+  expect notice(tab) == "Your saved plan couldn’t be read, so the last good one is shown instead."
+  tab.reload()
+  expect baseline_week(tab).ends_with(" 309")
+  expect your_week(tab).ends_with(" 750 worse than the baseline")
+  expect notice(tab) == "Your saved plan couldn’t be read, so current practice is shown instead."
 }

@@ -2,7 +2,7 @@
 import random { Rng }
 import test_tabs { BoundingBox, BrowserTab, css, wait }
 import ./helpers {
-  choices, open_sized, own_plan, scroll_until, scrolled, store_own_plan, text, your_week,
+  choices, middle, open_sized, own_plan, scroll_until, scrolled, store_own_plan, text, your_week,
 }
 
 with test_tabs
@@ -87,6 +87,17 @@ test "a slider is still set by a tap on it or just off it, a drag, the mouse and
   }
 
   expect text(tab, "#clock, .threshold b") == "19:14 | 228"
+}
+
+test "a swipe up from a pin neither scrolls the page nor moves its count" {
+  set_time_limit(120s)
+  tab = open_sized(390, 800, is_touch: true)
+  scroll_until(tab, "Hand count 1", 500.0)
+  before = scrolled(tab)
+  (x, y) = middle(tab, "Hand count 1")
+  touch(tab, [(x, y), (x, y - 200.0)])
+  expect scrolled(tab) == before
+  expect text(tab, ".plans dd:last-child") == "FULL at 200, hand count at 15:00"
 }
 
 // A pin is left out, since a finger on it drags it and never scrolls.

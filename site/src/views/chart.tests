@@ -33,6 +33,18 @@ test "dragging on the chart scrubs, stops at closing, and ends when the button i
   expect text(tab, "#clock") == "22:00"
 }
 
+test "a right click on the chart leaves the clock alone, and a left click there scrubs" {
+  tab = open_tab("/")
+  chart = css("#chart")
+  tab.point_at(chart, tab.bounding_box(chart).width / 4.0, 99.0)
+  tab.right_click(chart)
+  expect text(tab, "#clock") == "13:20"
+  tab.point_at(chart, tab.bounding_box(chart).width / 4.0, 99.0)
+  tab.pointer_down()
+  tab.pointer_up()
+  expect text(tab, "#clock") == "10:00"
+}
+
 test "a finger that scrolls the page from the chart leaves the moment alone" {
   tab = open_tab("/")
   tab.finger_down(css("#chart"), 100.0, 250.0)

@@ -1,6 +1,6 @@
 import random
 import test_tabs { BrowserTab, css, open_blank_tab, open_tab }
-import ../helpers { store_plan, text }
+import ../helpers { store_plan, text, your_week }
 import ../rules/clock { at, time_text }
 import ../rules/plan { CountTime }
 
@@ -137,6 +137,14 @@ test "a change from another tab ends a drag, and isn't overwritten by the drop" 
   tab.store(:local, "plan", `{"closes_at":200,"counts":[540,60]}`)
   tab.pointer_up()
   expect text(tab, ".count-mark") == "Hand count 15:00 | Hand count 07:00"
+}
+
+test "with no counts, the track says that the counter is never corrected" {
+  tab = open_tab("/")
+  expect text(tab, "#pins") == ""
+  tab.click("Remove the 15:00 count")
+  expect text(tab, "#pins") == "None, so the counter is never corrected."
+  expect your_week(tab).replace(" worse than the baseline", "") == "157 | 69 | 184 | 881"
 }
 
 fn expect_apart(tab: BrowserTab, selector: Str) {

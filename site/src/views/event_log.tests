@@ -25,6 +25,20 @@ test "the log has the events up to the moment on show, newest first" {
   expect tab.is_visible("No barrier has been left up yet, and no count made.")
 }
 
+test "at opening the log is empty, and each topic says so in its own words" {
+  tab = open_tab("/")
+  scrub_to(tab, 6, 0)
+  expect text(tab, "#latest") == "The garage has just opened."
+  for (topic, words) in [
+    ("All", "Nothing has happened at the gates yet."),
+    ("Missed", "The counter hasn’t missed a car yet."),
+    ("Misled", "No driver has been misled yet."),
+  ] {
+    tab.click(topic)
+    expect text(tab, "#log-title small") == "0 events up to 06:00" and tab.is_visible(words)
+  }
+}
+
 test "the log agrees with the running totals" {
   tab = open_tab("/")
   expect newest(tab)[3..] == ["200", "153"]

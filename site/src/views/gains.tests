@@ -169,6 +169,20 @@ test "Enter leaves a count alone if it can spare no one" {
   expect text(tab, "#suggestion") == "The 21:30 count spares no drivers, wherever it’s moved."
 }
 
+test "a count that does harm says so on its bar, and is offered no move even at a busy time" {
+  tab = open_tab("/")
+  tab.click("Market Saturday")
+  store_plan(tab, [at(10, 30)], closes_at: 240)
+  expect text(tab, "#outcome dd") == "186 | 183"
+  tab_to_pin(tab, 1)
+  expect tab.name_of(bar("10:30"))
+    == "Keep this count at 10:30: 28 more drivers misled, compared with leaving it out"
+  tab.click("Busy at 10:30")
+  tab_to_pin(tab, 1)
+  expect text(tab, "#suggestion")
+    == "The 10:30 count spares no drivers at a free time, wherever it’s moved."
+}
+
 test "the keyboard's bars outlast a visit to another window, but not their count" {
   tab = open_tab("/")
   tab_to_pin(tab, 1)

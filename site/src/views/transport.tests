@@ -14,6 +14,15 @@ test "Play runs the clock at the chosen speed, and Pause holds it" {
   expect text(tab, "#clock") == "13:30"
 }
 
+test "three seconds of a replay are an hour at Normal speed, and three hours at Fast" {
+  (speed, earliest, latest) = each(("Normal", "06:55", "07:05"), ("Fast", "08:55", "09:05"))
+  tab = open_tab("/")
+  tab.click(speed)
+  tab.click("Replay")
+  wait(3s)
+  expect earliest <= text(tab, "#clock") <= latest
+}
+
 test "the replay stops at closing, and Play then starts the day again" {
   tab = open_tab("/")
   scrub_to(tab, 21, 50)
