@@ -6,7 +6,8 @@ import widgets/tooltips
 import ./rules/scenarios { Scenario }
 import ./state/double_press
 import ./state/playback
-import ./state/settings { StandIn }
+import ./state/saved_setting { StandIn }
+import ./state/settings
 import ./state/steady
 import ./views/building { Building }
 import ./views/comparison { Comparison }
@@ -76,7 +77,7 @@ fn unreadable_notices() -> List<Text> {
     }
   }
 
-  if settings.is_week_unreadable {
+  if settings.week_stand_in is not none {
     notices.push(notice("week", "{settings.her_week.summary()} are shown"))
   }
 

@@ -131,3 +131,12 @@ test "the last good plan can be made the baseline, which doesn't save it as her 
   expect your_week(tab).ends_with(" 750 worse than the baseline")
   expect notice(tab) == "Your saved plan couldn’t be read, so current practice is shown instead."
 }
+
+test "a click on a pin leaves a damaged plan alone, but entering the week that's shown saves it" {
+  tab = open_tab("/")
+  damage(tab, ["plan", "week"])
+  tab.click("Hand count 1")
+  enter(tab, "Tuesdays", "04")
+  tab.reload()
+  expect notice(tab) == "Your saved plan couldn’t be read, so current practice is shown instead."
+}

@@ -1,6 +1,5 @@
 // The day that's being replayed, the plan that it's replayed under, the baseline to compare with,
 // the week that they're judged by, and the attendant's busy times.
-import json { Json }
 import storage
 import ../rules/busy_times { Busy, all_free }
 import ../rules/plan { CountTime, Plan, Threshold, current_practice }
@@ -8,12 +7,10 @@ import ../rules/replay { Replay }
 import ../rules/rotas { Terms }
 import ../rules/scenarios { Scenario }
 import ../rules/week { Refusal, invented_days, misled_by_day, usual_week }
+import ./saved_setting { saved_setting }
 
 // A hand count that's being dragged. The page follows it, but it isn't kept until it's dropped.
 pub data Drag { from: CountTime, to: CountTime }
-
-// What's shown in place of saved text that can't be read. An open tab keeps the value that it had.
-pub type StandIn = starting | last_good | unsaved
 
 pub var scenario = Scenario.tuesday
 pub var drag: Drag? = none
@@ -22,10 +19,21 @@ pub var drag: Drag? = none
 var keyboard_pin: Int? = none
 
 // Another tab may have moved the count that's being dragged in this one.
-live saved_plan = storage.slot("plan", current_practice, on.outside_change: cancel_drag())
-live saved_baseline = storage.slot("baseline", current_practice)
-live saved_week = storage.slot("week", usual_week)
-live saved_busy = storage.slot("busy", all_free, on.outside_change: cancel_busy_drag())
+const plan_key = "plan"
+live plan_slot = storage.slot(plan_key, current_practice, on.outside_change: cancel_drag())
+live saved_plan = saved_setting(@plan_slot, plan_key, current_practice)
+
+const baseline_key = "baseline"
+live baseline_slot = storage.slot(baseline_key, current_practice)
+live saved_baseline = saved_setting(@baseline_slot, baseline_key, current_practice)
+
+const week_key = "week"
+live week_slot = storage.slot(week_key, usual_week)
+live saved_week = saved_setting(@week_slot, week_key, usual_week)
+
+const busy_key = "busy"
+live busy_slot = storage.slot(busy_key, all_free, on.outside_change: cancel_busy_drag())
+live saved_busy = saved_setting(@busy_slot, busy_key, all_free)
 
 pub live busy = @saved_busy.value
 pub live baseline = @saved_baseline.value
@@ -57,33 +65,18 @@ pub live terms = Terms {
   busy: @busy,
 }
 
-live is_plan_unreadable = @saved_plan.is_unreadable
-pub live is_baseline_unreadable = @saved_baseline.is_unreadable
-pub live is_week_unreadable = @saved_week.is_unreadable
-live is_busy_unreadable = @saved_busy.is_unreadable
-
-// It waits for the drop, since a change in the notice's height would move the pins' track.
-pub live plan_stand_in =
-  stand_in(@is_plan_unreadable, @plan_before_drag == current_practice, @saved_plan.has_failed)
-
-pub live baseline_stand_in =
-  stand_in(@is_baseline_unreadable, @baseline == current_practice, @saved_baseline.has_failed)
-
-pub live busy_stand_in = stand_in(@is_busy_unreadable, @busy == all_free, @saved_busy.has_failed)
+// Each is none while that setting can be read. The plan's doesn't follow a drag, since a change in
+// the notice's height would move the pins' track.
+pub live plan_stand_in = @saved_plan.stand_in
+pub live baseline_stand_in = @saved_baseline.stand_in
+pub live week_stand_in = @saved_week.stand_in
+pub live busy_stand_in = @saved_busy.stand_in
 
 pub live is_untouched = @plan == current_practice
-  and @baseline == current_practice
-  and @her_week == usual_week
-  and @busy == all_free
-  and not (@is_plan_unreadable or @is_baseline_unreadable)
-  and not (@is_week_unreadable or @is_busy_unreadable)
-
-table stand_in(is_unreadable: Bool, is_starting: Bool, has_failed_to_save: Bool) -> StandIn? {
-  false | _     | _     => none
-  true  | true  | _     => :starting
-  true  | false | false => :last_good
-  true  | false | true  => :unsaved
-}
+  and not @saved_plan.is_unreadable
+  and @saved_baseline.is_untouched
+  and @saved_week.is_untouched
+  and @saved_busy.is_untouched
 
 fn with_drag(take kept: Plan, held: Drag?, marked: Busy) -> Plan {
   if held is some(count) { kept.move_count(count.from, count.to, marked) }
@@ -110,15 +103,14 @@ pub fn newest_terms() -> Terms {
   @terms
 }
 
-pub fn set_baseline(chosen: Plan) {
-  @saved_baseline.set(chosen)
-  if @is_baseline_unreadable { overwrite("baseline", chosen) }
-}
+pub fn set_baseline(chosen: Plan) { @saved_baseline.set(chosen) }
 
 pub fn set_days_like(like: Scenario, typed: Str) {
   count = typed.trim().to_int() else fail Refusal.not_a_count
   @saved_week.change(it => it.set(like, count))
-  if @is_week_unreadable { overwrite("week", @her_week) }
+
+  // An entry such as "04" can leave the week as it was, but she has still chosen it.
+  @saved_week.save_stand_in()
 }
 
 pub fn mark_time(time: CountTime, is_busy: Bool) {
@@ -128,17 +120,11 @@ pub fn mark_time(time: CountTime, is_busy: Bool) {
 
 pub fn start_over() {
   @saved_plan.set(current_practice)
-  if @is_plan_unreadable { overwrite("plan", current_practice) }
-  set_baseline(current_practice)
+  @saved_baseline.set(current_practice)
   @saved_week.set(usual_week)
-  if @is_week_unreadable { overwrite("week", usual_week) }
   @saved_busy.set(all_free)
-  if @is_busy_unreadable { overwrite("busy", all_free) }
   @drag = none
 }
-
-// A slot won't save its default over text that it can't read. If this fails too, the notice stays.
-fn overwrite<T: Json>(key: Str, chosen: T) { _ = Storage.set(:local, key, json.encode(chosen)) }
 
 pub fn close_sign_at(cars: Threshold) { change_plan((it, _) => it.close_at(cars)) }
 

@@ -52,7 +52,7 @@ pub view Comparison() {
       "misled in them."
     </small>
     <button
-      disabled={settings.plan.is_same_as(settings.baseline) and not settings.is_baseline_unreadable}
+      disabled={settings.plan.is_same_as(settings.baseline) and settings.baseline_stand_in is none}
       on.click={replace_baseline()}
     >
       "Make your plan the baseline"
