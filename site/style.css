@@ -40,8 +40,6 @@ html { overflow-y: scroll; }
 
 main { padding: 0 var(--margin) 24px; }
 
-#unreadable { margin: 12px 0 0; }
-
 .day-picker { display: flex; flex-wrap: wrap; align-items: center; gap: 6px 24px; padding: 6px 0 12px; }
 .day-picker p { flex: 1 1 26rem; margin: 0; font-size: 13px; }
 main > [role=tabpanel] { margin: 0; padding: 0; }

@@ -6,7 +6,6 @@ import widgets/tooltips
 import ./rules/scenarios { Scenario }
 import ./state/double_press
 import ./state/playback
-import ./state/saved_setting { StandIn }
 import ./state/settings
 import ./state/steady
 import ./views/building { Building }
@@ -17,6 +16,7 @@ import ./views/plan_editor { PlanEditor }
 import ./views/street_sign { StreetSign }
 import ./views/timeline { Timeline }
 import ./views/totals { Totals }
+import ./views/unreadable_notice { UnreadableNotice }
 import ./views/week_panel { WeekPanel }
 
 var shows_help = false
@@ -55,52 +55,6 @@ view Page() {
     <dialog.ConfirmDialog/>
     <tooltips.Tooltips/>
   </div>
-}
-
-view UnreadableNotice() {
-  live notices = unreadable_notices()
-
-  if not @notices.is_empty() {
-    <p id="unreadable" class="alert warning" role="alert">{@notices.join(" ")}</p>
-  }
-}
-
-fn unreadable_notices() -> List<Text> {
-  var notices = List<Text>()
-  (plan, baseline) = (settings.plan_stand_in, settings.baseline_stand_in)
-  if plan is some(both) and plan == baseline {
-    notices.push(notice("plan and baseline", plans_shown(both, "ones are")))
-  } else {
-    if plan is some(kept) { notices.push(notice("plan", plans_shown(kept, "one is"))) }
-    if baseline is some(kept) {
-      notices.push(notice("baseline", plans_shown(kept, "one is")))
-    }
-  }
-
-  if settings.week_stand_in is not none {
-    notices.push(notice("week", "{settings.her_week.summary()} are shown"))
-  }
-
-  if settings.busy_stand_in is some(kept) { notices.push(notice("busy times", times_shown(kept))) }
-  notices
-}
-
-fn plans_shown(stand_in: StandIn, one_is: Str) -> Text {
-  match stand_in {
-    :starting => "current practice is shown"
-    :last_good => "the last good {one_is} shown"
-    :unsaved => "your unsaved {one_is} shown"
-  }
-}
-
-table times_shown(stand_in: StandIn) -> Str {
-  :starting  => "every time is shown as free"
-  :last_good => "the last good ones are shown"
-  :unsaved   => "your unsaved ones are shown"
-}
-
-fn notice(unreadable: Str, stand_in: Str) -> Text {
-  "Your saved {unreadable} couldn’t be read, so {stand_in} instead."
 }
 
 view DayPicker() {

@@ -1,0 +1,1 @@
+#unreadable { margin: 12px 0 0; }
