@@ -6,7 +6,7 @@ import widgets/tooltips
 import ./rules/scenarios { Scenario }
 import ./state/double_press
 import ./state/playback
-import ./state/settings
+import ./state/replays
 import ./state/steady
 import ./views/building { Building }
 import ./views/comparison { Comparison }
@@ -59,8 +59,8 @@ view Page() {
 
 view DayPicker() {
   fn open(scenario: Scenario) {
-    if scenario == settings.scenario { return }
-    settings.choose_day(scenario)
+    if scenario == replays.scenario { return }
+    replays.choose_day(scenario)
     playback.go_to(scenario.complaint)
   }
 
@@ -69,12 +69,12 @@ view DayPicker() {
       id="days"
       aria-label="Day to replay"
       items={Scenario.all}
-      selected={settings.scenario}
+      selected={replays.scenario}
       on.select={open(value)}
     >
       view label(scenario) { {scenario.title} }
     </tabs.Tabs>
-    <p class="muted">{settings.scenario.story()}</p>
+    <p class="muted">{replays.scenario.story()}</p>
   </div>
 }
 

@@ -1,6 +1,6 @@
 // The moment that's on show. Nothing else is kept about how the supervisor got there.
 import ../rules/clock { Minute, last_minute }
-import ./settings
+import ./replays
 
 pub table Speed | title: Str | minutes_a_second: Int {
   slow          | "Slow"     | 4
@@ -8,11 +8,11 @@ pub table Speed | title: Str | minutes_a_second: Int {
   fast          | "Fast"     | 60
 }
 
-pub var minute: Minute = settings.scenario.complaint
+pub var minute: Minute = replays.scenario.complaint
 pub var is_playing = false
 pub var speed = Speed.normal
 
-pub live figures = settings.replay.at(@minute)
+pub live figures = replays.yours.at(@minute)
 
 // Going to a moment pauses there, so that it can be read.
 pub fn go_to(target: Int) {

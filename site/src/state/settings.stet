@@ -1,26 +1,17 @@
-// The day that's being replayed, the plan that it's replayed under, the baseline to compare with,
-// the week that they're judged by, and the attendant's busy times.
+// The four settings that the browser keeps and its tabs share: her plan, the baseline to compare it
+// with, the week that they're judged by, and the attendant's busy times.
 import storage
 import ../rules/busy_times { Busy, all_free }
 import ../rules/plan { CountTime, Plan, Threshold, current_practice }
-import ../rules/replay { Replay }
 import ../rules/rotas { Terms }
 import ../rules/scenarios { Scenario }
-import ../rules/week { Refusal, invented_days, misled_by_day, usual_week }
+import ../rules/week { Refusal, usual_week }
+import ./drag { with_drag }
 import ./saved_setting { saved_setting }
 
-// A hand count that's being dragged. The page follows it, but it isn't kept until it's dropped.
-pub data Drag { from: CountTime, to: CountTime }
-
-pub var scenario = Scenario.tuesday
-pub var drag: Drag? = none
-
-// The place in the plan of the count whose pin has the focus, if she reached it by keyboard.
-var keyboard_pin: Int? = none
-
-// Another tab may have moved the count that's being dragged in this one.
+// Another tab's change ends a drag in this one, since it may have moved that count.
 const plan_key = "plan"
-live plan_slot = storage.slot(plan_key, current_practice, on.outside_change: cancel_drag())
+live plan_slot = storage.slot(plan_key, current_practice, on.outside_change: drag.end())
 live saved_plan = saved_setting(@plan_slot, plan_key, current_practice)
 
 const baseline_key = "baseline"
@@ -32,31 +23,14 @@ live week_slot = storage.slot(week_key, usual_week)
 live saved_week = saved_setting(@week_slot, week_key, usual_week)
 
 const busy_key = "busy"
-live busy_slot = storage.slot(busy_key, all_free, on.outside_change: cancel_busy_drag())
+live busy_slot = storage.slot(busy_key, all_free, on.outside_change: drag.end_if_over(@busy))
 live saved_busy = saved_setting(@busy_slot, busy_key, all_free)
 
-pub live busy = @saved_busy.value
-pub live baseline = @saved_baseline.value
 pub live plan_before_drag = @saved_plan.value
-pub live plan = with_drag(@plan_before_drag, @drag, @busy)
-
-pub live keyboard_count = if @drag is none and @keyboard_pin is some(place) {
-  @plan.counts.get(place)
-} else {
-  none
-}
-
-pub live count_in_hand = if @drag is some(held) { some(held.to) } else { @keyboard_count }
-pub live rest_of_plan = without_count(@plan, @count_in_hand)
-pub live day = @scenario.day()
-pub live barriers = @day.barriers_under(@plan)
-pub live replay = Replay(@day, @plan)
-pub live baseline_replay = Replay(@day, @baseline)
-
-live days = invented_days()
+pub live plan = with_drag(@plan_before_drag, drag.held, @busy)
+pub live baseline = @saved_baseline.value
 pub live her_week = @saved_week.value
-pub live misled = misled_by_day(@days, @plan)
-pub live baseline_misled = misled_by_day(@days, @baseline)
+pub live busy: Busy = @saved_busy.value
 
 pub live terms = Terms {
   closes_at: @plan.closes_at,
@@ -77,18 +51,6 @@ pub live is_untouched = @plan == current_practice
   and @saved_baseline.is_untouched
   and @saved_week.is_untouched
   and @saved_busy.is_untouched
-
-fn with_drag(take kept: Plan, held: Drag?, marked: Busy) -> Plan {
-  if held is some(count) { kept.move_count(count.from, count.to, marked) }
-  kept
-}
-
-fn without_count(take kept: Plan, time: CountTime?) -> Plan {
-  if time is some(removed) { kept.remove_count(removed) }
-  kept
-}
-
-pub fn choose_day(chosen: Scenario) { @scenario = chosen }
 
 // A tab that was asleep may not have heard of it.
 pub fn newest_baseline() -> Plan {
@@ -115,7 +77,7 @@ pub fn set_days_like(like: Scenario, typed: Str) {
 
 pub fn mark_time(time: CountTime, is_busy: Bool) {
   @saved_busy.change(it => it.mark(time, is_busy))
-  cancel_busy_drag()
+  drag.end_if_over(@busy)
 }
 
 pub fn start_over() {
@@ -123,7 +85,7 @@ pub fn start_over() {
   @saved_baseline.set(current_practice)
   @saved_week.set(usual_week)
   @saved_busy.set(all_free)
-  @drag = none
+  drag.end()
 }
 
 pub fn close_sign_at(cars: Threshold) { change_plan((it, _) => it.close_at(cars)) }
@@ -141,47 +103,25 @@ pub fn move_count(from: CountTime, to: CountTime) {
 // Returns false, and leaves the plan alone, if the terms that the rota was found for have changed.
 pub fn use_rota(rota: Plan, searched: Terms) -> Bool {
   if newest_terms() != searched { return false }
-  cancel_drag()
+  drag.end()
   @saved_plan.change(it => it.use_rota(rota, searched.busy))
 }
 
-pub fn pick_up_count(time: CountTime) { @drag = Drag { from: time, to: time } }
-
-pub fn drag_count_to(time: CountTime) {
-  if not @plan.is_free_at(time, @busy) { return }
-  if edit @drag is some(held) { held.to = time }
-}
-
 pub fn drop_count() {
-  if @drag is not none {
-    change_plan((_, _) => {})
-  }
+  dropped = copy (drag.held else return)
+  drag.end()
+  move_count(dropped.from, dropped.to)
 }
 
-pub fn cancel_drag() { @drag = none }
-
-fn cancel_busy_drag() {
-  if @drag is some(held) and @busy.has(held.to) { cancel_drag() }
-}
-
-pub fn set_keyboard_pin(place: Int?) { @keyboard_pin = place }
-
-// A pin gets no blur event when another tab removes its count.
-task forget_removed_pin {
-  restart on @plan.counts.size
-
-  if @keyboard_pin is some(place) and place >= @plan.counts.size { @keyboard_pin = none }
-}
-
-// Drops any count that's in hand, and then makes the change. Both go to the newest saved plan,
-// and by the newest busy times, which a tab that was asleep may not have heard of.
+// Drops any count that's being dragged, and then makes the change. Both go to the newest saved
+// plan, and by the newest busy times, which a tab that was asleep may not have heard of.
 fn change_plan(change: pure fn(edit Plan, Busy)) {
   @saved_busy.read_again()
-  (held, marked) = (@drag, @busy)
+  (held, marked) = (drag.held, @busy)
   @saved_plan.change(it => {
     it = with_drag(it, held, marked)
     change(edit it, marked)
   })
 
-  @drag = none
+  drag.end()
 }

@@ -2,7 +2,7 @@
 import ../rules/day { Gate, raised_at }
 import ../rules/decks { Level, deck_names, spaces_per_deck }
 import ../state/playback
-import ../state/settings
+import ../state/replays
 
 const deck_height = 24
 
@@ -48,7 +48,7 @@ fn vacancy(free: Int) -> Text {
 }
 
 view Barrier(gate: Gate) {
-  live is_raised = raised_at(settings.barriers, playback.minute).has(gate)
+  live is_raised = raised_at(replays.barriers, playback.minute).has(gate)
 
   <li class.raised={@is_raised}>
     <svg viewBox="0 0 26 20" width="26" aria-hidden="true">

@@ -4,6 +4,7 @@ import ../rules/plan { capacity }
 import ../rules/plot { most_cars, percent_across, percent_up }
 import ../rules/stagger
 import ../state/playback
+import ../state/replays
 import ../state/settings
 import ./press { Press, is_mid_scroll }
 
@@ -52,7 +53,7 @@ view Backdrop() {
   for cars in [0, 50, 100, 150, 200] {
     <div class="gridline" style.bottom="{percent_up(cars)}%"><span>"{cars}"</span></div>
   }
-  for i, barrier in settings.barriers key i {
+  for i, barrier in replays.barriers key i {
     <div
       class="raised"
       class.timed={settings.plan.has_timers}
@@ -65,8 +66,8 @@ view Backdrop() {
 view Lines() {
   <svg viewBox="0 {-most_cars} {last_minute} {most_cars}" preserveAspectRatio="none">
     <g transform="scale(1 -1)">
-      <polygon class="high" points={plot.high_gap(settings.replay.moments)}/>
-      <polygon class="low" points={plot.low_gap(settings.replay.moments)}/>
+      <polygon class="high" points={plot.high_gap(replays.yours.moments)}/>
+      <polygon class="low" points={plot.low_gap(replays.yours.moments)}/>
       <line class="capacity" x2={last_minute} y1={capacity} y2={capacity}/>
       <line
         class="closing"
@@ -74,8 +75,8 @@ view Lines() {
         y1={settings.plan.closes_at}
         y2={settings.plan.closes_at}
       />
-      <polyline class="inside" points={plot.inside_line(settings.replay.moments)}/>
-      <polyline class="counted" points={plot.counted_line(settings.replay.moments)}/>
+      <polyline class="inside" points={plot.inside_line(replays.yours.moments)}/>
+      <polyline class="counted" points={plot.counted_line(replays.yours.moments)}/>
     </g>
   </svg>
 }
@@ -89,7 +90,7 @@ view Labels() {
       <span class="count-label"><span class="sr-only">"Hand count "</span>{time_text(time)}</span>
     </span>
   }
-  for i, barrier in settings.barriers key i {
+  for i, barrier in replays.barriers key i {
     <span class="fault" style.left="{percent_across((barrier.from + barrier.until) / 2)}%">
       <b>"{barrier.gate.title} barrier up "</b>
       "{time_text(barrier.from)}–{time_text(barrier.until)}"

@@ -4,6 +4,7 @@ import widgets/dialog
 import ../rules/clock { Minute, last_minute, time_text }
 import ../rules/measures { Measure }
 import ../state/playback
+import ../state/replays
 import ../state/settings
 
 data Row { measure: Measure, baseline: Int, yours: Int, change: Int }
@@ -14,8 +15,8 @@ pub view Comparison() {
 
   live end: Minute = if @is_whole_day { last_minute } else { playback.minute }
   live rows = Measure.all.map(measure => {
-    baseline = measure.up_to(settings.baseline_replay, @end)
-    yours = measure.up_to(settings.replay, @end)
+    baseline = measure.up_to(replays.baseline, @end)
+    yours = measure.up_to(replays.yours, @end)
     Row { measure, baseline, yours, change: yours - baseline }
   })
 

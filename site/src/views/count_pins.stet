@@ -4,6 +4,8 @@ import ../rules/clock { last_minute, time_text }
 import ../rules/plan { CountTime, count_step, count_times }
 import ../rules/plot { minute_under, percent_across }
 import ../rules/stagger
+import ../state/drag
+import ../state/in_hand
 import ../state/settings
 import ./gains
 
@@ -26,10 +28,11 @@ pub view CountPins() {
     on.pointermove={
       if event.id != @grip.pointer { return }
       minute = minute_under(event.x - @grip.offset, event.width, step: count_step)
-      settings.drag_count_to(minute.clamp(count_step, last_minute - count_step))
+      time = minute.clamp(count_step, last_minute - count_step)
+      drag.move_to(time, settings.plan, settings.busy)
     }
     on.pointerup={if event.id == @grip.pointer { settings.drop_count() }}
-    on.pointercancel={if event.id == @grip.pointer { settings.cancel_drag() }}
+    on.pointercancel={if event.id == @grip.pointer { drag.end() }}
   >
     for time in count_times.filter(time => settings.busy.has(time)) {
       <span
@@ -68,27 +71,27 @@ view Pin(place: Int, time: CountTime, row: Int) {
     style.left="{percent_across(time)}%"
     style.--row={row}
     on.pointerdown={
-      if event.button != 0 or settings.drag is not none { return }
+      if event.button != 0 or drag.held is not none { return }
       @grip = Grip { pointer: event.id, offset: event.x - event.width / 2.0 }
-      settings.pick_up_count(time)
+      drag.pick_up(time)
     }
     on.pointermove={}
     on.mousedown={@was_clicked = true}
-    on.focus={if not @was_clicked { settings.set_keyboard_pin(place) }}
+    on.focus={if not @was_clicked { in_hand.set_keyboard_pin(place) }}
     on.blur={
       // If she only left the window, the click that brings her back mustn't change the bars.
       if Window.find(".pin", "").any(((_, has_focus)) => has_focus) { return }
       @was_clicked = false
-      settings.set_keyboard_pin(none)
+      in_hand.set_keyboard_pin(none)
     }
     on.keydown.tab={
       // The button that adds a count has to be back before the browser looks for the next stop.
-      settings.set_keyboard_pin(none)
+      in_hand.set_keyboard_pin(none)
     }
-    on.keydown.enter={if settings.keyboard_count == time { move_to(gains.best?.time) }}
+    on.keydown.enter={if in_hand.keyboard_count == time { move_to(gains.best?.time) }}
     on.keydown.left.prevent={move_to(settings.plan.free_time_before(time, settings.busy))}
     on.keydown.right.prevent={move_to(settings.plan.free_time_after(time, settings.busy))}
-    on.keydown.escape={settings.cancel_drag()}
+    on.keydown.escape={drag.end()}
   >
     <Icon name={icons.chevrons_left_right}/>
   </div>

@@ -2,14 +2,14 @@ import extra/data_table
 import ../rules/clock { time_text }
 import ../rules/log_lines { Topic }
 import ../state/playback
-import ../state/settings
+import ../state/replays
 
 pub view EventLog() {
   var topic = Topic.everything
   var query = data_table.Query { page_size: 10 }
 
   live typed = @query.search
-  live on_topic = log_lines.lines(settings.day, settings.replay.log, @topic)
+  live on_topic = log_lines.lines(replays.day, replays.yours.log, @topic)
   live whole_day = log_lines.with_plate(@on_topic, @typed)
   live found = @query.page_of(log_lines.up_to(@whole_day, playback.minute))
   live columns = [
@@ -82,10 +82,10 @@ pub view EventLog() {
 // The log is a scroll away from the sign, so its newest line is repeated there.
 pub view LatestEvent() {
   <p id="latest">
-    if settings.replay.log.last_where(entry => entry.minute <= playback.minute) is some(entry) {
+    if replays.yours.log.last_where(entry => entry.minute <= playback.minute) is some(entry) {
       <span class="muted">"{time_text(entry.minute)} "</span>
       if entry.event.car() is some(car) {
-        <span class="muted">"{settings.day.visits[car].plate} "</span>
+        <span class="muted">"{replays.day.visits[car].plate} "</span>
       }
       <span class="tone-{log_lines.tone(entry.event).name}">{log_lines.describe(entry)}</span>
     } else {

@@ -4,12 +4,14 @@ import ../rules/clock { time_text }
 import ../rules/plan { CountTime, max_hand_counts }
 import ../rules/plot { percent_across }
 import ../rules/replay { Replay }
+import ../state/in_hand
+import ../state/replays
 import ../state/settings
 
 // A gain of a driver or two shouldn't fill the track.
 const least_scale = 20
 
-live gains = advice.gains(settings.day, settings.rest_of_plan, settings.busy)
+live gains = advice.gains(replays.day, in_hand.rest_of_plan, settings.busy)
 pub live best = advice.best(@gains)
 
 // A count might still help at a time that's busy.
@@ -46,7 +48,7 @@ pub view GainBars() {
 
 fn describe(gain: Gain) -> Text {
   (time, spared) = (time_text(gain.time), advice.spared_text(gain.spared))
-  from = settings.count_in_hand else return "Add a count at {time}: {spared}"
+  from = in_hand.count else return "Add a count at {time}: {spared}"
   if from == gain.time {
     return "Keep this count at {time}: {spared}, compared with leaving it out"
   }
@@ -56,7 +58,7 @@ fn describe(gain: Gain) -> Text {
 
 pub view Suggestion() {
   <div id="suggestion">
-    if settings.count_in_hand is some(from) {
+    if in_hand.count is some(from) {
       <SuggestedMove from={from}/>
     } else {
       <SuggestedCount/>
@@ -84,8 +86,8 @@ view SuggestedCount() {
 }
 
 view SuggestedMove(from: CountTime) {
-  live misled_now = settings.replay.at_closing().misled().with_noun("driver", "drivers")
-  live misled_without = Replay(settings.day, settings.rest_of_plan).at_closing().misled()
+  live misled_now = replays.yours.at_closing().misled().with_noun("driver", "drivers")
+  live misled_without = Replay(replays.day, in_hand.rest_of_plan).at_closing().misled()
 
   if @best is some(best) {
     if best.time == from {
@@ -101,7 +103,7 @@ view SuggestedMove(from: CountTime) {
       // Tabbing here would take the focus from the pin, so the pin hears Enter instead.
       <OfferButton time={best.time} class="small" tabindex="-1">
         "Move it"
-        if settings.keyboard_count is not none { " (Enter)" }
+        if in_hand.keyboard_count is not none { " (Enter)" }
       </OfferButton>
     }
   } else if @gains.is_empty() {
@@ -118,7 +120,7 @@ data Offer { from: CountTime?, to: CountTime }
 view OfferButton(time: CountTime, children: view(), ...button) {
   var pressed: Offer? = none
 
-  live shown = Offer { from: settings.count_in_hand, to: time }
+  live shown = Offer { from: in_hand.count, to: time }
 
   fn accept(offer: Offer) {
     if offer.from is some(from) {

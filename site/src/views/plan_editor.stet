@@ -7,6 +7,7 @@ import ../rules/plan {
 }
 import ../rules/week { usual_week }
 import ../state/playback
+import ../state/replays
 import ../state/settings
 import ./slider { Slider }
 
@@ -73,8 +74,8 @@ view BusyWarning() {
 }
 
 view Outcome() {
-  live baseline = settings.baseline_replay.at_closing().misled()
-  live yours = settings.replay.at_closing().misled()
+  live baseline = replays.baseline.at_closing().misled()
+  live yours = replays.yours.at_closing().misled()
 
   <div id="outcome">
     <h3>"Drivers misled over the whole day"</h3>

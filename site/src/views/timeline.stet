@@ -1,8 +1,9 @@
 // Everything here is drawn against the same hours, one track above another.
 import ../rules/clock { last_minute, time_text }
 import ../rules/plot { percent_across }
+import ../state/in_hand
 import ../state/playback
-import ../state/settings
+import ../state/replays
 import ./chart { Chart, Legend }
 import ./count_pins { CountPins }
 import ./gains { GainBars, Suggestion }
@@ -22,7 +23,7 @@ pub view Timeline() {
     <Track
       label="Drivers spared"
       hint={
-        if settings.count_in_hand is none {
+        if in_hand.count is none {
           "by one more count at each time"
         } else {
           "by this count, moved to each time"
@@ -32,9 +33,9 @@ pub view Timeline() {
       <GainBars/>
       <Suggestion/>
     </Track>
-    <Track label="Your sign"><SignRibbon id="your-sign" replay={settings.replay}/></Track>
+    <Track label="Your sign"><SignRibbon id="your-sign" replay={replays.yours}/></Track>
     <Track label="Baseline sign">
-      <SignRibbon id="baseline-sign" replay={settings.baseline_replay}/>
+      <SignRibbon id="baseline-sign" replay={replays.baseline}/>
       <RibbonLegend/>
     </Track>
   </section>

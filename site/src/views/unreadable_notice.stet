@@ -21,8 +21,12 @@ pub view UnreadableNotice() {
 // The plan and the baseline share a sentence if the same is true of both.
 fn stand_ins() -> List<(Subject, StandIn?)> {
   (plan, baseline) = (settings.plan_stand_in, settings.baseline_stand_in)
-  plans: List<(Subject, StandIn?)> =
-    if plan == baseline { [(:both_plans, plan)] } else { [(:plan, plan), (:baseline, baseline)] }
+  plans: List<(Subject, StandIn?)> = if plan == baseline {
+    [(:both_plans, plan)]
+  } else {
+    [(:plan, plan), (:baseline, baseline)]
+  }
+
   plans + [(:week, settings.week_stand_in), (:busy_times, settings.busy_stand_in)]
 }
 

@@ -2,6 +2,7 @@
 import extra/data_table { Column }
 import ../rules/scenarios { Scenario }
 import ../rules/week { ByDay }
+import ../state/replays
 import ../state/settings
 
 pub fn columns() -> List<Column> {
@@ -15,7 +16,7 @@ fn column(field: Str, label: Str) -> Column {
 pub view Misled(misled: ByDay<Int>, field: Str) {
   live drivers = figure(misled, field)
 
-  if @drivers > figure(settings.baseline_misled, field) {
+  if @drivers > figure(replays.baseline_misled, field) {
     <span class="worse">
       "{@drivers} "
       <small>"worse" <span class="sr-only">" than the baseline"</span></small>

@@ -2,6 +2,7 @@ import fields
 import extra/data_table
 import ../rules/scenarios { Scenario }
 import ../rules/week { Week, most_days }
+import ../state/replays
 import ../state/settings
 import ./busy_picker { BusyPicker }
 import ./rota_finder { RotaFinder }
@@ -83,7 +84,7 @@ view WeekTotals() {
         {row.title}
       } else {
         <Misled
-          misled={if row.is_baseline { settings.baseline_misled } else { settings.misled }}
+          misled={if row.is_baseline { replays.baseline_misled } else { replays.your_misled }}
           field={field}
         />
       }
