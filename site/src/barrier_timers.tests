@@ -1,6 +1,9 @@
 // The switch for barrier timers, and all that it changes on the page.
 import test_tabs { BrowserTab, css, open_blank_tab, open_tab, wait }
-import ./helpers { baseline_week, figures, minutes_spanned, scrub_to, text, your_week }
+import ./helpers {
+  baseline_week, both_plans, comparison_rows, figures, log_rows, minutes_spanned, scrub_to, text,
+  your_week,
+}
 
 with test_tabs
 
@@ -22,7 +25,7 @@ test "timers change Tuesday at once, and turning them off changes it back" {
   expect figures(tab) == "185 | 190 5 too high | 0 | 0"
   expect text(tab, ".fault") == "Exit barrier up 06:45–06:55 | Entry barrier up 17:50–18:00"
   expect text(tab, "#outcome dd") == "126 | 32"
-  expect text(tab, ".plans dd")
+  expect both_plans(tab)
     == "FULL at 200, hand count at 15:00 | FULL at 200, hand count at 15:00, barrier timers"
   tab.press_in(timers, "space")
   expect not tab.is_checked(timers) and text(tab, "#clock, #sign") == "FULL | 13:20"
@@ -42,7 +45,7 @@ test "the day plays on while she switches" {
 
 test "on Saturday, timers turn more away and strand nobody" {
   tab = open_with_timers("Market Saturday")
-  expect tab.texts(css(".comparison td")).chunks(4).map(row => row[..3].join(" | ")).list() == [
+  expect comparison_rows(tab).map(row => "{row.measure} | {row.baseline} | {row.yours}") == [
     "Turned away despite free spaces | 31 | 50",
     "Admitted with nowhere to park | 155 | 0",
     "Drivers misled in all | 186 | 50",
@@ -58,7 +61,7 @@ test "on Saturday, timers turn more away and strand nobody" {
 
 // Each line's time, plate and words, with the newest first.
 fn logged(tab: BrowserTab) -> List<Text> {
-  tab.texts(css(".events tr:has(button.link) td")).chunks(5).map(row => row[..3].join("|")).list()
+  log_rows(tab).map(row => "{row.time}|{row.plate}|{row.words}")
 }
 
 test "on Friday the exit comes down before the cars of 16:30, and stays down" {
@@ -113,7 +116,7 @@ test "the baseline keeps its own timers, in every tab, until she starts over" {
   tab.click("Start over")
   tab.click("Reset all")
   for open in [tab, second] {
-    expect not open.is_checked(timers) and not text(open, ".plans").contains("timers")
+    expect not open.is_checked(timers) and not both_plans(open).contains("timers")
     expect baseline_week(open) == "126 | 60 | 186 | 750" and your_week(open) == baseline_week(open)
   }
 }

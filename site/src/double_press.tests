@@ -2,8 +2,8 @@
 // uncovered or moved there.
 import test_tabs { BrowserTab, css, wait }
 import ./helpers {
-  baseline_week, choices, middle, open_sized, own_plan, press_at, scroll_until, scrolled,
-  store_own_plan, text, your_week,
+  baseline_week, both_plans, choices, middle, open_sized, own_plan, press_at, scroll_until,
+  scrolled, store_own_plan, text, your_plan, your_week,
 }
 
 with test_tabs
@@ -40,13 +40,12 @@ test "a double press on Start over's answers leaves the sign's slider behind the
   tab = open_sized(390, 800, is_touch: is_touch)
   store_own_plan(tab)
   press_twice(tab, ask_over_the_sign(tab, "Cancel"), is_touch: is_touch)
-  expect text(tab, ".plans dd:last-child") == own_plan and your_week(tab).ends_with(" 309")
+  expect your_plan(tab) == own_plan and your_week(tab).ends_with(" 309")
 
   point = ask_over_the_sign(tab, "Reset all")
   press_twice(tab, point, is_touch: is_touch)
   for _ in 0..2 {
-    expect text(tab, ".plans dd")
-      == "FULL at 200, hand count at 15:00 | FULL at 200, hand count at 15:00"
+    expect both_plans(tab) == "FULL at 200, hand count at 15:00 | FULL at 200, hand count at 15:00"
     expect baseline_week(tab).ends_with(" 750") and your_week(tab).ends_with(" 750")
     tab.reload()
   }
@@ -203,5 +202,5 @@ test "a swipe that follows a tap on an answer still scrolls, and a key still pre
   tab.finger_up()
   expect scrolled(tab) > before + 50.0
   tab.press_in("Barrier timers", "space")
-  expect text(tab, ".plans dd:last-child") == "FULL at 190, hand counts at 08:00, 15:00"
+  expect your_plan(tab) == "FULL at 190, hand counts at 08:00, 15:00"
 }

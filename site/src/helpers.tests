@@ -27,6 +27,43 @@ pub fn store_busy(tab: BrowserTab, times: [CountTime], is_heard: Bool = true) {
 // Cars inside, cars counted, drivers wrongly turned away and drivers wrongly admitted.
 pub fn figures(tab: BrowserTab) -> Text { text(tab, ".totals .figure") }
 
+// These are as the comparison describes them.
+pub fn your_plan(tab: BrowserTab) -> Text { text(tab, ".plans dd:last-child") }
+
+pub fn baseline_plan(tab: BrowserTab) -> Text { text(tab, ".plans dd:nth-of-type(1)") }
+
+pub fn both_plans(tab: BrowserTab) -> Text { "{baseline_plan(tab)} | {your_plan(tab)}" }
+
+pub data LogRow { time: Text, plate: Text, words: Text, counter: Text, inside: Text }
+
+// The page of the log that's on show, with the newest first.
+pub fn log_rows(tab: BrowserTab) -> List<LogRow> {
+  cells = tab.texts(css(".events tr:has(button.link) td"))
+  cells.chunks(5)
+    .map(row => LogRow {
+      time: row[0],
+      plate: row[1],
+      words: row[2],
+      counter: row[3],
+      inside: row[4],
+    })
+    .list()
+}
+
+pub data ComparisonRow { measure: Text, baseline: Text, yours: Text, change: Text }
+
+pub fn comparison_rows(tab: BrowserTab) -> List<ComparisonRow> {
+  cells = tab.texts(css(".comparison td"))
+  cells.chunks(4)
+    .map(row => ComparisonRow { measure: row[0], baseline: row[1], yours: row[2], change: row[3] })
+    .list()
+}
+
+pub fn comparison_line(tab: BrowserTab, index: Int) -> Text {
+  row = comparison_rows(tab)[index]
+  "{row.measure} | {row.baseline} | {row.yours} | {row.change}"
+}
+
 // The minutes on the chart that line up with an element's left edge, middle and right edge.
 pub fn minutes_spanned(tab: BrowserTab, selector: Str) -> List<Int> {
   chart = tab.bounding_box(css("#chart"))

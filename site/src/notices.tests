@@ -1,16 +1,24 @@
 // A notice of something unreadable says what's really shown.
 import test_tabs { BrowserTab, open_blank_tab, open_tab }
-import ./helpers { baseline_week, enter, store_own_plan, text, your_week }
+import ./helpers { baseline_plan, baseline_week, enter, store_own_plan, text, your_plan, your_week }
 
 with test_tabs
 
 // The tab shows a default, her own saved value, or a change of hers that storage had no room for.
 type History = undamaged | damaged_before_opening | default_damaged | own_damaged | change_unsaved
 
-table Part | own: Str                           | default_words: Str            | selector: Str {
-  plan     | `{"closes_at":190,"counts":[540]}` | "current practice is shown"   | ".plans dd:last-child"
-  baseline | `{"closes_at":180,"counts":[540]}` | "current practice is shown"   | ".plans dd:nth-of-type(1)"
-  busy     | `{"times":[60]}`                   | "every time is shown as free" | ".times label:has(:checked)"
+table Part | own: Str                           | default_words: Str {
+  plan     | `{"closes_at":190,"counts":[540]}` | "current practice is shown"
+  baseline | `{"closes_at":180,"counts":[540]}` | "current practice is shown"
+  busy     | `{"times":[60]}`                   | "every time is shown as free"
+}
+
+fn Part.shown(self, tab: BrowserTab) -> Text {
+  match self {
+    :plan => your_plan(tab)
+    :baseline => baseline_plan(tab)
+    :busy => text(tab, ".times label:has(:checked)")
+  }
 }
 
 fn Part.change(self, tab: BrowserTab) {
@@ -38,14 +46,14 @@ test "each part's notice says what's shown for it, whatever has happened to it a
   }
 
   tab.visit("/")
-  defaults = Part.all.map(part => text(tab, part.selector))
+  defaults = Part.all.map(part => part.shown(tab))
   for part in Part.all {
     if histories[Int(part)] is :own_damaged | :change_unsaved {
       tab.store(:local, part.name, part.own)
     }
   }
 
-  last_good = Part.all.map(part => text(tab, part.selector))
+  last_good = Part.all.map(part => part.shown(tab))
   for part in Part.all {
     if histories[Int(part)] != :undamaged { tab.store(:local, part.name, "?") }
   }
@@ -56,7 +64,7 @@ test "each part's notice says what's shown for it, whatever has happened to it a
   }
 
   for i, part in Part.all {
-    (shown, said) = (text(tab, part.selector), sentence_about(tab, part))
+    (shown, said) = (part.shown(tab), sentence_about(tab, part))
     expect (shown == last_good[i]) or histories[i] == :change_unsaved
     if histories[i] == :undamaged {
       expect said == ""

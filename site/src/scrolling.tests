@@ -2,7 +2,8 @@
 import random { Rng }
 import test_tabs { BoundingBox, BrowserTab, css, wait }
 import ./helpers {
-  choices, middle, open_sized, own_plan, scroll_until, scrolled, store_own_plan, text, your_week,
+  choices, middle, open_sized, own_plan, scroll_until, scrolled, store_own_plan, text, your_plan,
+  your_week,
 }
 
 with test_tabs
@@ -33,7 +34,7 @@ test "a swipe up from the sign's slider leaves her plan and her rotas, and a tap
   wait(1s)
   for (below, drift) in [(0.0, 0.0), (20.0, 0.0), (0.0, 15.0)] {
     swipe_up_from(tab, sign, below: below, drift: drift)
-    expect text(tab, ".plans dd:last-child") == own_plan and tab.value(sign) == "190"
+    expect your_plan(tab) == own_plan and tab.value(sign) == "190"
     expect tab.count(css("#rotas tbody tr")) == 4
   }
 
@@ -97,7 +98,7 @@ test "a swipe up from a pin neither scrolls the page nor moves its count" {
   (x, y) = middle(tab, "Hand count 1")
   touch(tab, [(x, y), (x, y - 200.0)])
   expect scrolled(tab) == before
-  expect text(tab, ".plans dd:last-child") == "FULL at 200, hand count at 15:00"
+  expect your_plan(tab) == "FULL at 200, hand count at 15:00"
 }
 
 // A pin is left out, since a finger on it drags it and never scrolls.

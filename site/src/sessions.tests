@@ -2,7 +2,7 @@
 // the day, the plan and the minute alone.
 import random { Rng }
 import test_tabs { BrowserTab, css, open_tab, wait }
-import ./helpers { baseline_week, text, your_week }
+import ./helpers { baseline_week, comparison_rows, log_rows, text, your_week }
 import ./rules/clock { Minute, time_text }
 import ./rules/figures { Figures }
 import ./rules/model
@@ -103,17 +103,15 @@ fn Session.expect_shown(self, tab: BrowserTab) {
   spaces = @yours.closes_at - now.counter
   expect text(tab, "#sign") == if spaces > 0 { "{spaces}" } else { "FULL" }
 
-  // Each row of the log has a time, a plate, some words, the counter and the cars inside.
   newest = yours.log.filter(entry => entry.minute <= @minute).reversed()
-  cells = tab.texts(css(".events tr:has(button.link) td"))
-  expect cells.chunks(5).map(row => "{row[0]} {row[3]} {row[4]}").list()
+  expect log_rows(tab).map(row => "{row.time} {row.counter} {row.inside}")
     == newest[..min(10, newest.size)].map(
       entry => "{time_text(entry.minute)} {entry.counter} {entry.inside}"
     )
 
-  compared = tab.texts(css(".comparison td"))
-  expect compared.chunks(4).map(row => row[1]).list() == measures(baseline, @baseline)
-  expect compared.chunks(4).map(row => row[2]).list() == measures(yours, @yours)
+  compared = comparison_rows(tab)
+  expect compared.map(row => row.baseline) == measures(baseline, @baseline)
+  expect compared.map(row => row.yours) == measures(yours, @yours)
 
   (before, after) = (baseline.now.misled(), yours.now.misled())
   expect baseline_week(tab).split_text(" | ").list()[Int(@scenario)] == "{before}"

@@ -3,7 +3,9 @@
 import json
 import random { Rng }
 import test_tabs { BrowserTab, css, open_blank_tab, open_tab }
-import ../helpers { baseline_week, enter, store_busy, store_own_plan, text, your_week }
+import ../helpers {
+  baseline_week, both_plans, enter, store_busy, store_own_plan, text, your_plan, your_week,
+}
 import ../rules/plan { count_times }
 
 with test_tabs
@@ -92,7 +94,7 @@ test "each control changes the newest saved plan, and shows the result" {
     tab.store(:local, "plan", json.encode(expected), is_heard: false)
     control.use(tab, edit expected)
     expect tab.stored(:local, "plan") == json.encode(expected)
-    expect text(tab, ".plans dd:last-child") == expected.summary()
+    expect your_plan(tab) == expected.summary()
   }
 }
 
@@ -104,7 +106,7 @@ test "no control puts a count at a time that another tab has marked busy unnotic
   var meant = current_practice
   control.use(tab, edit meant)
   expect meant != current_practice
-  expect text(tab, ".plans dd:last-child") == current_practice.summary()
+  expect your_plan(tab) == current_practice.summary()
   expect tab.value("Time of hand count 1") == "540" and tab.count(css("#pins .busy")) == 31
 }
 
@@ -123,7 +125,7 @@ test "changes add up while storage is full, and are saved once there's room" {
   tab.set_storage_full(false)
   tab.click("Remove the 15:00 count")
   tab.reload()
-  expect text(tab, ".plans dd:last-child") == "FULL at 200, hand counts at 13:00, 13:30"
+  expect your_plan(tab) == "FULL at 200, hand counts at 13:00, 13:30"
 }
 
 const count_at_eight = `{"closes_at":200,"counts":[120]}`
@@ -151,8 +153,7 @@ test "a damaged plan has a notice of its own, until the plan is saved again" {
     `{"closes_at":200,"counts":[60],"has_timers":"yes"}`,
   )
   tab = open_with(damaged, count_at_eight)
-  expect text(tab, ".plans dd")
-    == "FULL at 200, hand count at 08:00 | FULL at 200, hand count at 15:00"
+  expect both_plans(tab) == "FULL at 200, hand count at 08:00 | FULL at 200, hand count at 15:00"
   expect text(tab, "#unreadable") == notice_of("plan")
   tab.reload()
   expect text(tab, "#unreadable") == notice_of("plan")

@@ -1,14 +1,12 @@
 import test_tabs { BrowserTab, css, open_tab, wait }
 import ../helpers {
   middle, minutes_spanned, open_sized, press_at, rush_hours, scroll_until, store_busy, store_plan,
-  text, your_week,
+  text, your_plan, your_week,
 }
 import ../rules/clock { at, time_text }
 import ../rules/plan { count_times }
 
 with test_tabs
-
-fn your_plan(tab: BrowserTab) -> Text { text(tab, ".plans dd:last-child") }
 
 test "a time is marked by pointer or keyboard, in every tab, and shows on the pins' track" {
   (tab, other) = (open_tab("/"), open_tab("/"))

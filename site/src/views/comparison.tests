@@ -1,26 +1,22 @@
 import test_tabs { BrowserTab, css, open_tab }
-import ../helpers { scrub_to, store_plan, text }
+import ../helpers { both_plans, comparison_line, scrub_to, store_plan, text }
 import ../rules/clock { at }
 
 with test_tabs
 
-fn row(tab: BrowserTab, index: Int) -> Text {
-  tab.texts(css(".comparison td"))[index * 4..index * 4 + 4].join(" | ")
-}
-
 test "a plan is compared with the baseline, for the whole day or up to the moment on show" {
   tab = open_tab("/")
   tab.click("Add this count")
-  expect text(tab, ".plans dd")
+  expect both_plans(tab)
     == "FULL at 200, hand count at 15:00 | FULL at 200, hand counts at 08:30, 15:00"
-  expect row(tab, 0) == "Turned away despite free spaces | 96 | 0 | −96"
-  expect row(tab, 1) == "Admitted with nowhere to park | 30 | 30 | same"
-  expect row(tab, 7) == "Hand counts made | 1 | 2 | +1"
+  expect comparison_line(tab, 0) == "Turned away despite free spaces | 96 | 0 | −96"
+  expect comparison_line(tab, 1) == "Admitted with nowhere to park | 30 | 30 | same"
+  expect comparison_line(tab, 7) == "Hand counts made | 1 | 2 | +1"
   expect text(tab, "#outcome dd") == "126 | 30"
   expect text(tab, ".comparison .success").starts_with("−96 | −96") and text(tab, ".danger") == ""
   tab.click("Up to 13:20")
-  expect row(tab, 2) == "Drivers misled in all | 54 | 0 | −54"
-  expect row(tab, 6) == "Cars let in | 219 | 273 | +54"
+  expect comparison_line(tab, 2) == "Drivers misled in all | 54 | 0 | −54"
+  expect comparison_line(tab, 6) == "Cars let in | 219 | 273 | +54"
 }
 
 test "the largest drift is as large as the one that a hand count corrects" {
@@ -28,7 +24,7 @@ test "the largest drift is as large as the one that a hand count corrects" {
   tab.type("Time of hand count 1", "16:30")
   scrub_to(tab, 16, 30)
   expect text(tab, "#latest") == "16:30 Hand count corrected 168 to 119"
-  expect row(tab, 5) == "Largest drift, in cars | 47 | 49 | +2"
+  expect comparison_line(tab, 5) == "Largest drift, in cars | 47 | 49 | +2"
 }
 
 test "each ribbon is drawn from its own plan" {
@@ -46,7 +42,7 @@ test "a plan that's made the baseline stays as it was when the plan changes agai
   tab.click("Make your plan the baseline")
   tab.click("Replace it")
   tab.click("Remove the 08:30 count")
-  expect row(tab, 2) == "Drivers misled in all | 30 | 126 | +96"
+  expect comparison_line(tab, 2) == "Drivers misled in all | 30 | 126 | +96"
   expect text(tab, ".danger").starts_with("126 | +96 | +96") and text(tab, ".success") == ""
 }
 
@@ -54,7 +50,7 @@ test "both plans carry over to another day" {
   tab = open_tab("/")
   tab.click("Add this count")
   tab.click("Market Saturday")
-  expect row(tab, 2) == "Drivers misled in all | 186 | 85 | −101"
+  expect comparison_line(tab, 2) == "Drivers misled in all | 186 | 85 | −101"
 }
 
 test "the ribbon's wrong spell begins and ends when the sign's does" {
@@ -72,15 +68,15 @@ test "a minute in which a driver is wrongly turned away counts, though its count
   tab = open_tab("/")
   tab.click("Concert Friday")
   store_plan(tab, [at(16, 30), at(19, 30)], closes_at: 210)
-  expect row(tab, 3) == "Minutes FULL with spaces free | 124 | 1 | −123"
+  expect comparison_line(tab, 3) == "Minutes FULL with spaces free | 124 | 1 | −123"
   expect text(tab, ".comparison > small").contains("Part minutes count too")
   marked = css("#your-sign .spell-wrongly_full")
   expect tab.attribute(marked, "x") == "{at(19, 30)}" and tab.attribute(marked, "width") == "1"
   scrub_to(tab, 19, 29)
   tab.click("Up to 19:29")
-  expect row(tab, 3).contains(" | 0 | −")
+  expect comparison_line(tab, 3).contains(" | 0 | −")
   scrub_to(tab, 19, 30)
-  expect row(tab, 3).contains(" | 1 | −")
+  expect comparison_line(tab, 3).contains(" | 1 | −")
   expect text(tab, "#sign") == "36"
   expect text(tab, "#truth") == "The sign offers 36 spaces, and 26 are really free."
 }
@@ -89,9 +85,9 @@ test "a minute in which a driver is wrongly admitted counts, though it ends with
   tab = open_tab("/")
   tab.click("Market Saturday")
   store_plan(tab, [at(7, 30)])
-  expect row(tab, 2) == "Drivers misled in all | 186 | 109 | −77"
-  expect row(tab, 3) == "Minutes FULL with spaces free | 44 | 57 | +13"
-  expect row(tab, 4) == "Minutes open with none free | 109 | 57 | −52"
+  expect comparison_line(tab, 2) == "Drivers misled in all | 186 | 109 | −77"
+  expect comparison_line(tab, 3) == "Minutes FULL with spaces free | 44 | 57 | +13"
+  expect comparison_line(tab, 4) == "Minutes open with none free | 109 | 57 | −52"
 }
 
 test "each day's ribbon names its wrong minutes under current practice" {
@@ -140,5 +136,5 @@ test "the new baseline is the plan that the question named, though another tab h
   tab = ask_with_count_at_eight()
   store_plan(tab, [])
   tab.click("Replace it")
-  expect text(tab, ".plans dd") == "FULL at 200, hand count at 08:00 | FULL at 200, no hand counts"
+  expect both_plans(tab) == "FULL at 200, hand count at 08:00 | FULL at 200, no hand counts"
 }

@@ -1,6 +1,6 @@
 import random { Rng }
-import test_tabs { BrowserTab, css, open_tab, wait }
-import ../helpers { scrub_to, text }
+import test_tabs { BrowserTab, open_tab, wait }
+import ../helpers { LogRow, log_rows, scrub_to, text }
 import ../rules/clock { time_text }
 import ../rules/log_lines { Topic }
 import ../rules/model
@@ -9,7 +9,7 @@ import ../rules/scenarios { Scenario }
 
 with test_tabs
 
-fn newest(tab: BrowserTab) -> List<Text> { tab.texts(css(".events tr:has(button.link) td"))[..5] }
+fn newest(tab: BrowserTab) -> LogRow { log_rows(tab)[0] }
 
 fn events(tab: BrowserTab) -> Text { text(tab, ".events [class*=tone-]") }
 
@@ -17,7 +17,14 @@ test "the log has the events up to the moment on show, newest first" {
   tab = open_tab("/")
   tab.click("Barriers and counts")
   scrub_to(tab, 15, 0)
-  expect newest(tab) == ["15:00", "", "Hand count corrected 198 to 152", "152", "152"]
+  expect newest(tab) == LogRow {
+    time: "15:00",
+    plate: "",
+    words: "Hand count corrected 198 to 152",
+    counter: "152",
+    inside: "152",
+  }
+
   expect text(tab, "#latest") == "15:00 Hand count corrected 198 to 152"
   scrub_to(tab, 14, 59)
   expect events(tab) == "Exit barrier lowered | Exit barrier left up"
@@ -41,7 +48,7 @@ test "at opening the log is empty, and each topic says so in its own words" {
 
 test "the log agrees with the running totals" {
   tab = open_tab("/")
-  expect newest(tab)[3..] == ["200", "153"]
+  expect newest(tab).counter == "200" and newest(tab).inside == "153"
 
   // That's 219 in, 118 out, 54 turned away and two moves of a barrier.
   expect text(tab, "#log-title small") == "393 events up to 13:20"
@@ -61,7 +68,7 @@ test "an event's time goes to that moment" {
 test "a car that's turned away never leaves, though it comes and goes under a better plan" {
   tab = open_tab("/")
   tab.click("Misled")
-  plate = newest(tab)[1]
+  plate = newest(tab).plate
   tab.click("All")
   scrub_to(tab, 22, 0)
   tab.type("Find a plate", plate)
@@ -74,9 +81,9 @@ test "a car that's turned away never leaves, though it comes and goes under a be
 test "the log goes back to its newest page when the moment changes" {
   tab = open_tab("/")
   tab.click("Next page")
-  expect newest(tab)[0] != "13:20"
+  expect newest(tab).time != "13:20"
   scrub_to(tab, 15, 0)
-  expect newest(tab)[0] == "15:00"
+  expect newest(tab).time == "15:00"
 }
 
 fn search(tab: BrowserTab, typed: Str) {
@@ -85,7 +92,7 @@ fn search(tab: BrowserTab, typed: Str) {
 }
 
 fn times_and_plates(tab: BrowserTab) -> Text {
-  text(tab, ".events tr:has(button.link) td:nth-child(-n + 2)")
+  log_rows(tab).map(row => "{row.time} | {row.plate}").join(" | ")
 }
 
 test "Find a plate finds plates, and not words or times" {
@@ -105,16 +112,16 @@ test "Find a plate finds plates, and not words or times" {
   }
 
   tab.click("Clear filters")
-  expect tab.value("Find a plate") == "" and newest(tab)[0] == "22:00"
+  expect tab.value("Find a plate") == "" and newest(tab).time == "22:00"
 }
 
 test "a search starts at its newest page, and has pages of its own" {
   tab = open_tab("/")
   tab.click("Page 40")
   search(tab, "2")
-  expect newest(tab)[..2] == ["13:20", "HS-2962"]
+  expect newest(tab).time == "13:20" and newest(tab).plate == "HS-2962"
   tab.click("Next page")
-  expect newest(tab)[0] < "13:20" and newest(tab)[1].contains("2")
+  expect newest(tab).time < "13:20" and newest(tab).plate.contains("2")
 }
 
 // Text that's pasted from a complaint may have a space or a hyphen that doesn't break, or a dash.

@@ -1,5 +1,5 @@
 import test_tabs { BrowserTab, css, open_tab }
-import ../helpers { scrub_to, store_plan, text }
+import ../helpers { scrub_to, store_plan, text, your_plan }
 import ../rules/clock { at }
 
 with test_tabs
@@ -47,8 +47,6 @@ test "a count that would make things worse hangs below the line" {
 }
 
 fn bar(time: Str) -> Text { css(".gain[aria-label*=' {time}:']") }
-
-fn your_plan(tab: BrowserTab) -> Text { text(tab, ".plans dd:last-child") }
 
 test "during a drag the advice is to move that count, and taking it moves the count" {
   tab = open_tab("/")

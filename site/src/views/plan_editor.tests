@@ -1,5 +1,5 @@
 import test_tabs { BrowserTab, css, open_tab }
-import ../helpers { figures, scrub_to, store_plan, text }
+import ../helpers { figures, scrub_to, store_plan, text, your_plan }
 import ../rules/clock { at }
 
 with test_tabs
@@ -74,7 +74,7 @@ test "a tab that slept through another's changes keeps them when it adds a count
   tab = open_tab("/")
   tab.store(:local, "plan", `{"closes_at":190,"counts":[540,60]}`, is_heard: false)
   tab.click("Add at 13:30")
-  expect text(tab, ".plans dd:last-child") == "FULL at 190, hand counts at 07:00, 13:30, 15:00"
+  expect your_plan(tab) == "FULL at 190, hand counts at 07:00, 13:30, 15:00"
 }
 
 test "a saved plan that breaks the rules gives way to current practice" {
@@ -82,11 +82,11 @@ test "a saved plan that breaks the rules gives way to current practice" {
   for counts in ["[60,60]", "[61]", "[9000]", "[30,60,90,120,150]"] {
     tab.store(:local, "plan", `{"closes_at":200,"counts":` + counts + "}")
     tab.reload()
-    expect text(tab, ".plans dd:last-child") == "FULL at 200, hand count at 15:00"
+    expect your_plan(tab) == "FULL at 200, hand count at 15:00"
   }
 
   tab.store(:local, "plan", `{"closes_at":200,"counts":[60]}`)
-  expect text(tab, ".plans dd:last-child") == "FULL at 200, hand count at 07:00"
+  expect your_plan(tab) == "FULL at 200, hand count at 07:00"
 }
 
 test "a double click adds or removes one count, though another takes its place under the pointer" {

@@ -1,6 +1,7 @@
 import test_tabs { BrowserTab, css, open_tab, wait }
 import ../helpers {
-  baseline_week, enter, rush_hours, scrub_to, store_busy, store_plan, text, your_week,
+  baseline_week, both_plans, comparison_line, enter, rush_hours, scrub_to, store_busy, store_plan,
+  text, your_plan, your_week,
 }
 import ../rules/clock { at }
 import ../rules/plan { CountTime, count_times }
@@ -162,13 +163,13 @@ test "using a rota changes her counts, and nothing else" {
   tab.press_in("Use this rota of 2", "enter")
   expect text(tab, "[role=tab][aria-selected=true], #clock") == "Market Saturday | 12:00"
   plans = "FULL at 200, hand count at 15:00 | FULL at 200, hand counts at 08:30, 18:30"
-  expect text(tab, ".plans dd") == plans
-  expect text(tab, ".comparison td").contains("Drivers misled in all | 186 | 67 |")
+  expect both_plans(tab) == plans
+  expect comparison_line(tab, 2).starts_with("Drivers misled in all | 186 | 67 |")
   expect baseline_week(tab).ends_with(" 750") and your_week(tab).ends_with(" 111")
   expect rows(tab) == usual_rows and in_use(tab) == [false, true, false, false]
   expect tab.is_focused(css(".use", text: "In use"))
   tab.reload()
-  expect text(tab, ".plans dd") == plans
+  expect both_plans(tab) == plans
 }
 
 test "each rota gives the figures that its row showed" {
@@ -201,7 +202,7 @@ test "rotas that are found with timers say so, keep them on, and give their rows
   for i in 0..3 {
     tab.press_in("Use this rota of {i + 1}", "enter")
     expect rows(tab)[i].ends_with(" | " + your_week(tab)) and in_use(tab)[i]
-    expect text(tab, ".plans dd:last-child").ends_with(", barrier timers")
+    expect your_plan(tab).ends_with(", barrier timers")
   }
 }
 
