@@ -1,6 +1,7 @@
 // The figures in page tests are ones that the plain model in rules/scenarios.tests gives too.
 import test_tabs { css, open_tab }
 import ./helpers { figures, scrub_to, text }
+import ./rules/clock { at }
 
 with test_tabs
 
@@ -12,10 +13,10 @@ test "the page opens on the complaint: FULL, with spaces free" {
 
 test "the day starts with a true counter, and ends with both kinds of error" {
   tab = open_tab("/")
-  scrub_to(tab, 6, 0)
+  scrub_to(tab, at(6, 0))
   expect text(tab, "#sign") == "148"
   expect figures(tab) == "52 | 52 no drift | 0 | 0"
-  scrub_to(tab, 22, 0)
+  scrub_to(tab, at(22, 0))
   expect figures(tab) == "38 | 40 2 too high | 96 | 30"
   expect text(tab, "#inside dd:last-child") == "52 at opening + 547 in − 561 out"
   expect text(tab, "#counted dd:last-child") == "Missed 31 in, 33 out since the 15:00 count"
@@ -23,7 +24,7 @@ test "the day starts with a true counter, and ends with both kinds of error" {
 
 test "in the evening the sign offers spaces that aren't there" {
   tab = open_tab("/")
-  scrub_to(tab, 19, 40)
+  scrub_to(tab, at(19, 40))
   expect text(tab, "#counted .figure") == "186 22 too low"
   expect text(tab, "#truth") == "The sign offers 14 spaces, but there are none."
 }

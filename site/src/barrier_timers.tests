@@ -4,6 +4,7 @@ import ./helpers {
   baseline_week, both_plans, comparison_rows, figures, log_rows, minutes_spanned, scrub_to, text,
   your_week,
 }
+import ./rules/clock { at }
 
 with test_tabs
 
@@ -66,16 +67,16 @@ fn logged(tab: BrowserTab) -> List<Text> {
 
 test "on Friday the exit comes down before the cars of 16:30, and stays down" {
   tab = open_with_timers("Concert Friday")
-  scrub_to(tab, 16, 29)
+  scrub_to(tab, at(16, 29))
   expect text(tab, ".gates li") == "Entry OK | Exit left up | 0 circling"
   expect logged(tab).has("16:29|GA-5803|Left, uncounted: barrier up")
-  scrub_to(tab, 16, 30)
+  scrub_to(tab, at(16, 30))
   expect text(tab, ".gates li") == "Entry OK | Exit OK | 0 circling"
   expect logged(tab).filter(line => line.starts_with("16:30")).reversed()[..2]
     == ["16:30||Exit barrier lowered", "16:30|TX-6305|Left"]
-  scrub_to(tab, 16, 31)
+  scrub_to(tab, at(16, 31))
   expect logged(tab).has("16:31|YU-1654|Left, uncounted: tailgating")
-  scrub_to(tab, 22, 0)
+  scrub_to(tab, at(22, 0))
   tab.click("Barriers and counts")
   expect logged(tab)[..2] == ["16:30||Exit barrier lowered", "16:20||Exit barrier left up"]
 }

@@ -1,13 +1,30 @@
 import json
 import test_tabs { BrowserTab, css, open_blank_tab }
 import ./rules/busy_times { Busy }
-import ./rules/clock { at }
+import ./rules/clock { Minute, at }
 import ./rules/plan { CountTime, Plan, Threshold }
 
 pub fn text(tab: BrowserTab, selector: Str) -> Text { tab.texts(css(selector)).join(" | ") }
 
-pub fn scrub_to(tab: BrowserTab, hour: Int, minute: Int) {
-  tab.type("Time of day", "{at(hour, minute)}")
+// A time is in minutes since opening, so write it as `at(13, 20)`.
+pub fn scrub_to(tab: BrowserTab, time: Minute) { tab.type("Time of day", "{time}") }
+
+// A time is at `track_x` and `track_y` on the pins' track, in the middle of the first row of pins.
+pub fn track_x(tab: BrowserTab, time: Minute) -> F64 {
+  tab.bounding_box(css("#pins")).width * F64(time) / 960.0
+}
+
+pub const track_y = 13.0
+
+pub fn point_at_time(tab: BrowserTab, time: Minute) {
+  tab.point_at(css("#pins"), track_x(tab, time), track_y)
+}
+
+// The mouse's button is left down.
+pub fn start_dragging(tab: BrowserTab, from: Minute, to: Minute) {
+  point_at_time(tab, from)
+  tab.pointer_down()
+  point_at_time(tab, to)
 }
 
 // Saves a plan, as another tab would.

@@ -2,7 +2,7 @@
 // the day, the plan and the minute alone.
 import random { Rng }
 import test_tabs { BrowserTab, css, open_tab, wait }
-import ./helpers { baseline_week, comparison_rows, log_rows, text, your_week }
+import ./helpers { baseline_week, comparison_rows, log_rows, scrub_to, text, your_week }
 import ./rules/clock { Minute, time_text }
 import ./rules/figures { Figures }
 import ./rules/model
@@ -47,7 +47,7 @@ fn Session.take_step(edit self, tab: BrowserTab, step: Step) {
       @scenario = scenario
     }
     :scrub(minute) => {
-      tab.type("Time of day", "{minute}")
+      scrub_to(tab, minute)
       @minute = minute
     }
     :play => {

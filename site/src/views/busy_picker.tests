@@ -1,7 +1,7 @@
 import test_tabs { BrowserTab, css, open_tab, wait }
 import ../helpers {
-  middle, minutes_spanned, open_sized, press_at, rush_hours, scroll_until, store_busy, store_plan,
-  text, your_plan, your_week,
+  middle, minutes_spanned, open_sized, point_at_time, press_at, rush_hours, scroll_until, scrub_to,
+  start_dragging, store_busy, store_plan, text, your_plan, your_week,
 }
 import ../rules/clock { at, time_text }
 import ../rules/plan { count_times }
@@ -161,7 +161,7 @@ test "with the rush hours busy, nothing offers them, and the advice chooses amon
     expect tab.is_disabled(css(".count option[value='{time}']")) == rush_hours.has(time)
   }
 
-  tab.type("Time of day", "{at(9, 0)}")
+  scrub_to(tab, at(9, 0))
   expect tab.is_visible("Add at 10:00")
   tab.press_in("Time of day", "tab")
   expect text(tab, "#suggestion p")
@@ -203,14 +203,8 @@ test "with no time free, no count can be added or moved, and the advice says so"
   expect text(tab, "#suggestion") == "No time is free to move the 15:00 count to."
 }
 
-fn point_at_time(tab: BrowserTab, minute: Int) {
-  tab.point_at(css("#pins"), tab.bounding_box(css("#pins")).width * F64(minute) / 960.0, 13.0)
-}
-
 fn drag_to_ten(tab: BrowserTab) {
-  point_at_time(tab, at(15, 0))
-  tab.pointer_down()
-  point_at_time(tab, at(10, 0))
+  start_dragging(tab, at(15, 0), at(10, 0))
   expect your_plan(tab) == "FULL at 200, hand count at 10:00"
 }
 

@@ -1,6 +1,7 @@
 import random
 import test_tabs { BrowserTab, css, open_tab }
 import ../helpers { minutes_spanned, scrub_to, text }
+import ../rules/clock { at }
 
 with test_tabs
 
@@ -73,7 +74,7 @@ test "a tap or a sideways swipe goes to where the finger lifts, and a scroll goe
       :up_or_down => (slant * 3, far / 2)
     }
 
-    scrub_to(tab, 7, 0)
+    scrub_to(tab, at(7, 0))
     tab.finger_down(chart, F64(from) * pixels_a_minute, 150.0)
     if gesture != :tap {
       tab.finger_move(chart, F64(from + minutes) * pixels_a_minute, F64(150 + pixels_down))

@@ -22,7 +22,7 @@ test "a plan is compared with the baseline, for the whole day or up to the momen
 test "the largest drift is as large as the one that a hand count corrects" {
   tab = open_tab("/")
   tab.type("Time of hand count 1", "16:30")
-  scrub_to(tab, 16, 30)
+  scrub_to(tab, at(16, 30))
   expect text(tab, "#latest") == "16:30 Hand count corrected 168 to 119"
   expect comparison_line(tab, 5) == "Largest drift, in cars | 47 | 49 | +2"
 }
@@ -59,7 +59,7 @@ test "the ribbon's wrong spell begins and ends when the sign's does" {
   from = (tab.attribute(spell, "x") else "").to_int() else panic("It has no x.")
   width = (tab.attribute(spell, "width") else "").to_int() else panic("It has no width.")
   for minute in [from - 1, from, from + width - 1, from + width] {
-    scrub_to(tab, 6, minute)
+    scrub_to(tab, minute)
     expect text(tab, "#truth").ends_with("but there are none.") == (from <= minute < from + width)
   }
 }
@@ -72,10 +72,10 @@ test "a minute in which a driver is wrongly turned away counts, though its count
   expect text(tab, ".comparison > small").contains("Part minutes count too")
   marked = css("#your-sign .spell-wrongly_full")
   expect tab.attribute(marked, "x") == "{at(19, 30)}" and tab.attribute(marked, "width") == "1"
-  scrub_to(tab, 19, 29)
+  scrub_to(tab, at(19, 29))
   tab.click("Up to 19:29")
   expect comparison_line(tab, 3).contains(" | 0 | −")
-  scrub_to(tab, 19, 30)
+  scrub_to(tab, at(19, 30))
   expect comparison_line(tab, 3).contains(" | 1 | −")
   expect text(tab, "#sign") == "36"
   expect text(tab, "#truth") == "The sign offers 36 spaces, and 26 are really free."

@@ -1,37 +1,25 @@
 import random
 import test_tabs { BrowserTab, css, open_blank_tab, open_tab }
-import ../helpers { store_plan, text, your_week }
+import ../helpers { point_at_time, start_dragging, store_plan, text, track_x, track_y, your_week }
 import ../rules/clock { at, time_text }
 import ../rules/plan { CountTime }
 
 with test_tabs
 
-fn x_of(tab: BrowserTab, hour: Int) -> F64 {
-  tab.bounding_box(css("#pins")).width * F64(hour - 6) / 16.0
-}
-
-fn point_at_hour(tab: BrowserTab, hour: Int) { tab.point_at(css("#pins"), x_of(tab, hour), 13.0) }
-
-fn start_dragging(tab: BrowserTab, from: Int, to: Int) {
-  point_at_hour(tab, from)
-  tab.pointer_down()
-  point_at_hour(tab, to)
-}
-
 test "the page follows a pin as it's dragged, and the pin stays where it's dropped" {
   tab = open_tab("/")
-  start_dragging(tab, 15, 9)
+  start_dragging(tab, at(15, 0), at(9, 0))
   expect text(tab, ".count-mark") == "Hand count 09:00" and text(tab, "#refused .figure") == "0"
   tab.pointer_up()
-  point_at_hour(tab, 12)
+  point_at_time(tab, at(12, 0))
   expect text(tab, ".count-mark") == "Hand count 09:00"
 }
 
 test "Escape puts a dragged pin back" {
   tab = open_tab("/")
-  start_dragging(tab, 15, 9)
+  start_dragging(tab, at(15, 0), at(9, 0))
   tab.press("escape")
-  point_at_hour(tab, 10)
+  point_at_time(tab, at(10, 0))
   tab.pointer_up()
   expect text(tab, ".count-mark") == "Hand count 15:00"
 }
@@ -40,8 +28,8 @@ test "a touch that the browser cancels puts the pin back" {
   tab = open_blank_tab()
   tab.add_touch_screen()
   tab.visit("/")
-  tab.finger_down(css("#pins"), x_of(tab, 15), 13.0)
-  tab.finger_move(css("#pins"), x_of(tab, 9), 13.0)
+  tab.finger_down(css("#pins"), track_x(tab, at(15, 0)), track_y)
+  tab.finger_move(css("#pins"), track_x(tab, at(9, 0)), track_y)
   expect text(tab, ".count-mark") == "Hand count 09:00"
   tab.cancel_touch()
   expect text(tab, ".count-mark") == "Hand count 15:00"
@@ -51,8 +39,8 @@ test "a pin that's dropped on another stays at the last free time that it crosse
   tab = open_tab("/")
   tab.click("Add at 13:30")
   tab.type("Time of hand count 2", "09:00")
-  start_dragging(tab, 9, 14)
-  point_at_hour(tab, 15)
+  start_dragging(tab, at(9, 0), at(14, 0))
+  point_at_time(tab, at(15, 0))
   tab.pointer_up()
   expect text(tab, ".count-mark") == "Hand count 15:00 | Hand count 14:00"
 }
@@ -69,8 +57,8 @@ test "a shaky click near a pin's edge leaves its count alone" {
 
 test "a pin that's flung to the end of the track lands on the last time" {
   tab = open_tab("/")
-  start_dragging(tab, 15, 19)
-  point_at_hour(tab, 22)
+  start_dragging(tab, at(15, 0), at(19, 0))
+  point_at_time(tab, at(22, 0))
   tab.pointer_up()
   expect text(tab, ".count-mark") == "Hand count 21:30"
 }
@@ -78,9 +66,9 @@ test "a pin that's flung to the end of the track lands on the last time" {
 test "a finger keeps its own pin when a second finger touches another" {
   tab = open_tab("/")
   tab.store(:local, "plan", `{"closes_at":200,"counts":[540,180]}`)
-  tab.finger_down(css("#pins"), x_of(tab, 15), 13.0)
-  tab.finger_down(css("#pins"), x_of(tab, 9), 13.0, finger: 2)
-  tab.finger_move(css("#pins"), x_of(tab, 19), 13.0)
+  tab.finger_down(css("#pins"), track_x(tab, at(15, 0)), track_y)
+  tab.finger_down(css("#pins"), track_x(tab, at(9, 0)), track_y, finger: 2)
+  tab.finger_move(css("#pins"), track_x(tab, at(19, 0)), track_y)
   tab.finger_up()
   tab.finger_up(finger: 2)
   expect text(tab, ".count-mark") == "Hand count 19:00 | Hand count 09:00"
@@ -93,7 +81,6 @@ test "a pin goes as far as the pointer that took it, within the day, and no othe
   tab = open_tab("/")
   tab.resize(width, 800)
   track = css("#pins")
-  half_hour = tab.bounding_box(track).width / 32.0
   for _ in 0..10 {
     // These are in half hours since opening, and the other pin is always well clear.
     from = rng.between(1, 31)
@@ -103,15 +90,15 @@ test "a pin goes as far as the pointer that took it, within the day, and no othe
     off_center = F64(rng.between(-11, 11))
     store_plan(tab, [from * 30, other * 30])
 
-    tab.point_at(track, F64(from) * half_hour + off_center, 13.0)
+    tab.point_at(track, track_x(tab, from * 30) + off_center, track_y)
     tab.pointer_down()
     if rng.below(2) == 0 {
-      tab.finger_down(track, F64(other) * half_hour, 13.0)
-      tab.finger_move(track, F64(rng.between(1, 31)) * half_hour, 13.0)
+      tab.finger_down(track, track_x(tab, other * 30), track_y)
+      tab.finger_move(track, track_x(tab, rng.between(1, 31) * 30), track_y)
       if rng.below(2) == 0 { tab.finger_up() } else { tab.cancel_touch() }
     }
 
-    tab.point_at(track, F64(to) * half_hour + off_center, 14.0)
+    tab.point_at(track, track_x(tab, to * 30) + off_center, track_y + 1.0)
     tab.pointer_up()
     expect tab.stored(:local, "plan")
       == `{"closes_at":200,"counts":`
@@ -133,7 +120,7 @@ test "the arrow keys step a pin over other counts, and stop at the end of the da
 
 test "a change from another tab ends a drag, and isn't overwritten by the drop" {
   tab = open_tab("/")
-  start_dragging(tab, 15, 9)
+  start_dragging(tab, at(15, 0), at(9, 0))
   tab.store(:local, "plan", `{"closes_at":200,"counts":[540,60]}`)
   tab.pointer_up()
   expect text(tab, ".count-mark") == "Hand count 15:00 | Hand count 07:00"
@@ -178,7 +165,7 @@ test "counts at 20:30, 21:00 and 21:30 can each be read, and dragged without mov
     expect_all_clear(tab)
     tab.point_at("Hand count {i + 1}", 13.0, 13.0)
     tab.pointer_down()
-    point_at_hour(tab, 17)
+    point_at_time(tab, at(17, 0))
     tab.pointer_up()
     expect tab.texts(css(".count-mark"))
       == counts.map(time => "Hand count {time_text(if time == taken { at(17, 0) } else { time })}")
@@ -203,7 +190,7 @@ test "a dragged pin stays in its row until it's dropped" {
   tab = open_tab("/")
   store_plan(tab, [at(15, 0), at(9, 0)])
   before = tab.bounding_box("Hand count 1").y
-  start_dragging(tab, 15, 10)
+  start_dragging(tab, at(15, 0), at(10, 0))
   expect tab.bounding_box("Hand count 1").y == before
   tab.pointer_up()
   expect tab.bounding_box("Hand count 1").y > tab.bounding_box("Hand count 2").y

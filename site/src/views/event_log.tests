@@ -1,7 +1,7 @@
 import random { Rng }
 import test_tabs { BrowserTab, open_tab, wait }
 import ../helpers { LogRow, log_rows, scrub_to, text }
-import ../rules/clock { time_text }
+import ../rules/clock { at, time_text }
 import ../rules/log_lines { Topic }
 import ../rules/model
 import ../rules/plan { current_practice }
@@ -16,7 +16,7 @@ fn events(tab: BrowserTab) -> Text { text(tab, ".events [class*=tone-]") }
 test "the log has the events up to the moment on show, newest first" {
   tab = open_tab("/")
   tab.click("Barriers and counts")
-  scrub_to(tab, 15, 0)
+  scrub_to(tab, at(15, 0))
   expect newest(tab) == LogRow {
     time: "15:00",
     plate: "",
@@ -26,15 +26,15 @@ test "the log has the events up to the moment on show, newest first" {
   }
 
   expect text(tab, "#latest") == "15:00 Hand count corrected 198 to 152"
-  scrub_to(tab, 14, 59)
+  scrub_to(tab, at(14, 59))
   expect events(tab) == "Exit barrier lowered | Exit barrier left up"
-  scrub_to(tab, 6, 0)
+  scrub_to(tab, at(6, 0))
   expect tab.is_visible("No barrier has been left up yet, and no count made.")
 }
 
 test "at opening the log is empty, and each topic says so in its own words" {
   tab = open_tab("/")
-  scrub_to(tab, 6, 0)
+  scrub_to(tab, at(6, 0))
   expect text(tab, "#latest") == "The garage has just opened."
   for (topic, words) in [
     ("All", "Nothing has happened at the gates yet."),
@@ -70,7 +70,7 @@ test "a car that's turned away never leaves, though it comes and goes under a be
   tab.click("Misled")
   plate = newest(tab).plate
   tab.click("All")
-  scrub_to(tab, 22, 0)
+  scrub_to(tab, at(22, 0))
   tab.type("Find a plate", plate)
   wait(1s)
   expect events(tab) == "Turned away with 47 spaces free"
@@ -82,7 +82,7 @@ test "the log goes back to its newest page when the moment changes" {
   tab = open_tab("/")
   tab.click("Next page")
   expect newest(tab).time != "13:20"
-  scrub_to(tab, 15, 0)
+  scrub_to(tab, at(15, 0))
   expect newest(tab).time == "15:00"
 }
 
@@ -97,7 +97,7 @@ fn times_and_plates(tab: BrowserTab) -> Text {
 
 test "Find a plate finds plates, and not words or times" {
   tab = open_tab("/")
-  scrub_to(tab, 22, 0)
+  scrub_to(tab, at(22, 0))
   search(tab, "er")
   expect text(tab, "#log-title small") == "2 events up to 22:00"
   expect times_and_plates(tab) == "20:06 | ER-4372 | 19:56 | ER-4372"
@@ -162,7 +162,7 @@ test "a search leaves just the topic's events so far whose plate has that part, 
 
     minute = rng.between(300, 960)
     search(tab, typed_loosely(edit rng, part))
-    scrub_to(tab, 6, minute)
+    scrub_to(tab, minute)
     found =
       lines.filter(line => line.minute <= minute and without_hyphen(line.plate).contains(part))
     expect text(tab, "#log-title small")

@@ -1,12 +1,12 @@
 import test_tabs { BrowserTab, css, open_tab }
-import ../helpers { scrub_to, store_plan, text, your_plan }
+import ../helpers { scrub_to, store_plan, text, track_x, track_y, your_plan }
 import ../rules/clock { at }
 
 with test_tabs
 
 test "following the advice spares as many drivers as it promised" {
   tab = open_tab("/")
-  scrub_to(tab, 22, 0)
+  scrub_to(tab, at(22, 0))
   errors = "#refused .figure, #stranded .figure"
   expect text(tab, errors) == "96 | 30"
   expect text(tab, "#suggestion p")
@@ -53,7 +53,7 @@ test "during a drag the advice is to move that count, and taking it moves the co
   tab.finger_down("Hand count 1", 13.0, 13.0)
   expect text(tab, "#suggestion p")
     == "Move the 15:00 count to 08:00: from 126 drivers misled to 20 over the day."
-  tab.finger_move(css("#pins"), tab.bounding_box(css("#pins")).width / 2.0, 13.0)
+  tab.finger_move(css("#pins"), track_x(tab, at(14, 0)), track_y)
   expect text(tab, "#outcome dd") == "126 | 104"
   expect text(tab, "#suggestion p")
     == "Move the 14:00 count to 08:00: from 104 drivers misled to 20 over the day."

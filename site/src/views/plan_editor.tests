@@ -6,18 +6,18 @@ with test_tabs
 
 test "a moved count corrects the counter from its new time, and leaves the minute before alone" {
   tab = open_tab("/")
-  scrub_to(tab, 9, 59)
+  scrub_to(tab, at(9, 59))
   before = text(tab, ".totals")
   tab.type("Time of hand count 1", "10:00")
   expect text(tab, ".totals") == before
-  scrub_to(tab, 10, 0)
+  scrub_to(tab, at(10, 0))
   expect figures(tab) == "146 | 146 no drift | 0 | 0"
   expect text(tab, ".count-mark") == "Hand count 10:00"
 }
 
 test "the sign closes at the chosen number" {
   tab = open_tab("/")
-  scrub_to(tab, 6, 0)
+  scrub_to(tab, at(6, 0))
   tab.type("Sign says FULL at", "180")
   expect text(tab, "#sign") == "128"
   expect tab.is_visible("That holds back 20 of the 200 spaces.")
@@ -112,7 +112,7 @@ fn listed(tab: BrowserTab) -> Text {
 test "the counts are listed by time, and not in the order added" {
   tab = open_tab("/")
   tab.click("Concert Friday")
-  scrub_to(tab, 22, 0)
+  scrub_to(tab, at(22, 0))
   for time in ["21:30", "21:00", "20:30"] { tab.click("Add at {time}") }
   expect listed(tab) == "15:00 20:30 21:00 21:30"
 }

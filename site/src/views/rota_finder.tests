@@ -131,7 +131,7 @@ test "she can play, scrub and edit during a search, and no other change clears i
   tab = open_with_few_times()
   tab.click("Find the best rotas")
   tab.click("Market Saturday")
-  tab.type("Time of day", "100")
+  scrub_to(tab, at(7, 40))
   tab.click("Add at 08:00")
   tab.click("Play")
   expect text(tab, "#search-status") == "Searching…"
@@ -158,7 +158,7 @@ test "using a rota changes her counts, and nothing else" {
   set_time_limit(120s)
   tab = open_tab("/")
   tab.click("Market Saturday")
-  scrub_to(tab, 12, 0)
+  scrub_to(tab, at(12, 0))
   search(tab)
   tab.press_in("Use this rota of 2", "enter")
   expect text(tab, "[role=tab][aria-selected=true], #clock") == "Market Saturday | 12:00"

@@ -1,5 +1,6 @@
 import test_tabs { becomes_true, open_tab, wait }
 import ../helpers { scrub_to, text }
+import ../rules/clock { at }
 
 with test_tabs
 
@@ -25,7 +26,7 @@ test "three seconds of a replay are an hour at Normal speed, and three hours at 
 
 test "the replay stops at closing, and Play then starts the day again" {
   tab = open_tab("/")
-  scrub_to(tab, 21, 50)
+  scrub_to(tab, at(21, 50))
   tab.click("Play")
   wait(2s)
   expect text(tab, "#clock") == "22:00"
@@ -46,7 +47,7 @@ test "pressing Replay twice doesn't run the clock twice as fast" {
 test "scrubbing or changing the day pauses the replay" {
   tab = open_tab("/")
   tab.click("Play")
-  scrub_to(tab, 9, 0)
+  scrub_to(tab, at(9, 0))
   wait(1s)
   expect text(tab, "#clock") == "09:00"
   tab.click("Play")
@@ -57,16 +58,16 @@ test "scrubbing or changing the day pauses the replay" {
 
 test "a moment reads the same whether it's played to, or scrubbed to from either side" {
   tab = open_tab("/")
-  scrub_to(tab, 14, 50)
+  scrub_to(tab, at(14, 50))
   tab.click("Slow")
   tab.click("Play")
   expect becomes_true(10s, () => text(tab, "#clock") == "15:05")
   tab.click("Pause")
   played = tab.screen()
   for hour in [22, 6] {
-    scrub_to(tab, hour, 0)
+    scrub_to(tab, at(hour, 0))
     expect tab.screen() != played
-    scrub_to(tab, 15, 5)
+    scrub_to(tab, at(15, 5))
     expect tab.screen() == played
   }
 }

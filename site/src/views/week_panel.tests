@@ -1,5 +1,6 @@
 import test_tabs { BrowserTab, css, open_tab, wait }
-import ../helpers { baseline_week, enter, text, your_week }
+import ../helpers { baseline_week, enter, start_dragging, text, your_week }
+import ../rules/clock { at }
 
 with test_tabs
 
@@ -11,9 +12,7 @@ test "the week starts as four Tuesdays, a Friday and a Saturday, whichever day i
 
 test "the week follows a drag, and says which day does worse" {
   tab = open_tab("/")
-  tab.point_at("Hand count 1", 13.0, 13.0)
-  tab.pointer_down()
-  tab.point_at(css("#pins"), tab.bounding_box(css("#pins")).width / 8.0, 13.0)
+  start_dragging(tab, at(15, 0), at(8, 0))
   expect your_week(tab) == "20 | 68 worse than the baseline | 114 | 262"
   expect baseline_week(tab) == "126 | 60 | 186 | 750"
   tab.press("escape")
