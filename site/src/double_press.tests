@@ -3,8 +3,10 @@
 import test_tabs { BrowserTab, css, wait }
 import ./helpers {
   baseline_week, both_plans, choices, middle, open_sized, own_plan, press_at, scroll_until,
-  scrolled, store_own_plan, text, your_plan, your_week,
+  scrolled, store_baseline, store_own_plan, stored_baseline, text, your_plan, your_week,
 }
+import ./rules/clock { at }
+import ./rules/plan { Plan }
 
 with test_tabs
 
@@ -82,11 +84,11 @@ test "a double press on Replace it doesn't answer the question that it brings up
   tab = open_sized(390, 800, is_touch: is_touch)
   store_own_plan(tab)
   ask(tab, "Make your plan the baseline")
-  others = `{"closes_at":180,"counts":[540]}`
-  tab.store(:local, "baseline", others)
+  others = Plan(180, [at(15, 0)])
+  store_baseline(tab, others)
   press_twice(tab, middle(tab, "Replace it"), is_touch: is_touch)
   expect text(tab, "dialog").contains("will be lost: FULL at 180")
-  expect tab.stored(:local, "baseline") == others
+  expect stored_baseline(tab) == others
 }
 
 test "a double click on the link to her week only goes there, and quick clicks on an arrow count" {

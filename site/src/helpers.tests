@@ -2,7 +2,8 @@ import json
 import test_tabs { BrowserTab, css, open_blank_tab }
 import ./rules/busy_times { Busy }
 import ./rules/clock { Minute, at }
-import ./rules/plan { CountTime, Plan, Threshold }
+import ./rules/plan { CountTime, Plan }
+import ./rules/week { Week }
 
 pub fn text(tab: BrowserTab, selector: Str) -> Text { tab.texts(css(selector)).join(" | ") }
 
@@ -27,19 +28,35 @@ pub fn start_dragging(tab: BrowserTab, from: Minute, to: Minute) {
   point_at_time(tab, to)
 }
 
-// Saves a plan, as another tab would.
-pub fn store_plan(
-  tab: BrowserTab,
-  counts: [CountTime],
-  closes_at: Threshold = 200,
-  has_timers: Bool = false,
-) {
-  tab.store(:local, "plan", json.encode(Plan(closes_at, counts, has_timers: has_timers)))
+// These save a setting, as another tab would. A tab that's asleep doesn't hear of it.
+pub fn store_plan(tab: BrowserTab, plan: Plan, is_heard: Bool = true) {
+  tab.store(:local, "plan", json.encode(plan), is_heard: is_heard)
+}
+
+pub fn store_baseline(tab: BrowserTab, baseline: Plan, is_heard: Bool = true) {
+  tab.store(:local, "baseline", json.encode(baseline), is_heard: is_heard)
+}
+
+pub fn store_week(tab: BrowserTab, week: Week, is_heard: Bool = true) {
+  tab.store(:local, "week", json.encode(week), is_heard: is_heard)
 }
 
 pub fn store_busy(tab: BrowserTab, times: [CountTime], is_heard: Bool = true) {
   tab.store(:local, "busy", json.encode(Busy { times: Set.of(times) }), is_heard: is_heard)
 }
+
+// Makes a setting's saved text unreadable.
+pub fn damage(tab: BrowserTab, key: Str) { tab.store(:local, key, "\{") }
+
+pub fn stored_plan(tab: BrowserTab) -> Plan? {
+  tab.stored(:local, "plan").map(saved => json.decode<Plan>(saved))
+}
+
+pub fn stored_baseline(tab: BrowserTab) -> Plan? {
+  tab.stored(:local, "baseline").map(saved => json.decode<Plan>(saved))
+}
+
+pub const one_day_each = Week { tuesdays: 1, fridays: 1, saturdays: 1 }
 
 // Cars inside, cars counted, drivers wrongly turned away and drivers wrongly admitted.
 pub fn figures(tab: BrowserTab) -> Text { text(tab, ".totals .figure") }
@@ -120,7 +137,7 @@ pub fn open_sized(width: Int, height: Int, is_touch: Bool = false) -> BrowserTab
 pub const own_plan = "FULL at 190, hand counts at 08:00, 15:00, barrier timers"
 
 pub fn store_own_plan(tab: BrowserTab) {
-  store_plan(tab, [at(8, 0), at(15, 0)], closes_at: 190, has_timers: true)
+  store_plan(tab, Plan(190, [at(8, 0), at(15, 0)], has_timers: true))
 }
 
 pub fn scrolled(tab: BrowserTab) -> F64 { -tab.bounding_box(css(".masthead")).y }

@@ -1,16 +1,29 @@
 // A notice of something unreadable says what's really shown.
 import test_tabs { BrowserTab, open_blank_tab, open_tab }
-import ./helpers { baseline_plan, baseline_week, enter, store_own_plan, text, your_plan, your_week }
+import ./helpers {
+  baseline_plan, baseline_week, damage, enter, store_baseline, store_busy, store_own_plan,
+  store_plan, text, your_plan, your_week,
+}
+import ./rules/clock { at }
+import ./rules/plan { Plan }
 
 with test_tabs
 
 // The tab shows a default, her own saved value, or a change of hers that storage had no room for.
 type History = undamaged | damaged_before_opening | default_damaged | own_damaged | change_unsaved
 
-table Part | own: Str                           | default_words: Str {
-  plan     | `{"closes_at":190,"counts":[540]}` | "current practice is shown"
-  baseline | `{"closes_at":180,"counts":[540]}` | "current practice is shown"
-  busy     | `{"times":[60]}`                   | "every time is shown as free"
+table Part | default_words: Str {
+  plan     | "current practice is shown"
+  baseline | "current practice is shown"
+  busy     | "every time is shown as free"
+}
+
+fn Part.store_own(self, tab: BrowserTab) {
+  match self {
+    :plan => store_plan(tab, Plan(190, [at(15, 0)]))
+    :baseline => store_baseline(tab, Plan(180, [at(15, 0)]))
+    :busy => store_busy(tab, [at(7, 0)])
+  }
 }
 
 fn Part.shown(self, tab: BrowserTab) -> Text {
@@ -42,20 +55,18 @@ test "each part's notice says what's shown for it, whatever has happened to it a
   histories = [first, second, History.all[(Int(first) + Int(second)) % History.all.size]]
   tab = open_blank_tab()
   for part in Part.all {
-    if histories[Int(part)] == :damaged_before_opening { tab.store(:local, part.name, "?") }
+    if histories[Int(part)] == :damaged_before_opening { damage(tab, part.name) }
   }
 
   tab.visit("/")
   defaults = Part.all.map(part => part.shown(tab))
   for part in Part.all {
-    if histories[Int(part)] is :own_damaged | :change_unsaved {
-      tab.store(:local, part.name, part.own)
-    }
+    if histories[Int(part)] is :own_damaged | :change_unsaved { part.store_own(tab) }
   }
 
   last_good = Part.all.map(part => part.shown(tab))
   for part in Part.all {
-    if histories[Int(part)] != :undamaged { tab.store(:local, part.name, "?") }
+    if histories[Int(part)] != :undamaged { damage(tab, part.name) }
   }
 
   tab.set_storage_full(true)
@@ -78,15 +89,11 @@ test "each part's notice says what's shown for it, whatever has happened to it a
 
 const all_keys: List<Text> = ["plan", "baseline", "week", "busy"]
 
-fn damage(tab: BrowserTab, keys: [Text]) {
-  for key in keys { tab.store(:local, key, "\{") }
-}
-
 fn notice(tab: BrowserTab) -> Text { text(tab, "#unreadable") }
 
 test "a page that opens with all four settings damaged names them all, until Start over" {
   tab = open_blank_tab()
-  damage(tab, all_keys)
+  for key in all_keys { damage(tab, key) }
   tab.visit("/")
   plans_and_week =
     "Your saved plan and baseline couldn’t be read, so current practice is shown instead. "
@@ -107,7 +114,7 @@ test "an edit that brings back a starting value saves it, and takes away its own
   tab.click("Barrier timers")
   enter(tab, "Tuesdays", "3")
   tab.click("Busy at 09:00")
-  damage(tab, all_keys)
+  for key in all_keys { damage(tab, key) }
   expect baseline_week(tab).ends_with(" 624") and your_week(tab).ends_with(" 169")
   plan = "Your saved plan couldn’t be read, so the last good one is shown instead."
   baseline = "Your saved baseline couldn’t be read, so current practice is shown instead."
@@ -129,7 +136,7 @@ test "an edit that brings back a starting value saves it, and takes away its own
 test "the last good plan can be made the baseline, which doesn't save it as her plan" {
   tab = open_tab("/")
   store_own_plan(tab)
-  damage(tab, ["plan"])
+  damage(tab, "plan")
   tab.click("Make your plan the baseline")
   tab.click("Replace it")
   expect baseline_week(tab).ends_with(" 309") and your_week(tab).ends_with(" 309")
@@ -142,7 +149,7 @@ test "the last good plan can be made the baseline, which doesn't save it as her 
 
 test "a click on a pin leaves a damaged plan alone, but entering the week that's shown saves it" {
   tab = open_tab("/")
-  damage(tab, ["plan", "week"])
+  for key in ["plan", "week"] { damage(tab, key) }
   tab.click("Hand count 1")
   enter(tab, "Tuesdays", "04")
   tab.reload()

@@ -4,8 +4,10 @@ import json
 import random { Rng }
 import test_tabs { BrowserTab, css, open_blank_tab, open_tab }
 import ../helpers {
-  baseline_week, both_plans, enter, store_busy, store_own_plan, text, your_plan, your_week,
+  baseline_week, both_plans, damage, enter, one_day_each, own_plan, store_baseline, store_busy,
+  store_own_plan, store_plan, store_week, stored_plan, text, your_plan, your_week,
 }
+import ../rules/clock { at }
 import ../rules/plan { count_times }
 
 with test_tabs
@@ -90,10 +92,10 @@ test "each control changes the newest saved plan, and shows the result" {
   tab = open_tab("/")
   for _ in 0..6 {
     var expected = random_plan(edit rng)
-    tab.store(:local, "plan", json.encode(current_practice))
-    tab.store(:local, "plan", json.encode(expected), is_heard: false)
+    store_plan(tab, current_practice)
+    store_plan(tab, expected, is_heard: false)
     control.use(tab, edit expected)
-    expect tab.stored(:local, "plan") == json.encode(expected)
+    expect stored_plan(tab) == expected
     expect your_plan(tab) == expected.summary()
   }
 }
@@ -128,7 +130,26 @@ test "changes add up while storage is full, and are saved once there's room" {
   expect your_plan(tab) == "FULL at 200, hand counts at 13:00, 13:30"
 }
 
-const count_at_eight = `{"closes_at":200,"counts":[120]}`
+// The other tests write and read settings with the page's own types, so this one holds their text.
+test "the four settings open from the text that has been saved so far, and are saved alike" {
+  tab = open_blank_tab()
+  tab.store(:local, "plan", `{"closes_at":190,"counts":[540,120],"has_timers":true}`)
+  tab.store(:local, "baseline", `{"closes_at":180,"counts":[],"has_timers":false}`)
+  tab.store(:local, "week", `{"tuesdays":1,"fridays":2,"saturdays":3}`)
+  tab.store(:local, "busy", `{"times":[180]}`)
+  tab.visit("/")
+  expect both_plans(tab) == "FULL at 180, no hand counts | {own_plan}"
+  expect your_week(tab) == "50 | 33 | 76 | 344" and tab.is_checked("Busy at 09:00")
+
+  tab.click("Barrier timers")
+  enter(tab, "Tuesdays", "2")
+  tab.click("Busy at 10:00")
+  expect tab.stored(:local, "plan") == `{"closes_at":190,"counts":[540,120],"has_timers":false}`
+  expect tab.stored(:local, "week") == `{"tuesdays":2,"fridays":2,"saturdays":3}`
+  expect tab.stored(:local, "busy") == `{"times":[180,240]}`
+}
+
+const count_at_eight = json.encode(Plan(200, [at(8, 0)]))
 
 fn open_with(plan: Str, baseline: Str) -> BrowserTab {
   tab = open_blank_tab()
@@ -216,7 +237,7 @@ test "a damaged week has a notice, until the week is saved again" {
 
 test "Start over resets a week that's changed or damaged, and says that it will" {
   tab = open_tab("/")
-  tab.store(:local, "week", each("?", `{"tuesdays":1,"fridays":1,"saturdays":1}`))
+  if each(true, false) { damage(tab, "week") } else { store_week(tab, one_day_each) }
   tab.click("Start over")
   expect text(tab, "dialog").contains("Your week goes back to 4 Tuesdays, 1 Friday and 1 Saturday")
   tab.click("Reset all")
@@ -229,7 +250,7 @@ test "the notice says what an open tab kept, when its week and busy times are da
   tab = open_tab("/")
   enter(tab, "Tuesdays", "2")
   tab.click("Busy at 09:00")
-  for key in ["week", "busy"] { tab.store(:local, key, "?") }
+  for key in ["week", "busy"] { damage(tab, key) }
   expect tab.value("Tuesdays") == "2" and tab.is_checked("Busy at 09:00")
   expect text(tab, "#unreadable")
     == "Your saved week couldn’t be read, so 2 Tuesdays, 1 Friday and 1 Saturday are shown instead. "
@@ -239,8 +260,8 @@ test "the notice says what an open tab kept, when its week and busy times are da
 test "an open tab keeps its plan and baseline when they're damaged, and says so" {
   tab = open_tab("/")
   store_own_plan(tab)
-  tab.store(:local, "baseline", `{"closes_at":180,"counts":[]}`)
-  for key in ["plan", "baseline"] { tab.store(:local, key, "\{") }
+  store_baseline(tab, Plan(180, []))
+  for key in ["plan", "baseline"] { damage(tab, key) }
   expect baseline_week(tab).ends_with(" 1279") and your_week(tab).ends_with(" 309")
   expect text(tab, "#unreadable")
     == "Your saved plan and baseline couldn’t be read, so the last good ones are shown instead."
@@ -250,7 +271,7 @@ test "an open tab keeps its plan and baseline when they're damaged, and says so"
   expect text(later, "#unreadable") == notice_of("plan and baseline")
 
   tab.click("Barrier timers")
-  expect tab.stored(:local, "plan") == json.encode(Plan(190, [120, 540]))
+  expect stored_plan(tab) == Plan(190, [at(8, 0), at(15, 0)])
   expect your_week(tab).ends_with(" 361")
   expect text(tab, "#unreadable")
     == "Your saved baseline couldn’t be read, so the last good one is shown instead."

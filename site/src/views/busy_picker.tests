@@ -1,10 +1,10 @@
 import test_tabs { BrowserTab, css, open_tab, wait }
 import ../helpers {
-  middle, minutes_spanned, open_sized, point_at_time, press_at, rush_hours, scroll_until, scrub_to,
-  start_dragging, store_busy, store_plan, text, your_plan, your_week,
+  damage, middle, minutes_spanned, open_sized, point_at_time, press_at, rush_hours, scroll_until,
+  scrub_to, start_dragging, store_busy, store_plan, text, your_plan, your_week,
 }
 import ../rules/clock { at, time_text }
-import ../rules/plan { count_times }
+import ../rules/plan { Plan, count_times }
 
 with test_tabs
 
@@ -78,12 +78,13 @@ test "near the top of a tall window, a click where 15:30 was still marks 15:30" 
 type Effect = warning_comes | warning_goes | no_time_left | notice_goes | rotas_go
 
 fn Effect.prepare(self, tab: BrowserTab) {
-  store_plan(tab, if self is :no_time_left | :notice_goes { [] } else { [at(15, 0), at(8, 0)] })
+  has_counts = self is not :no_time_left | :notice_goes
+  store_plan(tab, Plan(200, if has_counts { [at(15, 0), at(8, 0)] } else { [] }))
   match self {
     :warning_comes => store_busy(tab, [])
     :warning_goes => store_busy(tab, [at(15, 0)])
     :no_time_left => store_busy(tab, count_times.filter(time => time != at(15, 0)))
-    :notice_goes => tab.store(:local, "busy", "?")
+    :notice_goes => damage(tab, "busy")
     :rotas_go => store_busy(tab, count_times[5..].filter(time => time != at(15, 0)))
   }
 
@@ -124,14 +125,14 @@ test "marking and freeing a time move no time, whatever else changes and whereve
 
 test "the warning names each count that's at a busy time, and no other" {
   tab = open_tab("/")
-  store_plan(tab, [at(15, 0), at(12, 0), at(8, 0)])
+  store_plan(tab, Plan(200, [at(15, 0), at(12, 0), at(8, 0)]))
   store_busy(tab, [at(15, 0), at(8, 0), at(9, 0)])
   expect text(tab, "#busy-warning").starts_with("The attendant is busy at 08:00, 15:00. Those")
 }
 
 test "Start over frees every time, and says that it will" {
   tab = open_tab("/")
-  tab.store(:local, "busy", each("?", `{"times":[540]}`))
+  if each(true, false) { damage(tab, "busy") } else { store_busy(tab, [at(15, 0)]) }
   tab.click("Start over")
   expect text(tab, "dialog").contains("all busy times are freed")
   tab.click("Reset all")
@@ -184,7 +185,7 @@ test "a count that has left a busy time steps over it, until Start over brings i
 
 test "a count whose best time is busy is offered the best free one, with what that costs" {
   tab = open_tab("/")
-  store_plan(tab, [at(8, 0)])
+  store_plan(tab, Plan(200, [at(8, 0)]))
   store_busy(tab, rush_hours)
   tab.focus("Hand count 1")
   expect text(tab, "#suggestion p")

@@ -1,6 +1,9 @@
 import test_tabs { BrowserTab, css, open_tab }
-import ../helpers { both_plans, comparison_line, scrub_to, store_plan, text }
+import ../helpers {
+  both_plans, comparison_line, scrub_to, store_baseline, store_plan, stored_baseline, text,
+}
 import ../rules/clock { at }
+import ../rules/plan { Plan }
 
 with test_tabs
 
@@ -67,7 +70,7 @@ test "the ribbon's wrong spell begins and ends when the sign's does" {
 test "a minute in which a driver is wrongly turned away counts, though its count opens the sign" {
   tab = open_tab("/")
   tab.click("Concert Friday")
-  store_plan(tab, [at(16, 30), at(19, 30)], closes_at: 210)
+  store_plan(tab, Plan(210, [at(16, 30), at(19, 30)]))
   expect comparison_line(tab, 3) == "Minutes FULL with spaces free | 124 | 1 | −123"
   expect text(tab, ".comparison > small").contains("Part minutes count too")
   marked = css("#your-sign .spell-wrongly_full")
@@ -84,7 +87,7 @@ test "a minute in which a driver is wrongly turned away counts, though its count
 test "a minute in which a driver is wrongly admitted counts, though it ends with the sign at FULL" {
   tab = open_tab("/")
   tab.click("Market Saturday")
-  store_plan(tab, [at(7, 30)])
+  store_plan(tab, Plan(200, [at(7, 30)]))
   expect comparison_line(tab, 2) == "Drivers misled in all | 186 | 109 | −77"
   expect comparison_line(tab, 3) == "Minutes FULL with spaces free | 44 | 57 | +13"
   expect comparison_line(tab, 4) == "Minutes open with none free | 109 | 57 | −52"
@@ -114,7 +117,7 @@ test "replacing the baseline asks first, and names the one that would be lost" {
   tab = ask_with_count_at_eight()
   expect would_lose(tab, "FULL at 200, hand count at 15:00")
   if each(true, false) { tab.click("Cancel") } else { tab.press("escape") }
-  expect text(tab, "#outcome dd") == "126 | 20" and tab.stored(:local, "baseline") is none
+  expect text(tab, "#outcome dd") == "126 | 20" and stored_baseline(tab) is none
   tab.click("Make your plan the baseline")
   tab.click("Replace it")
   expect text(tab, "#outcome dd") == "20 | 20"
@@ -124,17 +127,17 @@ test "replacing the baseline asks first, and names the one that would be lost" {
 
 test "a baseline that another tab saves during the question isn't lost without being named" {
   tab = ask_with_count_at_eight()
-  other = `{"closes_at":190,"counts":[]}`
-  tab.store(:local, "baseline", other, is_heard: each(true, false))
+  other = Plan(190, [])
+  store_baseline(tab, other, is_heard: each(true, false))
   tab.click("Replace it")
-  expect would_lose(tab, "FULL at 190, no hand counts") and tab.stored(:local, "baseline") == other
+  expect would_lose(tab, "FULL at 190, no hand counts") and stored_baseline(tab) == other
   tab.click("Replace it")
   expect text(tab, "#outcome dd") == "20 | 20"
 }
 
 test "the new baseline is the plan that the question named, though another tab has changed it" {
   tab = ask_with_count_at_eight()
-  store_plan(tab, [])
+  store_plan(tab, Plan(200, []))
   tab.click("Replace it")
   expect both_plans(tab) == "FULL at 200, hand count at 08:00 | FULL at 200, no hand counts"
 }

@@ -1,8 +1,10 @@
 import random
 import test_tabs { BrowserTab, css, open_blank_tab, open_tab }
-import ../helpers { point_at_time, start_dragging, store_plan, text, track_x, track_y, your_week }
+import ../helpers {
+  point_at_time, start_dragging, store_plan, stored_plan, text, track_x, track_y, your_week,
+}
 import ../rules/clock { at, time_text }
-import ../rules/plan { CountTime }
+import ../rules/plan { CountTime, Plan }
 
 with test_tabs
 
@@ -65,7 +67,7 @@ test "a pin that's flung to the end of the track lands on the last time" {
 
 test "a finger keeps its own pin when a second finger touches another" {
   tab = open_tab("/")
-  tab.store(:local, "plan", `{"closes_at":200,"counts":[540,180]}`)
+  store_plan(tab, Plan(200, [at(15, 0), at(9, 0)]))
   tab.finger_down(css("#pins"), track_x(tab, at(15, 0)), track_y)
   tab.finger_down(css("#pins"), track_x(tab, at(9, 0)), track_y, finger: 2)
   tab.finger_move(css("#pins"), track_x(tab, at(19, 0)), track_y)
@@ -88,7 +90,7 @@ test "a pin goes as far as the pointer that took it, within the day, and no othe
     other = [4, 12, 20, 28].first_where(place => (place - from).abs() > 3 and place != to)
       else panic("At most three places are ruled out.")
     off_center = F64(rng.between(-11, 11))
-    store_plan(tab, [from * 30, other * 30])
+    store_plan(tab, Plan(200, [from * 30, other * 30]))
 
     tab.point_at(track, track_x(tab, from * 30) + off_center, track_y)
     tab.pointer_down()
@@ -100,10 +102,7 @@ test "a pin goes as far as the pointer that took it, within the day, and no othe
 
     tab.point_at(track, track_x(tab, to * 30) + off_center, track_y + 1.0)
     tab.pointer_up()
-    expect tab.stored(:local, "plan")
-      == `{"closes_at":200,"counts":`
-        + "[{to.clamp(1, 31) * 30},{other * 30}]"
-        + `,"has_timers":false}`
+    expect stored_plan(tab) == Plan(200, [to.clamp(1, 31) * 30, other * 30])
   }
 }
 
@@ -121,7 +120,7 @@ test "the arrow keys step a pin over other counts, and stop at the end of the da
 test "a change from another tab ends a drag, and isn't overwritten by the drop" {
   tab = open_tab("/")
   start_dragging(tab, at(15, 0), at(9, 0))
-  tab.store(:local, "plan", `{"closes_at":200,"counts":[540,60]}`)
+  store_plan(tab, Plan(200, [at(15, 0), at(7, 0)]))
   tab.pointer_up()
   expect text(tab, ".count-mark") == "Hand count 15:00 | Hand count 07:00"
 }
@@ -161,7 +160,7 @@ test "counts at 20:30, 21:00 and 21:30 can each be read, and dragged without mov
   tab.resize(each(390, 820, 1366), 1400)
   tab.click("Concert Friday")
   for i, taken in counts {
-    store_plan(tab, counts)
+    store_plan(tab, Plan(200, counts))
     expect_all_clear(tab)
     tab.point_at("Hand count {i + 1}", 13.0, 13.0)
     tab.pointer_down()
@@ -180,7 +179,7 @@ test "no pin or label covers another on a phone, at any spacing and at either en
   tab.resize(each(375, 390), 800)
   for gap in 30..=180 by 30 {
     for first in [30, 300, 930 - 3 * gap] {
-      store_plan(tab, [first + gap, first + 3 * gap, first, first + 2 * gap])
+      store_plan(tab, Plan(200, [first + gap, first + 3 * gap, first, first + 2 * gap]))
       expect_all_clear(tab)
     }
   }
@@ -188,7 +187,7 @@ test "no pin or label covers another on a phone, at any spacing and at either en
 
 test "a dragged pin stays in its row until it's dropped" {
   tab = open_tab("/")
-  store_plan(tab, [at(15, 0), at(9, 0)])
+  store_plan(tab, Plan(200, [at(15, 0), at(9, 0)]))
   before = tab.bounding_box("Hand count 1").y
   start_dragging(tab, at(15, 0), at(10, 0))
   expect tab.bounding_box("Hand count 1").y == before

@@ -1,6 +1,7 @@
 import test_tabs { BrowserTab, css, open_tab }
 import ../helpers { scrub_to, store_plan, text, track_x, track_y, your_plan }
 import ../rules/clock { at }
+import ../rules/plan { CountTime, Plan }
 
 with test_tabs
 
@@ -78,7 +79,7 @@ test "a suggestion adds the count that it showed when pressed, though another ta
   tab = open_tab("/")
   tab.hover("Add this count")
   tab.pointer_down()
-  store_plan(tab, [at(9, 0)])
+  store_plan(tab, Plan(200, [at(9, 0)]))
   expect not text(tab, "#suggestion").contains("08:30")
   tab.pointer_up()
   expect your_plan(tab) == "FULL at 200, hand counts at 08:30, 09:00"
@@ -141,7 +142,7 @@ test "the advice moves the keyboard's count, whether it's taken by key, mouse or
 
 test "with four counts the hint mentions the keyboard, and a bar moves just the pin's count" {
   tab = open_tab("/")
-  store_plan(tab, [at(15, 0), at(21, 30), at(7, 0), at(12, 0)])
+  store_plan(tab, Plan(200, [at(15, 0), at(21, 30), at(7, 0), at(12, 0)]))
   expect text(tab, "#suggestion").contains("keyboard")
   tab_to_pin(tab, 3)
   expect tab.count(css(".gain")) == 28
@@ -161,7 +162,7 @@ test "Tab goes from the last pin to the suggestion for one more count" {
 
 test "Enter leaves a count alone if it can spare no one" {
   tab = open_tab("/")
-  store_plan(tab, [at(21, 30), at(8, 30), at(15, 0), at(19, 30)])
+  store_plan(tab, Plan(200, [at(21, 30), at(8, 30), at(15, 0), at(19, 30)]))
   tab_to_pin(tab, 1)
   tab.press("enter")
   expect text(tab, "#suggestion") == "The 21:30 count spares no drivers, wherever it’s moved."
@@ -170,7 +171,7 @@ test "Enter leaves a count alone if it can spare no one" {
 test "a count that does harm says so on its bar, and is offered no move even at a busy time" {
   tab = open_tab("/")
   tab.click("Market Saturday")
-  store_plan(tab, [at(10, 30)], closes_at: 240)
+  store_plan(tab, Plan(240, [at(10, 30)]))
   expect text(tab, "#outcome dd") == "186 | 183"
   tab_to_pin(tab, 1)
   expect tab.name_of(bar("10:30"))
@@ -186,15 +187,17 @@ test "the keyboard's bars outlast a visit to another window, but not their count
   tab_to_pin(tab, 1)
   tab.fire_event("Hand count 1", "blur")
   expect tab.is_visible("Move it (Enter)")
-  store_plan(tab, [])
-  store_plan(tab, [at(15, 0)])
+  store_plan(tab, Plan(200, []))
+  store_plan(tab, Plan(200, [at(15, 0)]))
   expect tab.is_visible("Add this count")
 }
 
 test "no control moves from under a press that takes the focus from a pin" {
   set_time_limit(120s)
   tab = open_tab("/")
-  store_plan(tab, each([540], [120], [540, 150, 810], [540, 930, 60, 360], [930, 150, 540, 810]))
+  counts: List<CountTime> =
+    each([540], [120], [540, 150, 810], [540, 930, 60, 360], [930, 150, 540, 810])
+  store_plan(tab, Plan(200, counts))
   for width in [390, 440, 699, 700, 820, 1080, 1200, 1366] {
     tab.resize(width, 3600)
     tab_to_pin(tab, 1)

@@ -1,6 +1,7 @@
 import test_tabs { BrowserTab, css, open_tab }
 import ../helpers { figures, scrub_to, store_plan, text, your_plan }
 import ../rules/clock { at }
+import ../rules/plan { Plan }
 
 with test_tabs
 
@@ -72,7 +73,7 @@ test "two tabs edit one plan, and neither undoes the other's change" {
 
 test "a tab that slept through another's changes keeps them when it adds a count" {
   tab = open_tab("/")
-  tab.store(:local, "plan", `{"closes_at":190,"counts":[540,60]}`, is_heard: false)
+  store_plan(tab, Plan(190, [at(15, 0), at(7, 0)]), is_heard: false)
   tab.click("Add at 13:30")
   expect your_plan(tab) == "FULL at 190, hand counts at 07:00, 13:30, 15:00"
 }
@@ -85,7 +86,7 @@ test "a saved plan that breaks the rules gives way to current practice" {
     expect your_plan(tab) == "FULL at 200, hand count at 15:00"
   }
 
-  tab.store(:local, "plan", `{"closes_at":200,"counts":[60]}`)
+  store_plan(tab, Plan(200, [at(7, 0)]))
   expect your_plan(tab) == "FULL at 200, hand count at 07:00"
 }
 
@@ -119,7 +120,7 @@ test "the counts are listed by time, and not in the order added" {
 
 test "a count keeps the focus as it passes others, in either direction" {
   tab = open_tab("/")
-  store_plan(tab, [at(15, 0), at(15, 30), at(16, 30)])
+  store_plan(tab, Plan(200, [at(15, 0), at(15, 30), at(16, 30)]))
   field = "Time of hand count 1"
   first_place = tab.bounding_box(field)
   for (key, expected) in [

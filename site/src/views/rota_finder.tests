@@ -1,10 +1,10 @@
 import test_tabs { BrowserTab, css, open_tab, wait }
 import ../helpers {
-  baseline_week, both_plans, comparison_line, enter, rush_hours, scrub_to, store_busy, store_plan,
-  text, your_plan, your_week,
+  baseline_week, both_plans, comparison_line, enter, one_day_each, rush_hours, scrub_to,
+  store_baseline, store_busy, store_plan, store_week, stored_plan, text, your_plan, your_week,
 }
 import ../rules/clock { at }
-import ../rules/plan { CountTime, count_times }
+import ../rules/plan { CountTime, Plan, count_times }
 
 with test_tabs
 
@@ -147,7 +147,7 @@ test "she can play, scrub and edit during a search, and no other change clears i
 
 test "a search uses terms that another tab has changed unnoticed" {
   tab = open_with_few_times()
-  tab.store(:local, "week", `{"tuesdays":1,"fridays":1,"saturdays":1}`, is_heard: false)
+  store_week(tab, one_day_each, is_heard: false)
   search(tab)
   expect rows(tab)[1] == "2 counts: 11:30, 18:30 | 30 | 0 | 32 | 62"
 }
@@ -189,7 +189,7 @@ test "each rota gives the figures that its row showed" {
 test "rotas that are found with timers say so, keep them on, and give their rows' figures" {
   set_time_limit(120s)
   tab = open_with_few_times()
-  store_plan(tab, [at(15, 0)], has_timers: true)
+  store_plan(tab, Plan(200, [at(15, 0)], has_timers: true))
   search(tab)
   expect text(tab, "#search-status")
     == "Drivers misled under the best rotas, with FULL at 200, barrier timers."
@@ -209,7 +209,7 @@ test "rotas that are found with timers say so, keep them on, and give their rows
 test "a row is in use whenever her counts match it, in any order" {
   tab = open_with_few_times()
   search(tab)
-  store_plan(tab, [at(18, 30), at(8, 30)])
+  store_plan(tab, Plan(200, [at(18, 30), at(8, 30)]))
   expect in_use(tab) == [false, true, false, false]
   tab.click("Remove the 18:30 count")
   expect in_use(tab) == [false, false, false, false]
@@ -219,27 +219,27 @@ test "a rota isn't used if another tab has changed its terms unnoticed" {
   set_time_limit(120s)
   tab = open_with_few_times()
   search(tab)
-  (key, saved) = each(
-    ("plan", `{"closes_at":190,"counts":[60]}`),
-    ("plan", `{"closes_at":200,"counts":[540],"has_timers":true}`),
-    ("week", `{"tuesdays":1,"fridays":1,"saturdays":1}`),
-    ("busy", `{"times":[930]}`),
-    ("busy", `{"times":[]}`),
-  )
-  tab.store(:local, key, saved, is_heard: false)
-  before = tab.stored(:local, "plan")
+  match each(0..5) {
+    0 => store_plan(tab, Plan(190, [at(7, 0)]), is_heard: false)
+    1 => store_plan(tab, Plan(200, [at(15, 0)], has_timers: true), is_heard: false)
+    2 => store_week(tab, one_day_each, is_heard: false)
+    3 => store_busy(tab, [at(21, 30)], is_heard: false)
+    else => store_busy(tab, [], is_heard: false)
+  }
+
+  before = stored_plan(tab)
   tab.click("Use this rota of 2")
   wait(1s)
-  expect tab.stored(:local, "plan") == before and rows(tab).is_empty()
+  expect stored_plan(tab) == before and rows(tab).is_empty()
   expect text(tab, "#search-status").starts_with("Your plan was left alone, because another tab")
 }
 
 test "a rota replaces counts that another tab has changed unnoticed" {
   tab = open_with_few_times()
   search(tab)
-  tab.store(:local, "plan", `{"closes_at":200,"counts":[30,60,90,120]}`, is_heard: false)
+  store_plan(tab, Plan(200, [at(6, 30), at(7, 0), at(7, 30), at(8, 0)]), is_heard: false)
   tab.click("Use this rota of 2")
-  expect tab.stored(:local, "plan") == `{"closes_at":200,"counts":[150,750],"has_timers":false}`
+  expect stored_plan(tab) == Plan(200, [at(8, 30), at(18, 30)])
 }
 
 test "a rota can be found and used while storage is too full to save its terms" {
@@ -255,7 +255,7 @@ test "a rota can be found and used while storage is too full to save its terms" 
 test "every figure is in view under its day, from a phone's width up, even if all are worse" {
   set_time_limit(120s)
   tab = open_with_few_times()
-  tab.store(:local, "baseline", `{"closes_at":200,"counts":[120,330,660,810]}`)
+  store_baseline(tab, Plan(200, [at(8, 0), at(11, 30), at(17, 0), at(19, 30)]))
   tab.type("Sign says FULL at", "170")
   search(tab)
   for width in [375, 390, 699, 700, 860, 1080, 1366] {

@@ -25,7 +25,7 @@ test "every misled driver's minute shows on a phone, where it's narrower than a 
   tab = open_tab("/")
   tab.resize(390, 800)
   tab.click(scenario.title)
-  store_plan(tab, plan.counts, closes_at: plan.closes_at)
+  store_plan(tab, plan)
   expect drawn_at(tab, at(7, 0)) == "spell-rightly_open"
   for entry in model.run(scenario.day(), plan).log {
     if entry.event.is_wrong_refusal() { expect drawn_at(tab, entry.minute) == "spell-wrongly_full" }

@@ -1,5 +1,5 @@
 import test_tabs { BrowserTab, css, open_tab, wait }
-import ../helpers { baseline_week, enter, start_dragging, text, your_week }
+import ../helpers { baseline_week, enter, start_dragging, store_week, text, your_week }
 import ../rules/clock { at }
 
 with test_tabs
@@ -80,10 +80,10 @@ test "tabs share the week, and a refusal goes once another tab has changed it" {
 
 test "an entry is judged by the newest saved week, and changes only its own day" {
   tab = open_tab("/")
-  tab.store(:local, "week", `{"tuesdays":1,"fridays":1,"saturdays":2}`, is_heard: false)
+  store_week(tab, Week { tuesdays: 1, fridays: 1, saturdays: 2 }, is_heard: false)
   enter(tab, "Fridays", "4")
   expect day_counts(tab) == "1 4 2"
-  tab.store(:local, "week", `{"tuesdays":7,"fridays":0,"saturdays":0}`, is_heard: false)
+  store_week(tab, Week { tuesdays: 7, fridays: 0, saturdays: 0 }, is_heard: false)
   enter(tab, "Fridays", "1")
   expect day_counts(tab) == "7 0 0"
   expect text(tab, "#week-refusal").ends_with("at 7 Tuesdays, 0 Fridays and 0 Saturdays.")
