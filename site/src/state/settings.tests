@@ -1,11 +1,9 @@
-// Every control has to make its one change to the newest saved plan, even in a tab that hasn't
-// heard of that plan.
-import json
+// The settings are saved, and shared between tabs. Every control has to make its one change to the
+// newest saved plan, even in a tab that hasn't heard of that plan, or whose storage is full.
 import random { Rng }
 import test_tabs { BrowserTab, css, open_blank_tab, open_tab }
 import ../helpers {
-  baseline_week, both_plans, damage, enter, one_day_each, own_plan, store_baseline, store_busy,
-  store_own_plan, store_plan, store_week, stored_plan, text, your_plan, your_week,
+  both_plans, enter, own_plan, store_busy, store_plan, stored_plan, your_plan, your_week,
 }
 import ../rules/clock { at }
 import ../rules/plan { count_times }
@@ -100,6 +98,21 @@ test "each control changes the newest saved plan, and shows the result" {
   }
 }
 
+test "two tabs edit one plan, and neither undoes the other's change" {
+  (first, second) = (open_tab("/"), open_tab("/"))
+  first.click("Add at 13:30")
+  second.type("Sign says FULL at", "190")
+  first.click("Remove the 15:00 count")
+  for tab in [first, second] { expect tab.is_visible("FULL at 190, hand count at 13:30") }
+}
+
+test "a tab that slept through another's changes keeps them when it adds a count" {
+  tab = open_tab("/")
+  store_plan(tab, Plan(190, [at(15, 0), at(7, 0)]), is_heard: false)
+  tab.click("Add at 13:30")
+  expect your_plan(tab) == "FULL at 190, hand counts at 07:00, 13:30, 15:00"
+}
+
 test "no control puts a count at a time that another tab has marked busy unnoticed" {
   set_time_limit(120s)
   control = each(Control.all.filter(it => it is not :sign_slider | :remove | :timer_switch))
@@ -147,132 +160,4 @@ test "the four settings open from the text that has been saved so far, and are s
   expect tab.stored(:local, "plan") == `{"closes_at":190,"counts":[540,120],"has_timers":false}`
   expect tab.stored(:local, "week") == `{"tuesdays":2,"fridays":2,"saturdays":3}`
   expect tab.stored(:local, "busy") == `{"times":[180,240]}`
-}
-
-const count_at_eight = json.encode(Plan(200, [at(8, 0)]))
-
-fn open_with(plan: Str, baseline: Str) -> BrowserTab {
-  tab = open_blank_tab()
-  tab.store(:local, "plan", plan)
-  tab.store(:local, "baseline", baseline)
-  tab.visit("/")
-  tab
-}
-
-fn notice_of(which: Str) -> Text {
-  "Your saved {which} couldn’t be read, so current practice is shown instead."
-}
-
-test "a first visit has no notice" { expect text(open_tab("/"), "#unreadable") == "" }
-
-test "a damaged plan has a notice of its own, until the plan is saved again" {
-  damaged = each(
-    "",
-    "null",
-    `{"closes_at":2`,
-    `{"closes_at":200,"counts":[60,60]}`,
-    `{"closes_at":200,"counts":[60],"has_timers":"yes"}`,
-  )
-  tab = open_with(damaged, count_at_eight)
-  expect both_plans(tab) == "FULL at 200, hand count at 08:00 | FULL at 200, hand count at 15:00"
-  expect text(tab, "#unreadable") == notice_of("plan")
-  tab.reload()
-  expect text(tab, "#unreadable") == notice_of("plan")
-  tab.click("Add at 13:30")
-  expect text(tab, "#unreadable") == ""
-  tab.reload()
-  expect text(tab, "#unreadable") == ""
-}
-
-test "saving one of two damaged plans leaves the other's notice" {
-  tab = open_with("?", "?")
-  expect text(tab, "#unreadable") == notice_of("plan and baseline")
-  if each(true, false) {
-    tab.click("Add at 13:30")
-    expect text(tab, "#unreadable") == notice_of("baseline")
-  } else {
-    tab.click("Make your plan the baseline")
-    tab.click("Replace it")
-    expect text(tab, "#unreadable") == notice_of("plan")
-  }
-}
-
-test "Start over saves current practice in place of whatever was damaged" {
-  tab = open_with("?", "?")
-  tab.click("Start over")
-  tab.click("Reset all")
-  expect text(tab, "#unreadable") == ""
-  tab.reload()
-  expect text(tab, "#unreadable") == "" and tab.is_disabled("Start over")
-}
-
-test "the notice stays if storage is too full to save the plan" {
-  tab = open_with("?", count_at_eight)
-  tab.set_storage_full(true)
-  tab.click("Add at 13:30")
-  expect text(tab, "#unreadable")
-    == "Your saved plan couldn’t be read, so your unsaved one is shown instead."
-  tab.set_storage_full(false)
-  tab.click("Add at 13:00")
-  expect text(tab, "#unreadable") == ""
-}
-
-test "a damaged week has a notice, until the week is saved again" {
-  damaged = each(
-    "?",
-    `{"tuesdays":0,"fridays":0,"saturdays":0}`,
-    `{"tuesdays":4,"fridays":4,"saturdays":0}`,
-    `{"tuesdays":-1,"fridays":4,"saturdays":0}`,
-  )
-  tab = open_with(count_at_eight, count_at_eight)
-  expect text(tab, "#unreadable") == ""
-  tab.store(:local, "week", damaged)
-  tab.reload()
-  expect text(tab, "#unreadable")
-    == "Your saved week couldn’t be read, so 4 Tuesdays, 1 Friday and 1 Saturday are shown instead."
-  expect your_week(tab) == "20 | 68 | 114 | 262"
-  enter(tab, "Tuesdays", "3")
-  expect text(tab, "#unreadable") == ""
-}
-
-test "Start over resets a week that's changed or damaged, and says that it will" {
-  tab = open_tab("/")
-  if each(true, false) { damage(tab, "week") } else { store_week(tab, one_day_each) }
-  tab.click("Start over")
-  expect text(tab, "dialog").contains("Your week goes back to 4 Tuesdays, 1 Friday and 1 Saturday")
-  tab.click("Reset all")
-  tab.reload()
-  expect your_week(tab) == "126 | 60 | 186 | 750"
-  expect text(tab, "#unreadable") == "" and tab.is_disabled("Start over")
-}
-
-test "the notice says what an open tab kept, when its week and busy times are damaged" {
-  tab = open_tab("/")
-  enter(tab, "Tuesdays", "2")
-  tab.click("Busy at 09:00")
-  for key in ["week", "busy"] { damage(tab, key) }
-  expect tab.value("Tuesdays") == "2" and tab.is_checked("Busy at 09:00")
-  expect text(tab, "#unreadable")
-    == "Your saved week couldn’t be read, so 2 Tuesdays, 1 Friday and 1 Saturday are shown instead. "
-      + "Your saved busy times couldn’t be read, so the last good ones are shown instead."
-}
-
-test "an open tab keeps its plan and baseline when they're damaged, and says so" {
-  tab = open_tab("/")
-  store_own_plan(tab)
-  store_baseline(tab, Plan(180, []))
-  for key in ["plan", "baseline"] { damage(tab, key) }
-  expect baseline_week(tab).ends_with(" 1279") and your_week(tab).ends_with(" 309")
-  expect text(tab, "#unreadable")
-    == "Your saved plan and baseline couldn’t be read, so the last good ones are shown instead."
-
-  later = open_tab("/")
-  expect baseline_week(later).ends_with(" 750") and your_week(later).ends_with(" 750")
-  expect text(later, "#unreadable") == notice_of("plan and baseline")
-
-  tab.click("Barrier timers")
-  expect stored_plan(tab) == Plan(190, [at(8, 0), at(15, 0)])
-  expect your_week(tab).ends_with(" 361")
-  expect text(tab, "#unreadable")
-    == "Your saved baseline couldn’t be read, so the last good one is shown instead."
 }

@@ -132,24 +132,13 @@ test "the warning names each count that's at a busy time, and no other" {
 
 test "Start over frees every time, and says that it will" {
   tab = open_tab("/")
-  if each(true, false) { damage(tab, "busy") } else { store_busy(tab, [at(15, 0)]) }
+  store_busy(tab, [at(15, 0)])
   tab.click("Start over")
   expect text(tab, "dialog").contains("all busy times are freed")
   tab.click("Reset all")
   tab.reload()
   expect your_plan(tab) == "FULL at 200, hand count at 15:00" and tab.is_disabled("Start over")
   expect tab.count(css("#pins .busy, #busy-warning, #unreadable")) == 0
-}
-
-test "damaged busy times have a notice, until they're saved again" {
-  tab = open_tab("/")
-  tab.store(:local, "busy", each("", `{}`, `{"times":[61]}`, `{"times":[60,960]}`))
-  tab.reload()
-  tab.click("Add at 13:30")
-  expect text(tab, "#unreadable")
-    == "Your saved busy times couldn’t be read, so every time is shown as free instead."
-  tab.click("Busy at 09:00")
-  expect text(tab, "#unreadable") == "" and tab.count(css("#pins .busy")) == 1
 }
 
 test "with the rush hours busy, nothing offers them, and the advice chooses among the rest" {

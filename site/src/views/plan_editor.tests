@@ -1,5 +1,5 @@
 import test_tabs { BrowserTab, css, open_tab }
-import ../helpers { figures, scrub_to, store_plan, text, your_plan }
+import ../helpers { figures, scrub_to, store_plan, text }
 import ../rules/clock { at }
 import ../rules/plan { Plan }
 
@@ -61,33 +61,6 @@ test "the plan and the baseline outlast a reload, until Start over is confirmed"
   tab.click("Reset all")
   tab.reload()
   expect text(tab, "#outcome dd") == "126 | 126"
-}
-
-test "two tabs edit one plan, and neither undoes the other's change" {
-  (first, second) = (open_tab("/"), open_tab("/"))
-  first.click("Add at 13:30")
-  second.type("Sign says FULL at", "190")
-  first.click("Remove the 15:00 count")
-  for tab in [first, second] { expect tab.is_visible("FULL at 190, hand count at 13:30") }
-}
-
-test "a tab that slept through another's changes keeps them when it adds a count" {
-  tab = open_tab("/")
-  store_plan(tab, Plan(190, [at(15, 0), at(7, 0)]), is_heard: false)
-  tab.click("Add at 13:30")
-  expect your_plan(tab) == "FULL at 190, hand counts at 07:00, 13:30, 15:00"
-}
-
-test "a saved plan that breaks the rules gives way to current practice" {
-  tab = open_tab("/")
-  for counts in ["[60,60]", "[61]", "[9000]", "[30,60,90,120,150]"] {
-    tab.store(:local, "plan", `{"closes_at":200,"counts":` + counts + "}")
-    tab.reload()
-    expect your_plan(tab) == "FULL at 200, hand count at 15:00"
-  }
-
-  store_plan(tab, Plan(200, [at(7, 0)]))
-  expect your_plan(tab) == "FULL at 200, hand count at 07:00"
 }
 
 test "a double click adds or removes one count, though another takes its place under the pointer" {

@@ -1,5 +1,7 @@
 import test_tabs { BrowserTab, css, open_tab, wait }
-import ../helpers { baseline_week, enter, start_dragging, store_week, text, your_week }
+import ../helpers {
+  baseline_week, enter, one_day_each, start_dragging, store_week, text, your_week,
+}
 import ../rules/clock { at }
 
 with test_tabs
@@ -97,4 +99,15 @@ test "Your plan leads to the week's panel, and takes the keyboard there" {
   expect -1.0 <= tab.bounding_box(css("#week")).y < 100.0
   tab.press("tab")
   expect tab.is_focused("Tuesdays")
+}
+
+test "Start over resets the week, and says that it will" {
+  tab = open_tab("/")
+  store_week(tab, one_day_each)
+  tab.click("Start over")
+  expect text(tab, "dialog").contains("Your week goes back to 4 Tuesdays, 1 Friday and 1 Saturday")
+  tab.click("Reset all")
+  tab.reload()
+  expect your_week(tab) == "126 | 60 | 186 | 750"
+  expect text(tab, "#unreadable") == "" and tab.is_disabled("Start over")
 }
