@@ -1,4 +1,4 @@
-// The figures in page tests are ones that the plain model in rules/scenarios.tests gives too.
+// The figures in page tests are ones that the plain model in rules/model.tests gives too.
 import test_tabs { css, open_tab }
 import ./helpers { figures, scrub_to, text }
 import ./rules/clock { at }

@@ -1,6 +1,6 @@
 // The second half of a double click or double tap never acts on a control that the first half
 // uncovered or moved there.
-import test_tabs { BrowserTab, css, wait }
+import test_tabs { BrowserTab, css, open_tab, wait }
 import ./helpers {
   baseline_week, both_plans, choices, middle, open_sized, own_plan, press_at, scroll_until,
   scrolled, store_baseline, store_own_plan, stored_baseline, text, your_plan, your_week,
@@ -78,6 +78,16 @@ test "a double click on Reset all leaves the time slider behind it alone" {
   expect not tab.is_checked("Barrier timers") and text(tab, "#clock") == "13:20"
 }
 
+test "a double click on a dialog's button doesn't scrub the chart behind it" {
+  tab = open_tab("/")
+  tab.click("Add at 13:30")
+  chart = tab.bounding_box(css("#chart"))
+  tab.click("Start over")
+  expect tab.bounding_box("Cancel").overlaps(chart)
+  tab.double_click("Cancel")
+  expect text(tab, "#clock") == "13:20"
+}
+
 test "a double press on Replace it doesn't answer the question that it brings up" {
   set_time_limit(120s)
   is_touch = each(false, true)
@@ -105,6 +115,18 @@ test "a double click on the link to her week only goes there, and quick clicks o
   field = tab.bounding_box("Tuesdays")
   press_twice(tab, (field.x + field.width - 18.0, field.y + field.height / 2.0 + 4.0))
   expect tab.value("Tuesdays") == "2" and your_week(tab).ends_with(" 498")
+}
+
+test "a double click adds or removes one count, though another takes its place under the pointer" {
+  tab = open_tab("/")
+  tab.double_click("Add this count")
+  expect text(tab, ".count-mark") == "Hand count 15:00 | Hand count 08:30"
+  tab.click("Add at 13:30")
+  tab.double_click("Remove the 13:30 count")
+  expect text(tab, ".count-mark") == "Hand count 15:00 | Hand count 08:30"
+  tab.double_click("Remove the 15:00 count")
+  expect text(tab, ".count-mark") == "Hand count 08:30"
+  expect tab.value("Time of hand count 1") == "150"
 }
 
 fn outcome(tab: BrowserTab) -> List<Text> {

@@ -1,10 +1,11 @@
 // Scrolling never changes her plan, the baseline, her week, the busy times or the clock.
 import random { Rng }
-import test_tabs { BoundingBox, BrowserTab, css, wait }
+import test_tabs { BoundingBox, BrowserTab, css, open_tab, wait }
 import ./helpers {
-  choices, middle, open_sized, own_plan, scroll_until, scrolled, store_own_plan, text, your_plan,
-  your_week,
+  choices, middle, open_sized, own_plan, scroll_until, scrolled, scrub_to, store_own_plan, text,
+  your_plan, your_week,
 }
+import ./rules/clock { at }
 
 with test_tabs
 
@@ -88,6 +89,46 @@ test "a slider is still set by a tap on it or just off it, a drag, the mouse and
   }
 
   expect text(tab, "#clock, .threshold b") == "19:14 | 228"
+}
+
+test "a finger that scrolls the page from the chart leaves the moment alone" {
+  tab = open_tab("/")
+  tab.finger_down(css("#chart"), 100.0, 250.0)
+  tab.finger_move(css("#chart"), 102.0, 20.0)
+  tab.finger_up()
+  expect text(tab, "#clock") == "13:20"
+}
+
+type Gesture = tap | sideways | up_or_down
+
+test "on the chart, a tap or a sideways swipe goes where it lifts, and a scroll goes nowhere" {
+  set_time_limit(120s)
+  gesture = each(Gesture.all)
+  var rng = random.new(Int(gesture))
+  tab = open_tab("/")
+  tab.resize(390, 1400)
+  chart = css("#chart")
+  pixels_a_minute = tab.bounding_box(chart).width / 960.0
+  for _ in 0..6 {
+    from = rng.between(300, 660)
+    far = rng.between(150, 300) * [-1, 1][rng.below(2)]
+    slant = rng.between(-20, 20)
+    (minutes, pixels_down) = match gesture {
+      :tap => (0, 0)
+      :sideways => (far, slant)
+      :up_or_down => (slant * 3, far / 2)
+    }
+
+    scrub_to(tab, at(7, 0))
+    tab.finger_down(chart, F64(from) * pixels_a_minute, 150.0)
+    if gesture != :tap {
+      tab.finger_move(chart, F64(from + minutes) * pixels_a_minute, F64(150 + pixels_down))
+    }
+
+    tab.finger_up()
+    expected = if gesture == :up_or_down { 60 } else { from + minutes }
+    expect tab.value("Time of day") == "{expected}"
+  }
 }
 
 test "a swipe up from a pin neither scrolls the page nor moves its count" {

@@ -85,7 +85,7 @@ test "too few free times is the reason, even where fewer counts do as well" {
   expect found(busy: only_free([])) == ["too few", "too few", "too few", "too few"]
 }
 
-// Replays every rota whole, and sorts them as the ticket says.
+// Replays every rota whole, and sorts them by drivers misled in the week, and then earliest first.
 fn plainly_found(
   closes_at: Threshold,
   has_timers: Bool,

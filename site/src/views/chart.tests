@@ -1,7 +1,5 @@
-import random
 import test_tabs { BrowserTab, css, open_tab }
-import ../helpers { minutes_spanned, scrub_to, text }
-import ../rules/clock { at }
+import ../helpers { minutes_spanned, text }
 
 with test_tabs
 
@@ -44,56 +42,6 @@ test "a right click on the chart leaves the clock alone, and a left click there 
   tab.pointer_down()
   tab.pointer_up()
   expect text(tab, "#clock") == "10:00"
-}
-
-test "a finger that scrolls the page from the chart leaves the moment alone" {
-  tab = open_tab("/")
-  tab.finger_down(css("#chart"), 100.0, 250.0)
-  tab.finger_move(css("#chart"), 102.0, 20.0)
-  tab.finger_up()
-  expect text(tab, "#clock") == "13:20"
-}
-
-type Gesture = tap | sideways | up_or_down
-
-test "a tap or a sideways swipe goes to where the finger lifts, and a scroll goes nowhere" {
-  set_time_limit(120s)
-  gesture = each(Gesture.all)
-  var rng = random.new(Int(gesture))
-  tab = open_tab("/")
-  tab.resize(390, 1400)
-  chart = css("#chart")
-  pixels_a_minute = tab.bounding_box(chart).width / 960.0
-  for _ in 0..6 {
-    from = rng.between(300, 660)
-    far = rng.between(150, 300) * [-1, 1][rng.below(2)]
-    slant = rng.between(-20, 20)
-    (minutes, pixels_down) = match gesture {
-      :tap => (0, 0)
-      :sideways => (far, slant)
-      :up_or_down => (slant * 3, far / 2)
-    }
-
-    scrub_to(tab, at(7, 0))
-    tab.finger_down(chart, F64(from) * pixels_a_minute, 150.0)
-    if gesture != :tap {
-      tab.finger_move(chart, F64(from + minutes) * pixels_a_minute, F64(150 + pixels_down))
-    }
-
-    tab.finger_up()
-    expected = if gesture == :up_or_down { 60 } else { from + minutes }
-    expect tab.value("Time of day") == "{expected}"
-  }
-}
-
-test "a double click on a dialog's button doesn't scrub the chart behind it" {
-  tab = open_tab("/")
-  tab.click("Add at 13:30")
-  chart = tab.bounding_box(css("#chart"))
-  tab.click("Start over")
-  expect tab.bounding_box("Cancel").overlaps(chart)
-  tab.double_click("Cancel")
-  expect text(tab, "#clock") == "13:20"
 }
 
 fn cars_at(tab: BrowserTab, selector: Str) -> F64 {

@@ -63,18 +63,6 @@ test "the plan and the baseline outlast a reload, until Start over is confirmed"
   expect text(tab, "#outcome dd") == "126 | 126"
 }
 
-test "a double click adds or removes one count, though another takes its place under the pointer" {
-  tab = open_tab("/")
-  tab.double_click("Add this count")
-  expect text(tab, ".count-mark") == "Hand count 15:00 | Hand count 08:30"
-  tab.click("Add at 13:30")
-  tab.double_click("Remove the 13:30 count")
-  expect text(tab, ".count-mark") == "Hand count 15:00 | Hand count 08:30"
-  tab.double_click("Remove the 15:00 count")
-  expect text(tab, ".count-mark") == "Hand count 08:30"
-  expect tab.value("Time of hand count 1") == "150"
-}
-
 fn listed(tab: BrowserTab) -> Text {
   List
     .filled_by(tab.count(css(".count")), i => {
