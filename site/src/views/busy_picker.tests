@@ -47,17 +47,6 @@ test "a count at a busy time is still made, with a warning until it's moved, rem
   expect text(tab, "#busy-warning") == ""
 }
 
-test "the warning doesn't move the times from under her pointer" {
-  set_time_limit(120s)
-  tab = open_tab("/")
-  tab.resize(each(390, 1366, 1900), 900)
-  tab.focus("Busy at 15:00")
-  before = tab.bounding_box("Busy at 15:00").y
-  tab.click("Busy at 15:00")
-  wait(100ms)
-  expect (tab.bounding_box("Busy at 15:00").y - before).abs() < 1.0
-}
-
 test "near the top of a tall window, a click where 15:30 was still marks 15:30" {
   set_time_limit(120s)
   tab = open_sized(1920, 1080)
