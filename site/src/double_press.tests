@@ -2,8 +2,9 @@
 // uncovered or moved there.
 import test_tabs { BrowserTab, css, open_tab, wait }
 import ./helpers {
-  baseline_week, both_plans, choices, middle, open_sized, own_plan, press_at, scroll_until,
-  scrolled, store_baseline, store_own_plan, stored_baseline, text, your_plan, your_week,
+  baseline_week, both_plans, choices, middle, open_sized, own_plan, pause_between_presses, press_at,
+  scroll_until, scrolled, store_baseline, store_own_plan, stored_baseline, text, your_plan,
+  your_week,
 }
 import ./rules/clock { at }
 import ./rules/plan { Plan }
@@ -124,6 +125,7 @@ test "a double click adds or removes one count, though another takes its place u
   tab.click("Add at 13:30")
   tab.double_click("Remove the 13:30 count")
   expect text(tab, ".count-mark") == "Hand count 15:00 | Hand count 08:30"
+  pause_between_presses()
   tab.double_click("Remove the 15:00 count")
   expect text(tab, ".count-mark") == "Hand count 08:30"
   expect tab.value("Time of hand count 1") == "150"

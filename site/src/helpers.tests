@@ -1,5 +1,5 @@
 import json
-import test_tabs { BrowserTab, css, open_blank_tab }
+import test_tabs { BrowserTab, css, open_blank_tab, wait }
 import ./rules/busy_times { Busy }
 import ./rules/clock { Minute, at }
 import ./rules/plan { CountTime, Plan }
@@ -174,3 +174,7 @@ pub fn press_at(tab: BrowserTab, point: (F64, F64), is_touch: Bool = false) {
     tab.pointer_up()
   }
 }
+
+// A test's steps take no time. So without this, a press on whatever the last one put in its place
+// is dropped, as the second half of a double press.
+pub fn pause_between_presses() { wait(1s) }

@@ -6,7 +6,7 @@ import browser
 const most_gap = 500ms
 const most_slip_pixels = 40.0
 
-data Press { pointerup: MouseEvent, control: Element, lifted_at: MonotonicTime }
+data Press { pointerup: MouseEvent, control: Element }
 
 var first_half: Press? = none
 var scroll_after_first_half: F64? = none
@@ -38,7 +38,7 @@ fn hear_mousedown(event: MouseEvent) {
 fn hear_pointerup(event: MouseEvent) {
   if @stray is not none { return }
   control = control_of(event) else return
-  @first_half = Press { pointerup: event, control, lifted_at: Clock.monotonic() }
+  @first_half = Press { pointerup: event, control }
   expect_second_half()
 }
 
@@ -70,9 +70,7 @@ action expect_second_half() {
 
 fn follows_closely(second: MouseEvent) -> Bool {
   first = @first_half else return false
-
-  // Only a test's steps take no time, and its simulated browser has no positions to compare.
-  if not expect_second_half.running or Clock.monotonic() == first.lifted_at { return false }
+  if not expect_second_half.running { return false }
 
   // If she has scrolled since, she has aimed again.
   if first.control.is_connected

@@ -3,7 +3,8 @@
 import random { Rng }
 import test_tabs { BrowserTab, css, open_blank_tab, open_tab }
 import ../helpers {
-  both_plans, enter, own_plan, store_busy, store_plan, stored_plan, your_plan, your_week,
+  both_plans, enter, own_plan, pause_between_presses, store_busy, store_plan, stored_plan,
+  your_plan, your_week,
 }
 import ../rules/clock { at }
 import ../rules/plan { count_times }
@@ -95,6 +96,7 @@ test "each control changes the newest saved plan, and shows the result" {
     control.use(tab, edit expected)
     expect stored_plan(tab) == expected
     expect your_plan(tab) == expected.summary()
+    pause_between_presses()
   }
 }
 

@@ -1,6 +1,7 @@
 import test_tabs { BrowserTab, css, open_tab }
 import ../helpers {
-  both_plans, comparison_line, scrub_to, store_baseline, store_plan, stored_baseline, text,
+  both_plans, comparison_line, pause_between_presses, scrub_to, store_baseline, store_plan,
+  stored_baseline, text,
 }
 import ../rules/clock { at }
 import ../rules/plan { Plan }
@@ -131,6 +132,7 @@ test "a baseline that another tab saves during the question isn't lost without b
   store_baseline(tab, other, is_heard: each(true, false))
   tab.click("Replace it")
   expect would_lose(tab, "FULL at 190, no hand counts") and stored_baseline(tab) == other
+  pause_between_presses()
   tab.click("Replace it")
   expect text(tab, "#outcome dd") == "20 | 20"
 }

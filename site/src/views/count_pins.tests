@@ -1,7 +1,8 @@
 import random
 import test_tabs { BrowserTab, css, open_blank_tab, open_tab }
 import ../helpers {
-  point_at_time, start_dragging, store_plan, stored_plan, text, track_x, track_y, your_week,
+  pause_between_presses, point_at_time, start_dragging, store_plan, stored_plan, text, track_x,
+  track_y, your_week,
 }
 import ../rules/clock { at, time_text }
 import ../rules/plan { CountTime, Plan }
@@ -103,6 +104,7 @@ test "a pin goes as far as the pointer that took it, within the day, and no othe
     tab.point_at(track, track_x(tab, to * 30) + off_center, track_y + 1.0)
     tab.pointer_up()
     expect stored_plan(tab) == Plan(200, [to.clamp(1, 31) * 30, other * 30])
+    pause_between_presses()
   }
 }
 

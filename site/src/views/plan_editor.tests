@@ -1,5 +1,5 @@
 import test_tabs { BrowserTab, css, open_tab }
-import ../helpers { figures, scrub_to, store_plan, text }
+import ../helpers { figures, pause_between_presses, scrub_to, store_plan, text }
 import ../rules/clock { at }
 import ../rules/plan { Plan }
 
@@ -31,7 +31,11 @@ test "counts are added at the nearest free times, up to four, and can all be rem
   tab = open_tab("/")
   for time in ["13:30", "13:00", "14:00"] { tab.click("Add at {time}") }
   expect tab.count(css(".count")) == 4 and tab.count(css(".counts > button")) == 0
-  for time in ["13:00", "15:00", "14:00", "13:30"] { tab.click("Remove the {time} count") }
+  for time in ["13:00", "15:00", "14:00", "13:30"] {
+    tab.click("Remove the {time} count")
+    pause_between_presses()
+  }
+
   expect tab.count(css(".count")) == 0 and tab.count(css(".counts > button")) == 1
 }
 
