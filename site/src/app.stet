@@ -13,6 +13,7 @@ import ./views/comparison { Comparison }
 import ./views/event_log { EventLog, LatestEvent }
 import ./views/help { Help, Shortcut }
 import ./views/plan_editor { PlanEditor }
+import ./views/press
 import ./views/street_sign { StreetSign }
 import ./views/timeline { Timeline }
 import ./views/totals { Totals }
@@ -33,10 +34,9 @@ fn run(shortcut: Shortcut) {
 view Page() {
   var listener = shortcuts.Listener()
 
-  // Without the empty on.touchstart, a tap that's just off a slider would be taken for a scroll.
   <div
     on.keydown={if @listener.press(event, help.commands) is some(shortcut) { run(shortcut) }}
-    on.touchstart={}
+    on.touchstart={press.keep_touches_cancelable()}
     on.mount={double_press.drop_stray_halves()}
   >
     <header class="masthead">

@@ -6,37 +6,26 @@ import ../rules/stagger
 import ../state/playback
 import ../state/replays
 import ../state/settings
-import ./press { Press, is_mid_scroll }
+import ./press { sideways_press }
 
 // On a phone, a count's label needs this many minutes, since it's pushed inward at the chart's
 // ends.
 const label_minutes = 150
 
 pub view Chart() {
-  var press = Press.lifted
+  // A mouse has scrubbed as it went down, unless that press was dropped as a stray.
+  live press = sideways_press(on.slide: scrub(value), on.tap: if value.touch { scrub(value) })
 
   <div
     id="chart"
     role="img"
     aria-label="Cars counted and cars really inside, from 06:00 to 22:00"
-    on.pointerdown={if event.button == 0 { @press = :undecided(event.x, event.y) }}
-    on.mousedown={
-      // A mouse scrubs at once. A finger's mousedown comes only after it has lifted.
-      if @press == :lifted { return }
-      @press = :sliding
-      scrub(event)
-    }
-    on.pointermove={
-      @press.move_to(event.x, event.y)
-      if @press == :sliding { scrub(event) }
-    }
-    on.pointerup={
-      is_tap = event.touch and @press is :undecided(_, _)
-      if is_tap or @press == :sliding { scrub(event) }
-      @press = :lifted
-    }
-    on.pointercancel={@press = :lifted}
-    on.touchstart={if is_mid_scroll(event.handle) { @press = :lifted }}
+    on.pointerdown={if event.button == 0 { @press.land(event) }}
+    on.mousedown={@press.slide_at_once(event)}
+    on.pointermove={@press.move(event)}
+    on.pointerup={@press.lift(event)}
+    on.pointercancel={@press.cancel()}
+    on.touchstart={@press.cancel_if_mid_scroll(event.handle)}
   >
     <Backdrop/>
     <Lines/>

@@ -1,13 +1,14 @@
 // The browser's slider jumps to a finger as soon as it lands, even one that goes on to scroll the
 // page. This one waits for a tap or a sideways drag.
-import ./press { Press, is_mid_scroll }
+import ./press { sideways_press }
 
 pub view Slider(shown: Int, on.choose: Int, ...input) {
-  var press = Press.lifted
   var is_touched = false
 
   // Where the finger would have put the thumb.
   var held_back: Int? = none
+
+  live press = sideways_press(on.slide: release(), on.tap: release())
 
   fn release() {
     if @held_back.take() is some(chosen) { on.choose(chosen) }
@@ -17,24 +18,18 @@ pub view Slider(shown: Int, on.choose: Int, ...input) {
     type="range"
     value={shown}
     on.input={
-      if @is_touched and @press != :sliding { @held_back = value } else { on.choose(value) }
+      if @is_touched and not @press.is_sliding { @held_back = value } else { on.choose(value) }
     }
     on.pointerdown={
-      @press = :undecided(event.client_x, event.client_y)
+      @press.land(event)
       @held_back = none
     }
-    on.pointermove={
-      @press.move_to(event.client_x, event.client_y)
-      if @press == :sliding { release() }
-    }
-    on.pointerup={
-      if @press != :lifted { release() }
-      @press = :lifted
-    }
-    on.pointercancel={@press = :lifted}
+    on.pointermove={@press.move(event)}
+    on.pointerup={@press.lift(event)}
+    on.pointercancel={@press.cancel()}
     on.touchstart={
       @is_touched = true
-      if is_mid_scroll(event.handle) { @press = :lifted }
+      @press.cancel_if_mid_scroll(event.handle)
     }
     on.touchend={@is_touched = false}
     on.touchcancel={@is_touched = false}
