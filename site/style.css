@@ -63,7 +63,9 @@ main > [role=tabpanel] { margin: 0; padding: 0; }
 .week { grid-area: week; margin-top: var(--room-above); }
 .details { grid-area: details; display: grid; grid-template-columns: minmax(0, 3fr) minmax(0, 2fr); gap: 12px; }
 
-/* A warning or a rota can make the panels above taller. Scrolling then keeps the week's in place. */
+/* While she's in the week's panel, another tab can change the height of those above it. This has
+   the browser keep the week in place, and not them. Marking a busy time has to move nothing even at
+   the page's ends, so state/steady.stet takes care of that change. */
 .dashboard:has(.week:focus-within) > :not(.week) { overflow-anchor: none; }
 
 .panel { display: flex; flex-direction: column; gap: 10px; min-width: 0; padding: 14px; }

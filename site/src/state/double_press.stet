@@ -1,5 +1,9 @@
 // Drops the second half of a double click or tap, if the first half has put something else under
 // the pointer. Stet drops its click, but sliders, menus and a field's arrows act before that.
+//
+// A control that stays under the pointer hears both halves, as a field's arrows have to. So a
+// button that would do something else the second time checks `click_count` itself, as `OfferButton`
+// and `CountField` do.
 import browser
 
 // The browser doesn't count a finger's presses until they're over, or those of a mouse that slips.

@@ -1,5 +1,6 @@
-// Keeps a part of the page where it is on screen, while what's above and below it grows or shrinks.
-// The browser does that only for what's at the window's top, and only while it has room to scroll.
+// Keeps the busy times where they are on screen when she marks or frees one, while what's above and
+// below them grows or shrinks. The browser's own anchoring, which style.css aims at the week for
+// other changes, isn't enough for this: it only works while the page has room to scroll.
 import browser
 import page
 

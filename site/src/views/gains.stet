@@ -140,8 +140,8 @@ view OfferButton(time: CountTime, children: view(), ...button) {
       offer = @pressed else @shown
       @pressed = none
 
-      // A key makes no clicks. The second half of a double click would accept the next offer
-      // unread.
+      // A key makes no clicks. This same button goes on to show the next offer, so
+      // double_press.stet lets a second half through, which would accept that offer unread.
       if event.click_count == 0 { accept(@shown) } else if event.click_count == 1 { accept(offer) }
     }
     ...

@@ -147,7 +147,8 @@ view CountField(number: Int, time: CountTime) {
         </option>
       }
     </select>
-    // The second half of a double click would remove the count that moves into this place.
+    // Fields are keyed by their place in the plan, so this same button may then stand for the next
+    // count. double_press.stet lets a second half through to it, which would remove that one too.
     <button
       class="ghost icon"
       aria-label="Remove the {time_text(time)} count"

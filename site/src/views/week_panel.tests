@@ -1,8 +1,10 @@
 import test_tabs { BrowserTab, css, open_tab, wait }
 import ../helpers {
-  baseline_week, enter, one_day_each, start_dragging, store_week, text, your_week,
+  baseline_week, enter, one_day_each, open_sized, scroll_until, start_dragging, store_plan,
+  store_week, text, your_week,
 }
 import ../rules/clock { at }
+import ../rules/plan { Plan }
 
 with test_tabs
 
@@ -110,4 +112,16 @@ test "Start over resets the week, and says that it will" {
   tab.reload()
   expect your_week(tab) == "126 | 60 | 186 | 750"
   expect text(tab, "#unreadable") == "" and tab.is_disabled("Start over")
+}
+
+test "the week's panel stays put while she's in it, though another tab makes her plan's taller" {
+  tab = open_sized(390, 1300)
+  scroll_until(tab, "Tuesdays", 400.0)
+  tab.focus("Tuesdays")
+  wait(100ms)
+  (plan, week) = (tab.bounding_box(css(".plan")), tab.bounding_box(css("#week")))
+  store_plan(tab, Plan(200, [at(8, 0), at(11, 30), at(15, 0)]))
+  wait(100ms)
+  expect tab.bounding_box(css(".plan")).height > plan.height + 20.0
+  expect (tab.bounding_box(css("#week")).y - week.y).abs() <= 1.0
 }
