@@ -1,5 +1,6 @@
+import ./barriers { RaisedBarrier }
 import ./busy_times { all_free }
-import ./day { RaisedBarrier, Visit }
+import ./day { Visit }
 
 // A full garage loses three cars unseen at 06:40. One driver comes at 07:10, and two at 07:40.
 fn stuck_on_full() -> Day {

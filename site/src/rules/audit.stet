@@ -1,8 +1,9 @@
 // What an auditor would check, given a log, its day and its plan. The claims about a replay are
 // made in these terms. None of this runs, and it calls no code that does, so a slip there can't
 // change it too.
+import ./barriers { Gate, Raised, RaisedBarrier, raised_by }
 import ./clock { Minute }
-import ./day { Day, Gate, Raised, RaisedBarrier, is_at, raised_by }
+import ./day { Day, is_at }
 import ./figures { Figures }
 import ./log { Entry }
 import ./plan { capacity }

@@ -1,16 +1,12 @@
 // A day is what the drivers and the barriers mean to do. No plan changes it, so every plan is
 // replayed against the same arrivals.
+import ./barriers { Gate, RaisedBarrier, is_covered }
 import ./clock { Minute, last_minute }
 import ./plan { Plan, capacity }
 import ./timers { are_timed, cut_short }
 
 // A driver who has found no space after this many minutes gives up and drives out.
 pub const patience = 10
-
-pub table Gate | title: Str {
-  entry        | "Entry"
-  exit         | "Exit"
-}
 
 // A car is known by the position of its visit in the day's list.
 pub type Car = Size
@@ -28,19 +24,6 @@ pub data Visit {
 
 // Every car that was parked overnight has a space.
 pub type Visits = List<Visit> where it.count(visit => visit.arrives is none) <= capacity
-
-// The barrier is up from the start of one minute until the start of another.
-pub data RaisedBarrier { gate: Gate, from: Minute, until: Minute } where from < until
-
-// Which barriers are up in one minute.
-pub data Raised { entry: Bool, exit: Bool }
-
-pub fn Raised.has(self, gate: Gate) -> Bool {
-  match gate {
-    :entry => @entry
-    :exit => @exit
-  }
-}
 
 pub type Happening =
   | arrives(car: Car, tailgates: Bool)
@@ -85,15 +68,6 @@ pub spec fn is_due(visits: [Visit], happening: Happening, minute: Int) -> Bool {
 }
 
 pub spec fn is_at(time: Minute?, minute: Int) -> Bool { time is some(known) and known == minute }
-
-// A barrier is up for as long as any of its spells lasts.
-pub spec fn is_covered(barriers: [RaisedBarrier], gate: Gate, minute: Int) -> Bool {
-  any spell in barriers { spell.gate == gate and spell.from <= minute < spell.until }
-}
-
-pub spec fn raised_by(barriers: [RaisedBarrier], minute: Int) -> Raised {
-  Raised { entry: is_covered(barriers, :entry, minute), exit: is_covered(barriers, :exit, minute) }
-}
 
 pub spec fn turn_of(visits: [Visit], happening: Happening) -> Turn {
   match happening {
@@ -179,22 +153,4 @@ pub fn Day.barriers_under(self, plan: Plan) -> [RaisedBarrier] {
   }
 
   if plan.has_timers { @timed_barriers } else { @barriers }
-}
-
-// Spells at one gate may overlap or touch, so the end of one doesn't always lower the barrier.
-pub fn raised_at(barriers: [RaisedBarrier], minute: Minute) -> Raised {
-  claim result == raised_by(barriers, minute)
-
-  // The search for rotas calls this millions of times, so it reads the spells just once.
-  var entry = false, exit = false
-  for spell in barriers {
-    if not (spell.from <= minute < spell.until) { continue }
-    if spell.gate == :entry { entry = true } else { exit = true }
-  }
-
-  Raised { entry, exit }
-}
-
-pub fn is_up(barriers: [RaisedBarrier], gate: Gate, minute: Int) -> Bool {
-  barriers.any(barrier => barrier.gate == gate and barrier.from <= minute < barrier.until)
 }

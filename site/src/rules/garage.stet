@@ -1,7 +1,8 @@
 // The garage as it goes through a day: where each car really is, and what the counter believes.
 import ./audit
+import ./barriers { Gate, Raised }
 import ./clock { Minute }
-import ./day { Car, Day, Gate, Happening, Raised, Visit, is_due }
+import ./day { Car, Day, Happening, Visit, is_due }
 import ./figures { Figures }
 import ./log { Entry, Event, Miss }
 import ./plan { Threshold, capacity }

@@ -1,6 +1,7 @@
 // The log records what really happened at the gates, whether or not the counter noticed.
+import ./barriers { Gate }
 import ./clock { Minute }
-import ./day { Car, Gate }
+import ./day { Car }
 
 // Why the counter didn't move for a car.
 pub type Miss = tailgated | barrier_raised | counter_at_zero

@@ -1,4 +1,5 @@
-import ./day { Day, RaisedBarrier, Visit }
+import ./barriers { RaisedBarrier }
+import ./day { Day, Visit }
 import ./plan { Plan }
 
 // A full garage loses three cars unseen at minute 40, turns two drivers away, and is counted at 60.

@@ -1,6 +1,7 @@
 // A slow, plain garage that works from the visits, and shares no code with the real one.
+import ./barriers { Gate, RaisedBarrier }
 import ./clock { Minute, last_minute }
-import ./day { Car, Day, Gate, RaisedBarrier, Visit, Visits }
+import ./day { Car, Day, Visit, Visits }
 import ./figures { Figures }
 import ./log { Entry, Event, Miss }
 import ./plan { Plan }

@@ -1,8 +1,9 @@
 // A replay works out the whole day at once. The page only looks moments up in it, so a moment is
 // the same whether it's reached by playing, scrubbing or jumping.
 import ./audit
+import ./barriers { Gate, Raised, raised_at, raised_by }
 import ./clock { Minute, last_minute }
-import ./day { Day, Gate, Raised, raised_at, raised_by }
+import ./day { Day }
 import ./figures { Figures }
 import ./garage { Garage }
 import ./log { Entry }

@@ -1,4 +1,5 @@
-import ./day { RaisedBarrier, Visit }
+import ./barriers { RaisedBarrier }
+import ./day { Visit }
 import ./log { Event }
 
 // Three of five overnight cars leave under a raised barrier, one before 07:00, one at it and one

@@ -1,6 +1,7 @@
 // The three invented days at Alder Street Garage.
+import ./barriers { RaisedBarrier }
 import ./clock { Minute, at }
-import ./day { Day, RaisedBarrier }
+import ./day { Day }
 import ./traffic { Crowd, about }
 
 // A day opens at the moment that drivers complained about.

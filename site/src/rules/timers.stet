@@ -1,6 +1,6 @@
 // A timer lowers a barrier that has been left up, and it stays down for the rest of that spell.
+import ./barriers { Gate, RaisedBarrier, is_covered }
 import ./clock { last_minute }
-import ./day { Gate, RaisedBarrier, is_covered, is_up }
 
 pub const timer_minutes = 10
 
@@ -40,6 +40,11 @@ pub fn cut_short(barriers: [RaisedBarrier]) -> List<RaisedBarrier> {
   }
 
   timed
+}
+
+// This runs, while `is_covered` says the same for the claims. They're kept apart on purpose.
+fn is_up(barriers: [RaisedBarrier], gate: Gate, minute: Int) -> Bool {
+  barriers.any(barrier => barrier.gate == gate and barrier.from <= minute < barrier.until)
 }
 
 pub spec fn are_timed(timed: [RaisedBarrier], barriers: [RaisedBarrier]) -> Bool {

@@ -1,5 +1,5 @@
 // A cross-section of the garage, which shows what the counter can't see.
-import ../rules/day { Gate, raised_at }
+import ../rules/barriers { Gate, raised_at }
 import ../rules/decks { Level, deck_names, spaces_per_deck }
 import ../state/playback
 import ../state/replays
