@@ -32,12 +32,11 @@ pub type Garage {
   claim @figures.inside == @figures.opening + @figures.entries - @figures.exits
   claim @figures.inside == @places.count(place => place == :inside)
   // The totals are those of the log.
-  claim @figures.entries == @log.count(entry => entry.event.is_entry())
-  claim @figures.exits == @log.count(entry => entry.event.is_exit())
-  claim @figures.wrong_refusals == @log.count(entry => entry.event.is_wrong_refusal())
-  claim @figures.wrong_admissions == @log.count(entry => entry.event.is_wrong_admission())
   claim audit.adds_up(@figures, @log)
   claim audit.is_truthful(@figures.opening, @log)
+  // These follow from that, but `run_step` needs them to prove that no total overflows.
+  claim @figures.entries + @figures.exits <= @log.size
+  claim 0 <= @figures.wrong_refusals <= @log.size and 0 <= @figures.wrong_admissions <= @log.size
   // Missed cars account for all of the drift.
   claim @figures.counter - @figures.inside == @figures.missed_exits - @figures.missed_entries
   claim @figures.counter >= 0 and @figures.inside >= 0

@@ -23,7 +23,5 @@ pub fn Event.car(self) -> Car? {
   }
 }
 
-pub fn Event.is_entry(self) -> Bool { self is :entered(_, _, _) }
-pub fn Event.is_exit(self) -> Bool { self is :left(_, _, _) }
 pub fn Event.is_wrong_refusal(self) -> Bool { self is :turned_away(_, free) and free > 0 }
 pub fn Event.is_wrong_admission(self) -> Bool { self is :entered(_, _, false) }
