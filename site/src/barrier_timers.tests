@@ -56,8 +56,8 @@ test "on Saturday, timers turn more away and strand nobody" {
     "Cars let in | 647 | 628",
     "Hand counts made | 1 | 1",
   ]
-  expect tab.count(css("#baseline-sign .spell-wrongly_open")) > 0
-  expect tab.count(css("#your-sign .spell-wrongly_open")) == 0
+  expect tab.count(css("#baseline-sign .band-wrongly_open")) > 0
+  expect tab.count(css("#your-sign .band-wrongly_open")) == 0
 }
 
 // Each line's time, plate and words, with the newest first.

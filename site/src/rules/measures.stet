@@ -91,44 +91,44 @@ fn verdicts(replay: Replay) -> List<Verdict> {
   found
 }
 
-// A run of minutes in which the sign is right or wrong in the same way.
-pub data Spell { key from: Int, minutes: Int, truth: Truth }
+// A part of a ribbon: a run of minutes in which the sign is right or wrong in the same way.
+pub data Band { key from: Int, minutes: Int, truth: Truth }
 
-pub fn spells(replay: Replay) -> List<Spell> {
+pub fn bands(replay: Replay) -> List<Band> {
   claim every minute: Minute {
-    any spell in result { spell.covers(minute) }
+    any band in result { band.covers(minute) }
   }
 
-  claim every spell in result { spell.is_true_of(replay) }
+  claim every band in result { band.is_true_of(replay) }
 
   // The ribbon never shows a misled driver's minute as right.
-  claim every spell in result {
+  claim every band in result {
     every entry in replay.log {
-      if spell.covers(entry.minute) and spell.truth is :rightly_open | :rightly_full {
+      if band.covers(entry.minute) and band.truth is :rightly_open | :rightly_full {
         not entry.event.is_wrong_refusal() and not entry.event.is_wrong_admission()
       }
     }
   }
 
-  var found = List<Spell>()
+  var found = List<Band>()
   for minute, verdict in verdicts(replay) {
     invariant if found.last() is some(last) { last.from + last.minutes == minute }
-    invariant every spell in found { spell.minutes > 0 and spell.is_true_of(replay) }
+    invariant every band in found { band.minutes > 0 and band.is_true_of(replay) }
 
     truth = verdict.truth()
     if found.last()?.truth == truth {
       found[found.size - 1].minutes += 1
     } else {
-      found.push(Spell { from: minute, minutes: 1, truth })
+      found.push(Band { from: minute, minutes: 1, truth })
     }
   }
 
   found
 }
 
-spec fn Spell.covers(self, minute: Int) -> Bool { @from <= minute < @from + @minutes }
+spec fn Band.covers(self, minute: Int) -> Bool { @from <= minute < @from + @minutes }
 
-spec fn Spell.is_true_of(self, replay: Replay) -> Bool {
+spec fn Band.is_true_of(self, replay: Replay) -> Bool {
   every minute: Minute {
     if @covers(minute) { is_drawn_as(replay, minute, @truth) }
   }

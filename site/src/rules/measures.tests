@@ -19,13 +19,13 @@ test "each measure covers the day up to the given minute" {
   expect Measure.all.map(measure => measure.up_to(replay, 120)) == [2, 1, 3, 20, 50, 4, 4, 2]
 }
 
-test "the spells cover the day in order" {
-  expect spells(bad_morning()) == [
-    Spell { from: 0, minutes: 40, truth: :rightly_full },
-    Spell { from: 40, minutes: 20, truth: :wrongly_full },
-    Spell { from: 60, minutes: 10, truth: :rightly_open },
-    Spell { from: 70, minutes: 50, truth: :wrongly_open },
-    Spell { from: 120, minutes: 841, truth: :rightly_full },
+test "the bands cover the day in order" {
+  expect bands(bad_morning()) == [
+    Band { from: 0, minutes: 40, truth: :rightly_full },
+    Band { from: 40, minutes: 20, truth: :wrongly_full },
+    Band { from: 60, minutes: 10, truth: :rightly_open },
+    Band { from: 70, minutes: 50, truth: :wrongly_open },
+    Band { from: 120, minutes: 841, truth: :rightly_full },
   ]
 }
 
@@ -37,5 +37,5 @@ test "a minute that's wrong both ways counts once in each row, and is drawn as w
   exit = RaisedBarrier { gate: :exit, from: 60, until: 61 }
   replay = Replay(Day(visits, barriers: [exit]), Plan(202, [90]))
   expect Measure.all[..5].map(measure => measure.up_to(replay, 60)) == [0, 2, 2, 1, 1]
-  expect spells(replay)[1] == Spell { from: 60, minutes: 30, truth: :wrongly_full }
+  expect bands(replay)[1] == Band { from: 60, minutes: 30, truth: :wrongly_full }
 }

@@ -69,7 +69,7 @@ pub fn Plan.is_free_at(self, time: CountTime, busy: Busy) -> Bool {
 }
 
 // Any count that's at a busy time was there already.
-pub spec fn Plan.spares_busy_times(self, before: Plan, busy: Busy) -> Bool {
+pub spec fn Plan.has_no_new_busy_count(self, before: Plan, busy: Busy) -> Bool {
   every time in @counts { before.counts.has(time) or not busy.times.has(time) }
 }
 
@@ -77,7 +77,7 @@ pub fn Plan.add_count(edit self, time: CountTime, busy: Busy) {
   spec is_allowed = old (@has_room() and not @counts.has(time)) and not busy.has(time)
   claim @closes_at == old @closes_at and @has_timers == old @has_timers
   claim @counts == if is_allowed { old @counts + [time] } else { old @counts }
-  claim @spares_busy_times(old self, busy)
+  claim @has_no_new_busy_count(old self, busy)
 
   if @has_room() and @is_free_at(time, busy) { @counts.push(time) }
 }
@@ -101,7 +101,7 @@ pub fn Plan.move_count(edit self, from: CountTime, to: CountTime, busy: Busy) {
     @counts[i] == if time == from and is_allowed { to } else { time }
   }
 
-  claim @spares_busy_times(old self, busy)
+  claim @has_no_new_busy_count(old self, busy)
 
   if not @is_free_at(to, busy) { return }
   if @counts.find(from) is some(index) { @counts[index] = to }
@@ -114,7 +114,7 @@ pub fn Plan.use_rota(edit self, rota: Plan, busy: Busy) -> Bool {
   claim result == (is_for_this_plan and every time in rota.counts { not busy.has(time) })
   claim @closes_at == old @closes_at and @has_timers == old @has_timers
   claim identical(self, if result { rota } else { old self })
-  claim @spares_busy_times(old self, busy)
+  claim @has_no_new_busy_count(old self, busy)
 
   if rota.closes_at != @closes_at or rota.has_timers != @has_timers { return false }
   if rota.counts.any(time => busy.has(time)) { return false }

@@ -34,9 +34,9 @@ test "the largest drift is as large as the one that a hand count corrects" {
 test "each ribbon is drawn from its own plan" {
   tab = open_tab("/")
   tab.click("Add this count")
-  expect tab.count(css("#your-sign .spell-wrongly_full")) == 0
-  expect tab.count(css("#your-sign .spell-wrongly_open")) > 0
-  expect tab.count(css("#baseline-sign .spell-wrongly_full")) > 0
+  expect tab.count(css("#your-sign .band-wrongly_full")) == 0
+  expect tab.count(css("#your-sign .band-wrongly_open")) > 0
+  expect tab.count(css("#baseline-sign .band-wrongly_full")) > 0
 }
 
 test "a plan that's made the baseline stays as it was when the plan changes again" {
@@ -57,11 +57,11 @@ test "both plans carry over to another day" {
   expect comparison_line(tab, 2) == "Drivers misled in all | 186 | 85 | −101"
 }
 
-test "the ribbon's wrong spell begins and ends when the sign's does" {
+test "the ribbon's wrong band begins and ends when the sign's does" {
   tab = open_tab("/")
-  spell = css("#your-sign .spell-wrongly_open")
-  from = (tab.attribute(spell, "x") else "").to_int() else panic("It has no x.")
-  width = (tab.attribute(spell, "width") else "").to_int() else panic("It has no width.")
+  band = css("#your-sign .band-wrongly_open")
+  from = (tab.attribute(band, "x") else "").to_int() else panic("It has no x.")
+  width = (tab.attribute(band, "width") else "").to_int() else panic("It has no width.")
   for minute in [from - 1, from, from + width - 1, from + width] {
     scrub_to(tab, minute)
     expect text(tab, "#truth").ends_with("but there are none.") == (from <= minute < from + width)
@@ -74,7 +74,7 @@ test "a minute in which a driver is wrongly turned away counts, though its count
   store_plan(tab, Plan(210, [at(16, 30), at(19, 30)]))
   expect comparison_line(tab, 3) == "Minutes FULL with spaces free | 124 | 1 | −123"
   expect text(tab, ".comparison > small").contains("Part minutes count too")
-  marked = css("#your-sign .spell-wrongly_full")
+  marked = css("#your-sign .band-wrongly_full")
   expect tab.attribute(marked, "x") == "{at(19, 30)}" and tab.attribute(marked, "width") == "1"
   scrub_to(tab, at(19, 29))
   tab.click("Up to 19:29")

@@ -7,9 +7,9 @@ pub view SignRibbon(replay: Replay, ...svg) {
   live full = Measure.wrongly_full.up_to(replay, last_minute)
   live open = Measure.wrongly_open.up_to(replay, last_minute)
 
-  // The wrong spells are drawn last, so that their outlines aren't covered.
-  live spells = measures.spells(replay)
-    .sorted_by(spell => (spell.truth == :wrongly_full, spell.truth == :wrongly_open))
+  // The wrong bands are drawn last, so that their outlines aren't covered.
+  live bands = measures.bands(replay)
+    .sorted_by(band => (band.truth == :wrongly_full, band.truth == :wrongly_open))
 
   <svg
     viewBox="0 0 {last_minute} 1"
@@ -18,17 +18,17 @@ pub view SignRibbon(replay: Replay, ...svg) {
     aria-label="Minutes wrongly FULL: {@full}. Minutes wrongly open: {@open}."
     ...
   >
-    for spell in @spells {
-      <rect class="spell-{spell.truth.name}" x={spell.from} width={spell.minutes} height="1"/>
+    for band in @bands {
+      <rect class="band-{band.truth.name}" x={band.from} width={band.minutes} height="1"/>
     }
   </svg>
 }
 
 pub view RibbonLegend() {
   <ul class="legend">
-    <li><i class="spell-rightly_open"></i>"Open, spaces free"</li>
-    <li><i class="spell-rightly_full"></i>"FULL, none free"</li>
-    <li><i class="spell-wrongly_full"></i>"FULL with spaces free"</li>
-    <li><i class="spell-wrongly_open"></i>"Open with none free"</li>
+    <li><i class="band-rightly_open"></i>"Open, spaces free"</li>
+    <li><i class="band-rightly_full"></i>"FULL, none free"</li>
+    <li><i class="band-wrongly_full"></i>"FULL with spaces free"</li>
+    <li><i class="band-wrongly_open"></i>"Open with none free"</li>
   </ul>
 }

@@ -7,7 +7,7 @@ import ../rules/scenarios { Scenario }
 
 with test_tabs
 
-// The spell that's on top at the whole pixel nearest to this minute.
+// The band that's on top at the whole pixel nearest to this minute.
 fn drawn_at(tab: BrowserTab, minute: Int) -> Text? {
   ribbon = css("#your-sign")
   minutes_a_pixel = 960.0 / tab.bounding_box(ribbon).width
@@ -26,11 +26,11 @@ test "every misled driver's minute shows on a phone, where it's narrower than a 
   tab.resize(390, 800)
   tab.click(scenario.title)
   store_plan(tab, plan)
-  expect drawn_at(tab, at(7, 0)) == "spell-rightly_open"
+  expect drawn_at(tab, at(7, 0)) == "band-rightly_open"
   for entry in model.run(scenario.day(), plan).log {
-    if entry.event.is_wrong_refusal() { expect drawn_at(tab, entry.minute) == "spell-wrongly_full" }
+    if entry.event.is_wrong_refusal() { expect drawn_at(tab, entry.minute) == "band-wrongly_full" }
     if entry.event.is_wrong_admission() {
-      expect drawn_at(tab, entry.minute) == "spell-wrongly_open"
+      expect drawn_at(tab, entry.minute) == "band-wrongly_open"
     }
   }
 }
