@@ -29,6 +29,13 @@ fn week_row(tab: BrowserTab, row: Int) -> Text {
   tab.texts(css("#week-totals td"))[row * 5 + 1..row * 5 + 5].join(" | ")
 }
 
+pub fn rota_rows(tab: BrowserTab) -> List<Text> {
+  List.filled_by(tab.count(css("#rotas tbody tr")), i => {
+    text(tab, "#rotas tbody tr:nth-child({i + 1}) td:not(:has(.use))")
+      .replace(" than the baseline", "")
+  })
+}
+
 pub data LogRow { time: Text, plate: Text, words: Text, counter: Text, inside: Text }
 
 // The page of the log that's on show, with the newest first.

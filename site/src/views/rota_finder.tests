@@ -1,6 +1,6 @@
 import test_tabs { BrowserTab, css, open_tab, wait }
 import ../helpers {
-  baseline_week, both_plans, comparison_line, enter, one_day_each, rush_hours, scrub_to,
+  baseline_week, both_plans, comparison_line, enter, one_day_each, rota_rows, rush_hours, scrub_to,
   store_baseline, store_busy, store_plan, store_week, stored_plan, text, your_plan, your_week,
 }
 import ../rules/clock { at }
@@ -11,13 +11,6 @@ with test_tabs
 fn search(tab: BrowserTab) {
   tab.click("Find the best rotas")
   wait(1s)
-}
-
-fn rows(tab: BrowserTab) -> List<Text> {
-  List.filled_by(tab.count(css("#rotas tbody tr")), i => {
-    text(tab, "#rotas tbody tr:nth-child({i + 1}) td:not(:has(.use))")
-      .replace(" than the baseline", "")
-  })
 }
 
 fn leave_free(tab: BrowserTab, free: [CountTime]) {
@@ -50,11 +43,11 @@ test "a first search gives four rotas, and one with FULL at 210 gives three othe
   set_time_limit(120s)
   tab = open_tab("/")
   search(tab)
-  expect rows(tab) == usual_rows
+  expect rota_rows(tab) == usual_rows
   tab.type("Sign says FULL at", "210")
-  expect rows(tab).is_empty()
+  expect rota_rows(tab).is_empty()
   search(tab)
-  expect rows(tab) == [
+  expect rota_rows(tab) == [
     "1 count: 10:30 | 30 | 62 worse | 104 | 286",
     "2 counts: 10:30, 17:00 | 30 | 0 | 47 | 167",
     "3 counts: 10:30, 17:00, 19:30 | 28 | 0 | 47 | 159",
@@ -67,7 +60,7 @@ test "the search goes by her week, and marks a worse day that has no part in it"
   tab = open_tab("/")
   for field in ["Tuesdays", "Saturdays"] { enter(tab, field, "0") }
   search(tab)
-  expect rows(tab) == [
+  expect rota_rows(tab) == [
     "1 count: 17:00 | 132 worse | 0 | 155 | 0",
     no_better(2, 0),
     no_better(3, 0),
@@ -80,14 +73,14 @@ test "the search goes by the busy times, and a row without a rota says why" {
   tab = open_tab("/")
   store_busy(tab, rush_hours)
   search(tab)
-  expect rows(tab)[3] == "4 counts: 10:00, 15:30, 19:00, 19:30 | 0 | 0 | 54 | 54"
+  expect rota_rows(tab)[3] == "4 counts: 10:00, 15:30, 19:00, 19:30 | 0 | 0 | 54 | 54"
   leave_free(tab, [at(8, 30), at(21, 30)])
   search(tab)
-  expect rows(tab)
+  expect rota_rows(tab)
     == ["1 count: 08:30 | 29 | 70 worse | 120 | 306", no_better(2, 306), too_few(3), too_few(4)]
   tab.click("Busy at 08:30")
   search(tab)
-  expect rows(tab) == [
+  expect rota_rows(tab) == [
     "1 count: No rota, as it’s no better than no count at all (881 misled in the week).",
     too_few(2),
     too_few(3),
@@ -95,7 +88,7 @@ test "the search goes by the busy times, and a row without a rota says why" {
   ]
   tab.click("Busy at 21:30")
   search(tab)
-  expect rows(tab) == [1, 2, 3, 4].map(too_few)
+  expect rota_rows(tab) == [1, 2, 3, 4].map(too_few)
 }
 
 type Term = sign | timers | week | busy
@@ -119,10 +112,10 @@ test "a change of terms in any tab ends the search and clears the rows, even if 
     if has_finished { wait(1s) }
     expect (text(tab, "#search-status") == "Searching…") == not has_finished
     term.change(changer)
-    expect rows(tab).is_empty() and text(tab, "#search-status").starts_with("Tries every rota")
+    expect rota_rows(tab).is_empty() and text(tab, "#search-status").starts_with("Tries every rota")
     term.change(changer, is_back: true)
     wait(1s)
-    expect rows(tab).is_empty() and text(tab, "#search-status").starts_with("Tries every rota")
+    expect rota_rows(tab).is_empty() and text(tab, "#search-status").starts_with("Tries every rota")
   }
 }
 
@@ -139,17 +132,17 @@ test "she can play, scrub and edit during a search, and no other change clears i
   tab.click("Pause")
   enter(tab, "Fridays", "7")
   open_tab("/").click("Remove the 15:00 count")
-  expect rows(tab) == usual_rows
+  expect rota_rows(tab) == usual_rows
   tab.click("Make your plan the baseline")
   tab.click("Replace it")
-  expect rows(tab)[0] == "1 count: 08:00 | 20 | 68 | 114 | 262"
+  expect rota_rows(tab)[0] == "1 count: 08:00 | 20 | 68 | 114 | 262"
 }
 
 test "a search uses terms that another tab has changed unnoticed" {
   tab = open_with_few_times()
   store_week(tab, one_day_each, is_heard: false)
   search(tab)
-  expect rows(tab)[1] == "2 counts: 11:30, 18:30 | 30 | 0 | 32 | 62"
+  expect rota_rows(tab)[1] == "2 counts: 11:30, 18:30 | 30 | 0 | 32 | 62"
 }
 
 fn in_use(tab: BrowserTab) -> List<Bool> { tab.texts(css(".use")).map(cell => cell == "In use") }
@@ -166,7 +159,7 @@ test "using a rota changes her counts, and nothing else" {
   expect both_plans(tab) == plans
   expect comparison_line(tab, 2).starts_with("Drivers misled in all | 186 | 67 |")
   expect baseline_week(tab).ends_with(" 750") and your_week(tab).ends_with(" 111")
-  expect rows(tab) == usual_rows and in_use(tab) == [false, true, false, false]
+  expect rota_rows(tab) == usual_rows and in_use(tab) == [false, true, false, false]
   expect tab.is_focused(css(".use", text: "In use"))
   tab.reload()
   expect both_plans(tab) == plans
@@ -179,7 +172,7 @@ test "each rota gives the figures that its row showed" {
   enter(tab, "Saturdays", "2")
   search(tab)
   expect in_use(tab).size == 4
-  for i, row in rows(tab) {
+  for i, row in rota_rows(tab) {
     tab.press_in("Use this rota of {i + 1}", "enter")
     expect row.ends_with(" | " + your_week(tab).replace(" than the baseline", ""))
     expect in_use(tab) == List.filled_by(4, other => other == i)
@@ -193,7 +186,7 @@ test "rotas that are found with timers say so, keep them on, and give their rows
   search(tab)
   expect text(tab, "#search-status")
     == "Drivers misled under the best rotas, with FULL at 200, barrier timers."
-  expect rows(tab) == [
+  expect rota_rows(tab) == [
     "1 count: 19:30 | 0 | 8 | 80 | 88",
     "2 counts: 15:00, 19:30 | 0 | 0 | 50 | 50",
     "3 counts: 11:30, 15:00, 19:30 | 0 | 0 | 22 | 22",
@@ -201,7 +194,7 @@ test "rotas that are found with timers say so, keep them on, and give their rows
   ]
   for i in 0..3 {
     tab.press_in("Use this rota of {i + 1}", "enter")
-    expect rows(tab)[i].ends_with(" | " + your_week(tab)) and in_use(tab)[i]
+    expect rota_rows(tab)[i].ends_with(" | " + your_week(tab)) and in_use(tab)[i]
     expect your_plan(tab).ends_with(", barrier timers")
   }
 }
@@ -230,7 +223,7 @@ test "a rota isn't used if another tab has changed its terms unnoticed" {
   before = stored_plan(tab)
   tab.click("Use this rota of 2")
   wait(1s)
-  expect stored_plan(tab) == before and rows(tab).is_empty()
+  expect stored_plan(tab) == before and rota_rows(tab).is_empty()
   expect text(tab, "#search-status").starts_with("Your plan was left alone, because another tab")
 }
 
